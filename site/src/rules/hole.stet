@@ -1,0 +1,50 @@
+// The layout of one hole. It says where each material lies, and has no say in how one behaves.
+import ./materials { Material }
+import ./outline { Outline }
+import ./vector { Vector }
+
+// Every hole fits on a table of this size, in meters.
+pub const table_length = 10.0
+pub const table_width = 5.0
+
+pub data Patch { material: Material, outline: Outline }
+
+// `pull` points downhill, and its length is the ball's acceleration in meters a second squared.
+pub data Slope { outline: Outline, pull: Vector }
+
+pub data Hole {
+  name: Text,
+  tip: Text,
+  par: Int,
+  tee: Vector,
+  cup: Vector,
+  fairway: Outline,
+  patches: List<Patch> = [],
+  slopes: List<Slope> = [],
+  blocks: List<Outline> = [],
+}
+
+// What's under the ball. `slope` is none where it's level.
+pub data Ground { material: Material, slope: Vector? }
+
+// The fairway is turf, and each patch covers the ones before it.
+pub fn Hole.ground_at(self, point: Vector) -> Ground {
+  Ground {
+    material: @patches.last_where(patch => patch.outline.contains(point))?.material else :turf,
+    slope: @slopes.last_where(slope => slope.outline.contains(point))?.pull,
+  }
+}
+
+pub fn Hole.is_in_bounds(self, point: Vector) -> Bool {
+  @fairway.contains(point) and not @blocks.any(block => block.contains(point))
+}
+
+// If a rail or a block is within reach, this is the direction that leads straight away from it.
+pub fn Hole.away_from_rail(self, point: Vector, reach: F64) -> Vector? {
+  var edge = @fairway.edge_near(point, reach)
+  for block in @blocks {
+    if edge is none { edge = block.edge_near(point, reach) }
+  }
+
+  (point - try edge).direction()
+}

@@ -1,0 +1,32 @@
+// Plain holes for tests, on which an answer can be worked out by hand.
+import ./hole { Hole, Patch, Slope }
+import ./materials { Material }
+import ./outline { Outline }
+import ./vector { at }
+
+fn between(left: F64, right: F64) -> Outline {
+  Outline([at(left, 0.0), at(right, 0.0), at(right, 4.0), at(left, 4.0)])
+}
+
+// A pool right across the lane, between two distances from the tee.
+pub fn pool(material: Material, from: F64, to: F64) -> Patch {
+  Patch { material, outline: between(from, to) }
+}
+
+pub fn ramp(from: F64, to: F64, pull: F64) -> Slope {
+  Slope { outline: between(from, to), pull: at(pull, 0.0) }
+}
+
+// The tee is at x = 0, with a rail 1 m behind it and 2 m to each side.
+pub fn lane(patches: List<Patch> = [], slopes: List<Slope> = [], cup_at: F64 = 29.0) -> Hole {
+  Hole {
+    name: "Lane",
+    tip: "",
+    par: 2,
+    tee: at(0.0, 2.0),
+    cup: at(cup_at, 2.0),
+    fairway: between(-1.0, 30.0),
+    patches,
+    slopes,
+  }
+}

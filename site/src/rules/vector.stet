@@ -1,0 +1,23 @@
+// A place or a direction on the course, in meters, with y pointing down.
+pub data Vector { x: F64 = 0.0, y: F64 = 0.0 }
+pub Vector is vector
+
+pub fn at(x: F64, y: F64) -> Vector { Vector { x, y } }
+
+// The direction at an angle that's measured clockwise from the right.
+pub fn toward(radians: F64) -> Vector { at(radians.cos(), radians.sin()) }
+
+pub fn Vector.dot(self, other: Vector) -> F64 { @x * other.x + @y * other.y }
+pub fn Vector.length(self) -> F64 { @dot(self).sqrt() }
+pub fn Vector.distance_to(self, other: Vector) -> F64 { (other - self).length() }
+pub fn Vector.angle(self) -> F64 { @y.atan2(@x) }
+
+pub fn Vector.part_way_to(self, other: Vector, share: F64) -> Vector {
+  self + (other - self) * share
+}
+
+// The same direction at a length of 1. A vector that's all but zero has no direction.
+pub fn Vector.direction(self) -> Vector? {
+  length = @length()
+  if length < 1e-9 { none } else { self / length }
+}
