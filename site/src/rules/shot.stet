@@ -1,0 +1,75 @@
+// A whole shot. It's worked out as soon as the ball is struck, and the page then plays it back.
+import ./ball { Ball, ticks_a_second }
+import ./hole { Hole }
+import ./materials { Speed }
+import ./vector { Vector, toward }
+
+pub const cup_radius = 0.16
+
+// A ball that's going this fast skips over the cup.
+pub const too_fast_for_cup = 1600
+
+// Slopes stop pulling after this many ticks, so that even a badly made hole can't roll a ball
+// forever.
+pub const patience = 30 * ticks_a_second
+
+// A line is in degrees clockwise from the right, and a strength is in tenths of a meter a second.
+pub type Line = Int where -180 <= it <= 180
+pub const weakest = 3
+pub const strongest = 60
+pub type Strength = Int where weakest <= it <= strongest
+
+pub data Aim { line: Line, strength: Strength }
+
+pub fn Aim.speed(self) -> Speed { @strength * 100 }
+pub fn Aim.heading(self) -> Vector { toward(F64(@line).to_radians()) }
+
+pub type Ending = at_rest | holed | sunk
+
+// `path` has the ball at every tick.
+pub type Shot { pub readonly path: List<Ball>, pub readonly ending: Ending }
+  claim @path.size > 0
+  // Ground never speeds the ball up unless it slopes.
+  claim every i in 1..@path.size {
+    if @path[i - 1].ground.slope is none { @path[i].speed <= @path[i - 1].speed }
+  }
+  // The ball sinks at the first tick when its speed is wrong for the ground, and at no other time.
+  claim every i in 0..@path.size - 1 { @path[i].footing() != :sinking }
+  claim (@ending == :sunk) == (@path[@path.size - 1].footing() == :sinking)
+  claim if @ending == :at_rest { @path[@path.size - 1].speed == 0 }
+
+pub fn Shot.last(self) -> read Ball { @path[@path.size - 1] }
+
+pub fn is_over_cup(ball: Ball, hole: Hole) -> Bool { ball.place.distance_to(hole.cup) < cup_radius }
+
+pub fn Shot.new(hole: Hole, from: Vector, aim: Aim) -> Shot {
+  claim terminates
+  claim identical(result.path[0].place, from) and result.path[0].speed == aim.speed()
+  claim every ball in result.path { identical(ball.ground, hole.ground_at(ball.place)) }
+  claim if result.ending == :holed {
+    is_over_cup(result.last(), hole) and result.last().speed < too_fast_for_cup
+  }
+
+  var ball = Ball {
+    place: from,
+    heading: aim.heading(),
+    speed: aim.speed(),
+    ground: hole.ground_at(from),
+  }
+
+  var path = List<Ball>()
+  loop {
+    decreases (max(0, patience - path.size), ball.speed)
+
+    path.push(ball)
+    if ball.footing() == :sinking { return Shot { path, ending: :sunk } }
+    if is_over_cup(ball, hole) and ball.speed < too_fast_for_cup {
+      return Shot { path, ending: :holed }
+    }
+
+    // A ball that has stopped on a slope may yet roll back.
+    next = ball.next(hole, feels_slopes: path.size < patience)
+    if ball.speed == 0 and next.speed == 0 { return Shot { path, ending: :at_rest } }
+    ball = next
+  }
+}

@@ -1,0 +1,80 @@
+import ./lanes { lane, pool, ramp }
+import ./vector { at }
+
+fn straight(hole: Hole, strength: Strength) -> Shot {
+  Shot(hole, hole.tee, Aim { line: 0, strength })
+}
+
+// The distances here come from v² = u² − 2as, with a drag of 1 m/s² on turf, 0.8 on a hardened
+// pool, 0.6 on a firm gel, and 3 wherever the ball bogs down.
+fn ends(shot: Shot, ending: Ending, x: F64) -> Bool {
+  shot.ending == ending and shot.last().place.x.is_near(x, 0.03)
+}
+
+test "on turf, the ball rolls half the square of its speed" {
+  expect ends(straight(lane(), 10), :at_rest, 0.5)
+  expect ends(straight(lane(), 40), :at_rest, 8.0)
+  expect straight(lane(), 40).path.size == 4 * ticks_a_second + 1
+}
+
+test "cornstarch swallows a slow ball, bogs a middling one and carries a fast one" {
+  hole = lane(patches: [pool(:cornstarch, 1.0, 3.0)])
+  expect ends(straight(hole, 16), :sunk, 1.0)
+
+  // It comes in at √3.76 m/s, and bogs down to 1 m/s in 2.76 / 6 m.
+  expect ends(straight(hole, 24), :sunk, 1.46)
+  expect ends(straight(hole, 40), :at_rest, 8.4)
+}
+
+test "a gel carries a slow ball, slows a middling one and lets a fast one through" {
+  hole = lane(patches: [pool(:blue_gel, 1.0, 9.0)])
+  expect ends(straight(hole, 20), :at_rest, 1.0 + 2.0 / 1.2)
+  expect ends(straight(hole, 28), :at_rest, 1.0 + 1.84 / 6.0 + 4.0 / 1.2)
+  expect ends(straight(hole, 29), :sunk, 1.0)
+}
+
+test "a ball that's resting on a gel breaks through where it lies if it's struck too hard" {
+  hole = lane(patches: [pool(:blue_gel, -0.5, 9.0)])
+  expect straight(hole, 25).path.size == 1 and straight(hole, 25).ending == :sunk
+  expect straight(hole, 24).ending == :at_rest
+}
+
+test "the cup takes a gentle ball, and a fast one skips over it" {
+  hole = lane(cup_at: 2.0)
+  expect ends(straight(hole, 24), :holed, 1.84)
+  expect ends(straight(hole, 27), :at_rest, 3.645)
+}
+
+test "a rail returns four fifths of the speed that's aimed into it" {
+  // It meets the rail at √2.15 m/s.
+  shot = Shot(lane(), at(0.0, 2.0), Aim { line: 180, strength: 20 })
+  expect ends(shot, :at_rest, -0.925 + 0.64 * 2.15 / 2.0)
+  expect shot.path.count(ball => ball.has_just_bounced) == 1
+}
+
+test "a slope can speed the ball up, until a gel gives way under it" {
+  hill = [ramp(1.0, 4.0, 2.0)]
+  expect ends(straight(lane(slopes: hill), 20), :at_rest, 8.0)
+  expect ends(straight(lane(patches: [pool(:blue_gel, 4.0, 6.0)], slopes: hill), 20), :sunk, 4.0)
+}
+
+test "a ball that can't climb a slope rolls back" {
+  // It climbs 7 / 6 m against 3 m/s², comes down at 1 m/s², and rolls as far again.
+  expect ends(straight(lane(slopes: [ramp(1.0, 4.0, -2.0)]), 30), :at_rest, 1.0 - 7.0 / 6.0)
+}
+
+test "a ball comes to rest against a rail at the foot of a slope" {
+  shot = straight(lane(slopes: [ramp(-2.0, 4.0, -2.0)]), 10)
+  expect ends(shot, :at_rest, -0.925) and shot.path.size < patience
+}
+
+test "on level ground, the ball really covers less ground in each tick" (aim: Aim) {
+  hole = lane(patches: [pool(:cornstarch, 1.0, 2.0), pool(:berry_gel, 2.0, 5.0)])
+  path = Shot(hole, hole.tee, aim).path
+  for i in 1..path.size {
+    stride = path[i].place.distance_to(path[i - 1].place)
+    expect stride.is_near(F64(path[i].speed) / 200_000.0, 1e-9)
+    expect stride.is_near(path[i].distance - path[i - 1].distance, 1e-9)
+    expect path[i].speed < path[i - 1].speed
+  }
+}
