@@ -1,0 +1,51 @@
+// One attempt at a hole: where the ball lies, and the strokes that have been counted.
+import ./hole { Hole }
+import ./shot { Aim, Shot }
+import ./vector { Vector }
+
+pub type Play {
+  pub readonly hole: Hole,
+  pub readonly lie: Vector,
+  pub readonly putts: Int = 0,
+  pub readonly penalties: Int = 0,
+  pub readonly is_holed: Bool = false,
+}
+  // Nobody is ever left to putt from a place that can't hold the ball.
+  claim is_firm(@hole, @lie)
+  claim 0 <= @penalties <= @putts
+
+fn is_firm(hole: Hole, place: Vector) -> Bool {
+  hole.ground_at(place).material.holds_a_still_ball()
+}
+
+pub fn Play.new(take hole: Hole) -> Play {
+  require is_firm(hole, hole.tee)
+  claim identical(result.lie, hole.tee) and result.strokes() == 0 and not result.is_holed
+
+  Play { lie: hole.tee, hole }
+}
+
+pub fn Play.strokes(self) -> Int { @putts + @penalties }
+
+pub fn Play.putt(edit self, aim: Aim) -> Shot {
+  require not @is_holed
+  claim identical(result, Shot(old @hole, old @lie, aim)) and identical(@hole, old @hole)
+  claim @putts == old @putts + 1 and @is_holed == (result.ending == :holed)
+  claim if result.ending == :sunk {
+    identical(@lie, old @lie) and @strokes() == old @strokes() + 2
+  } else {
+    @strokes() == old @strokes() + 1
+  }
+
+  claim if result.ending == :at_rest { identical(@lie, result.last().place) }
+
+  shot = Shot(@hole, @lie, aim)
+  @putts += 1
+  match shot.ending {
+    :at_rest => @lie = shot.last().place
+    :holed => @is_holed = true
+    :sunk => @penalties += 1
+  }
+
+  shot
+}
