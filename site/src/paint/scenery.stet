@@ -93,15 +93,15 @@ fn middle(outline: Outline) -> Vector { outline.top_left.part_way_to(outline.bot
 // A pool that hardens looks stirred, and a gel has bubbles, so they differ by more than color.
 fn paint_swirls(pen: Pen, patch: Patch) {
   points = patch.outline.points
-  for i in 0..26 {
+  for i in 0..18 {
     start = (scatter(i, 4) * F64(points.size)).to_int_clamped(0, points.size - 1)
-    share = 0.12 + 0.8 * F64(i) / 26.0
-    swirl = List.filled_by(9 + i % 7, step => {
+    share = 0.12 + 0.8 * F64(i) / 18.0
+    swirl = List.filled_by(14 + i % 7 * 2, step => {
       middle(patch.outline).part_way_to(points[(start + step) % points.size], share)
     })
 
-    line(pen, swirl, "{colors.shade(patch.material)}2c", 0.05)
-    line(pen, swirl.map(point => point - at(0.025, 0.025)), "#ffffff80", 0.025)
+    line(pen, swirl, "{colors.shade(patch.material)}22", 0.09)
+    line(pen, swirl.map(point => point - at(0.04, 0.04)), "#ffffff60", 0.04)
   }
 }
 

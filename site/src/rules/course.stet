@@ -29,7 +29,7 @@ fn box(left: F64, top: F64, right: F64, bottom: F64, reach: F64 = 0.0) -> Outlin
   rounded([(left, top), (right, top), (right, bottom), (left, bottom)], reach)
 }
 
-fn post(x: F64, y: F64) -> Outline { blob(at(x, y), 0.24, 0.24, waviness: 0.0) }
+fn post(x: F64, y: F64) -> Outline { blob(at(x, y), 0.24, 0.24, wave_height: 0.0) }
 
 fn first_dip() -> Hole {
   Hole {
@@ -81,7 +81,7 @@ fn custard_corner() -> Hole {
       ],
       0.45,
     ),
-    patches: [spill(:custard, 4.4, 1.1, 1.35, 1.55), spill(:cornstarch, 5.4, 4.0, 0.9, 1.3)],
+    patches: [spill(:custard, 4.4, 1.0, 1.35, 1.65), spill(:cornstarch, 5.3, 4.1, 0.95, 1.5)],
   }
 }
 
@@ -111,7 +111,7 @@ fn stepping_stones() -> Hole {
       spill(:berry_gel, 4.6, 1.6, 1.5, 0.85),
       spill(:blue_gel, 5.5, 3.7, 1.0, 0.6),
     ],
-    blocks: [post(7.9, 4.1), post(7.6, 3.5)],
+    blocks: [post(7.7, 4.05), post(7.5, 3.3)],
   }
 }
 
@@ -137,7 +137,7 @@ fn the_moat() -> Hole {
 fn trifle() -> Hole {
   Hole {
     name: "Trifle",
-    tip: "Four layers, and each wants a slower ball than the last. One good putt can cross them all.",
+    tip: "Four layers: quick, slow, quick, slow. One well-judged putt can cross them all.",
     par: 2,
     tee: at(0.9, 2.5),
     cup: at(9.0, 2.5),
@@ -168,7 +168,7 @@ fn kitchen_sink() -> Hole {
     patches: [
       spill(:custard, 3.0, 4.0, 1.0, 1.4),
       spill(:berry_gel, 5.4, 4.0, 1.0, 1.4),
-      spill(:blue_gel, 8.8, 2.5, 1.55, 0.75),
+      spill(:blue_gel, 8.6, 2.5, 1.6, 0.8),
       spill(:cornstarch, 3.4, 0.9, 1.1, 1.5),
     ],
     slopes: [Slope { outline: box(5.2, 0.0, 6.7, 2.4), pull: at(1.6, 0.0) }],

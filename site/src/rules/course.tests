@@ -1,7 +1,7 @@
 import ./ball
 import ./hole { table_length, table_width }
 import ./play { Play }
-import ./shot { Aim, cup_radius, patience }
+import ./shot { Aim, Line, Strength, cup_radius, patience }
 
 test "every hole fits the table, with its tee and its cup on open, level turf" {
   for number in 1..=hole_count {
@@ -23,5 +23,27 @@ test "the ball stays inside the rails, and stops by itself" (number: HoleNumber,
     expect shot.path.size < patience / 2
     expect shot.path.all(it => play.hole.is_in_bounds(it.place))
     expect play.hole.away_from_rail(play.lie, ball.radius / 2.0) is none
+  }
+}
+
+// Each putt is a line and a strength.
+const routes: List<List<(Line, Strength)>> = [
+  [(-37, 41)],
+  [(-16, 28), (24, 24), (18, 27)],
+  [(-58, 42)],
+  [(-11, 55), (141, 33)],
+  [(-58, 30)],
+  [(-17, 31), (21, 30)],
+  [(31, 39)],
+  [(0, 38)],
+  [(-44, 45), (-165, 48)],
+]
+
+test "every hole can be played in par or better, with no penalty" {
+  for number in 1..=hole_count {
+    var play = Play(hole(number))
+    for (line, strength) in routes[number - 1] { _ = play.putt(Aim { line, strength }) }
+    expect (number, play.is_holed, play.penalties) == (number, true, 0)
+    expect play.strokes() <= play.hole.par
   }
 }

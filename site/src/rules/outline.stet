@@ -3,8 +3,8 @@
 import math { tau }
 import ./vector { Vector, at, toward }
 
-const points_in_a_corner = 7
-const points_in_a_blob = 56
+const points_in_a_corner = 12
+const points_in_a_blob = 120
 
 // A closed polygon, with the corners of the box around it.
 pub type Outline {
@@ -46,13 +46,16 @@ fn short_of(corner: Vector, neighbor: Vector, reach: F64) -> Vector {
   corner.part_way_to(neighbor, min(0.5, reach / corner.distance_to(neighbor)))
 }
 
-// An ellipse with a wavy edge, like something that was spilled. Its place decides the waves.
-pub fn blob(center: Vector, across: F64, down: F64, waviness: F64 = 0.07) -> Outline {
+// An ellipse with a wavy edge, like something that was spilled. Its place decides where the waves
+// fall, and a larger one has more of them.
+pub fn blob(center: Vector, across: F64, down: F64, wave_height: F64 = 0.09) -> Outline {
+  waves = (2.0 * (across + down)).round()
   Outline(List.filled_by(points_in_a_blob, i => {
     angle = tau * F64(i) / F64(points_in_a_blob)
-    wave = (3.0 * angle + center.x).sin() + 0.5 * (5.0 * angle + 2.0 * center.y).sin()
-    spoke = toward(angle) * (1.0 + waviness * wave)
-    center + at(spoke.x * across, spoke.y * down)
+    wave = wave_height
+      * ((3.0 * angle + center.x).sin() + 0.7 * (waves * angle + center.x * center.y).sin())
+    spoke = toward(angle)
+    center + at(spoke.x * (across + wave), spoke.y * (down + wave))
   }))
 }
 

@@ -35,5 +35,5 @@ test "a blob with no waves is an ellipse" (x: u8, y: u8) {
   point = at(F64(x) / 50.0 - 2.5, F64(y) / 50.0 - 2.5)
   radii = (point.x / 2.0).hypot(point.y)
   if (radii - 1.0).abs() < 0.01 { return }
-  expect blob(at(0.0, 0.0), 2.0, 1.0, waviness: 0.0).contains(point) == (radii < 1.0)
+  expect blob(at(0.0, 0.0), 2.0, 1.0, wave_height: 0.0).contains(point) == (radii < 1.0)
 }
