@@ -2,9 +2,92 @@
 
 @palette { color: #f8cb4d }
 
-body { background: #1a1523; }
+:root {
+  --font-heading: "Iowan Old Style", "Palatino Linotype", Georgia, serif;
+  --radius: 12px;
+  --ink: #1a1523;
+  --panel: #251e31;
+  --edge: #3b3149;
+  --chalk: #fff8ec;
+  --dim: #b9aec8;
+  --custard: #f8cb4d;
+  --firm: #7fe3a6;
+  --bogging: #ffb340;
+  --sinking: #ff5d6c;
+}
 
-main { display: grid; grid-template-rows: auto minmax(0, 1fr); height: 100dvh; }
+body { background: var(--ink); }
+
+/* The frame. On a wide screen everything fits the window, and the green takes what's left. */
+
+.page {
+  display: grid;
+  grid-template: auto minmax(0, 1fr) / minmax(0, 1fr);
+  gap: 0.75rem;
+  height: 100dvh;
+  min-height: 38rem;
+  padding: 0.75rem 1.25rem 1rem;
+  background: radial-gradient(ellipse at 38% 40%, #2f2440, var(--ink) 70%);
+  color: var(--chalk);
+  outline: none;
+}
+
+.page > header { display: flex; align-items: center; gap: 0.5rem 1.5rem; }
+
+h1 { margin-inline-end: auto; font-size: 1.65rem; white-space: nowrap; }
+h1 em { color: var(--custard); }
+
+main { display: grid; grid-template-columns: minmax(0, 1fr) 19.5rem; gap: 1.25rem; }
+
+.course { display: grid; grid-template: auto minmax(0, 1fr) auto / minmax(0, 1fr); gap: 0.5rem; }
+
+aside { display: flex; flex-direction: column; gap: 0.6rem; min-height: 0; overflow-y: auto; }
+
+.panel {
+  padding: 0.75rem 0.9rem;
+  border: 1px solid var(--edge);
+  border-radius: var(--radius);
+  background: var(--panel);
+}
+
+/* The holes. */
+
+.holes { display: flex; gap: 0.35rem; }
+
+.holes button {
+  display: grid;
+  place-items: center;
+  width: 2.1rem;
+  height: 2.1rem;
+  padding: 0;
+  border: 1px solid var(--edge);
+  border-radius: 50%;
+  color: var(--dim);
+  font-weight: 600;
+}
+
+.holes button:hover { border-color: var(--dim); color: var(--chalk); }
+.holes button[aria-current="step"] { border-color: var(--chalk); background: var(--chalk); color: var(--ink); }
+
+.hole-heading { display: flex; align-items: center; gap: 1rem; }
+.hole-heading hgroup { flex: 1; min-width: 0; }
+.hole-heading h2 { font-size: 1.3rem; }
+.hole-heading p { margin: 0; color: var(--dim); }
+
+.tally { display: flex; gap: 1.1rem; margin: 0; text-align: center; }
+.tally div { display: block; }
+.tally dt { color: var(--dim); font-size: 0.7rem; letter-spacing: 0.06em; text-transform: uppercase; }
+.tally dd { margin: 0; font-size: 1.4rem; font-weight: 700; line-height: 1.15; }
+
+/* The green. */
 
 .green { position: relative; }
 .green canvas { position: absolute; inset: 0; width: 100%; height: 100%; }
+
+/* The controls. */
+
+.controls { display: grid; grid-template-columns: auto minmax(0, 1fr) 3.6rem; align-items: center; gap: 0.4rem 0.6rem; }
+.controls label { color: var(--dim); }
+.controls input { width: 100%; }
+.controls .reading { font-weight: 700; font-variant-numeric: tabular-nums; text-align: end; white-space: nowrap; }
+.controls button { grid-column: 1 / -1; margin-top: 0.2rem; font-weight: 700; }

@@ -1,20 +1,53 @@
+import icons { Icon }
+import ./controls { Controls }
+import ./game
 import ./green { Green }
-import ./rules/course { HoleNumber, hole_count }
-
-var number: HoleNumber = 1
+import ./rules/course { hole_count }
 
 view Page() {
-  <main class="dark">
+  <div class="page dark">
     <header>
-      <h1>"Golf on Cornstarch"</h1>
-      <nav aria-label="Holes">
-        for each_number in 1..=hole_count {
-          <button aria-label="Hole {each_number}" on.click={@number = each_number}>
-            "{each_number}"
-          </button>
-        }
-      </nav>
+      <h1>"Golf on " <em>"Cornstarch"</em></h1>
+      <Holes/>
     </header>
-    <Green hole={course.hole(@number)}/>
-  </main>
+    <main>
+      <div class="course">
+        <HoleHeading/>
+        <Green/>
+      </div>
+      <aside><Controls/></aside>
+    </main>
+  </div>
+}
+
+view Holes() {
+  <nav class="holes" aria-label="Holes">
+    for number in 1..=hole_count {
+      <button
+        class="plain"
+        aria-label="Hole {number}"
+        aria-current={if number == game.number { "step" } else { "false" }}
+        on.click={if number != game.number { game.start_hole(number) }}
+      >
+        "{number}"
+      </button>
+    }
+  </nav>
+}
+
+view HoleHeading() {
+  <div class="hole-heading">
+    <hgroup>
+      <h2>"{game.number}. {game.play.hole.name}"</h2>
+      <p>{game.play.hole.tip}</p>
+    </hgroup>
+    <dl class="tally">
+      <div><dt>"Par"</dt><dd>"{game.play.hole.par}"</dd></div>
+      <div><dt>"Strokes"</dt><dd>"{game.strokes}"</dd></div>
+      <div><dt>"Sunk"</dt><dd>"{game.play.penalties}"</dd></div>
+    </dl>
+    <button class="ghost icon" aria-label="Restart hole" on.click={game.start_hole(game.number)}>
+      <Icon name={icons.rotate_ccw}/>
+    </button>
+  </div>
 }

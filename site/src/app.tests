@@ -1,11 +1,66 @@
-import test_tabs { css, open_tab, wait }
+import test_tabs { css, wait }
+import ./player { color_on, lie, open_game, putt, set_aim, shown_aim, shows_ball_at, tally }
 
 with test_tabs
 
-test "the first hole has cornstarch in the middle and turf at the tee" {
-  tab = open_tab("/")
-  wait(100ms)
-  box = tab.bounding_box(css("#scenery"))
-  expect tab.color_at(css("#scenery"), box.width * 0.45, box.height * 0.5).r > 200
-  expect tab.color_at(css("#scenery"), box.width * 0.25, box.height * 0.5).r < 100
+test "the first hole has its pool in the middle, and the ball on the tee" {
+  tab = open_game()
+  expect tab.texts(css(".hole-heading h2")) == ["1. First Dip"] and tally(tab) == ["2", "0", "0"]
+  expect color_on(tab, "#scenery", 4.5, 2.5).r > 200 and color_on(tab, "#scenery", 2.5, 2.5).r < 100
+  expect shows_ball_at(tab, 1.4, 2.5)
+  expect lie(tab) == "The ball is on turf, 7.1 m from the cup."
+  expect shown_aim(tab) == ["-3°", "3.0 m/s"]
+}
+
+test "a putt of 1.4 m/s rolls 0.98 m, costs a stroke, and leaves the aim on the cup" {
+  tab = open_game()
+  putt(tab, 90, 14)
+  expect tally(tab) == ["2", "1", "0"]
+  expect shows_ball_at(tab, 1.4, 3.48) and not shows_ball_at(tab, 1.4, 2.5)
+  expect shown_aim(tab) == ["-11°", "1.5 m/s"]
+}
+
+test "a sunken ball comes back to where it last rested, for one penalty stroke" {
+  tab = open_game()
+  putt(tab, 0, 14)
+  putt(tab, 0, 20)
+  expect tally(tab) == ["2", "3", "1"]
+  expect shows_ball_at(tab, 2.38, 2.5)
+  expect shown_aim(tab) == ["0°", "2.0 m/s"]
+}
+
+test "a rolling ball can't be struck again, and its penalty isn't given away early" {
+  tab = open_game()
+  set_aim(tab, 0, 22)
+  tab.click("Putt")
+  wait(500ms)
+  expect tab.is_disabled("Putt") and tab.is_disabled("Strength")
+  expect tally(tab) == ["2", "1", "0"]
+  wait(3s)
+  expect tab.is_enabled("Putt") and tally(tab) == ["2", "2", "1"]
+}
+
+test "a holed ball can't be putted" {
+  tab = open_game()
+  putt(tab, -3, 39)
+  expect lie(tab) == "The ball is in the cup." and tab.is_disabled("Putt")
+}
+
+test "leaving a hole while the ball rolls takes nothing to the next" {
+  tab = open_game()
+  tab.click("Putt")
+  wait(500ms)
+  tab.click("Hole 2")
+  wait(5s)
+  expect tab.texts(css(".hole-heading h2")) == ["2. Easy Does It"] and tally(tab) == ["3", "0", "0"]
+  expect shows_ball_at(tab, 1.2, 3.5) and color_on(tab, "#scenery", 4.9, 2.5).b > 200
+}
+
+test "only Restart starts the hole over, and its own number doesn't" {
+  tab = open_game()
+  putt(tab, 0, 22)
+  tab.click("Hole 1")
+  expect tally(tab) == ["2", "2", "1"]
+  tab.click("Restart hole")
+  expect tally(tab) == ["2", "0", "0"]
 }

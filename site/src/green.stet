@@ -1,30 +1,70 @@
-// The green, as the player sees it from above.
+// The green, as the player sees it from above. One canvas has the scenery, and another above it has
+// everything that moves.
 import browser
+import ./game
+import ./paint/camera { Camera }
+import ./paint/pieces
 import ./paint/scenery
-import ./paint/surface
-import ./rules/hole { Hole }
+import ./paint/surface { Surface }
 
-pub view Green(hole: Hole) {
-  // The scenery is costly, so it's only painted again for another hole or another size.
-  fn keep_scenery(canvas: HTMLCanvasElement) {
-    var painted: (Text, (F64, F64, F64))? = none
-    loop {
-      wanted = (copy hole.name, surface.size_of(canvas))
-      if painted != wanted and surface.blank(canvas) is some(blank) {
-        scenery.paint(blank, hole)
-        painted = wanted
-      }
+live description = if game.play.is_holed {
+  "The ball is in the cup."
+} else {
+  material = game.play.hole.ground_at(game.play.lie).material
+  distance = game.play.lie.distance_to(game.play.hole.cup)
+  "The ball is on {material.label.lower_ascii()}, {distance.to_fixed(1)} m from the cup."
+}
 
-      _ = await Window.next_frame()
+// The scenery is costly, so it's only painted again for another hole or another size.
+fn keep_scenery(canvas: HTMLCanvasElement) {
+  var painted: (Int, (F64, F64, F64))? = none
+  loop {
+    wanted = (Int(game.number), surface.size_of(canvas))
+    if painted != wanted and surface.blank(canvas) is some(blank) {
+      scenery.paint(blank, game.play.hole)
+      painted = wanted
     }
+
+    _ = await Window.next_frame()
+  }
+}
+
+fn animate(canvas: HTMLCanvasElement) {
+  loop {
+    now = await Window.next_frame()
+    if surface.blank(canvas) is some(blank) { paint(blank, now / 1000.0) }
+  }
+}
+
+fn paint(blank: Surface, clock: F64) {
+  pen = blank.pen
+  camera = Camera(blank.width, blank.height)
+  if game.latest is some(shot) {
+    pen.global_alpha = if game.phase == :aiming { 0.3 } else { 1.0 }
+    pieces.paint_path(
+      pen,
+      shot.path_by(game.seconds_since_strike),
+      2.5,
+      ball => camera.to_screen(ball.place),
+    )
+    pen.global_alpha = 1
   }
 
+  pieces.paint_flag(pen, camera, game.play.hole.cup, clock)
+  if not game.play.is_holed {
+    place = game.rolling_ball?.place else game.play.lie
+    pieces.paint_ball(pen, camera.to_screen(place), pieces.ball_radius(camera))
+  }
+}
+
+pub view Green() {
   <div class="green">
+    <canvas id="scenery" aria-hidden="true" on.mount={await keep_scenery(element)}></canvas>
     <canvas
-      id="scenery"
+      id="green"
       role="img"
-      aria-label="The green"
-      on.mount={await keep_scenery(element)}
+      aria-label={@description}
+      on.mount={await animate(element)}
     ></canvas>
   </div>
 }

@@ -24,6 +24,11 @@ pub data Aim { line: Line, strength: Strength }
 pub fn Aim.speed(self) -> Speed { @strength * 100 }
 pub fn Aim.heading(self) -> Vector { toward(F64(@line).to_radians()) }
 
+// The line that's nearest to a direction.
+pub fn line_along(direction: Vector) -> Line {
+  direction.angle().to_degrees().round().to_int_clamped(-180, 180)
+}
+
 pub type Ending = at_rest | holed | sunk
 
 // `path` has the ball at every tick.
@@ -39,6 +44,13 @@ pub type Shot { pub readonly path: List<Ball>, pub readonly ending: Ending }
   claim if @ending == :at_rest { @path[@path.size - 1].speed == 0 }
 
 pub fn Shot.last(self) -> read Ball { @path[@path.size - 1] }
+
+pub fn Shot.seconds(self) -> F64 { F64(@path.size - 1) / F64(ticks_a_second) }
+
+// The part of the path that's been rolled this long after the strike.
+pub fn Shot.path_by(self, seconds: F64) -> [Ball] {
+  @path[..(seconds * F64(ticks_a_second)).to_int_clamped(0, @path.size - 1) + 1]
+}
 
 pub fn is_over_cup(ball: Ball, hole: Hole) -> Bool { ball.place.distance_to(hole.cup) < cup_radius }
 

@@ -78,3 +78,12 @@ test "on level ground, the ball really covers less ground in each tick" (aim: Ai
     expect path[i].speed < path[i - 1].speed
   }
 }
+
+test "a shot is played back from its first tick to its last" {
+  shot = straight(lane(), 20)
+  expect shot.seconds() == 2.0
+  expect [0.0, 1.0, 2.0, 60.0].map(seconds => shot.path_by(seconds).size) == [1, 201, 401, 401]
+}
+
+expect [at(1.0, 0.0), at(1.0, 1.0), at(0.0, -2.0), at(-1.0, 0.0)].map(line_along)
+  == [0, 45, -90, 180]

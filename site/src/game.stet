@@ -1,0 +1,84 @@
+// The state of the game, and everything that the player can do to it.
+import ./rules/ball { Ball }
+import ./rules/course { HoleNumber }
+import ./rules/play { Play }
+import ./rules/shot { Aim, Shot, Strength, line_along }
+
+const strength_at_tee: Strength = 30
+
+// This is gentle enough for any ground that can hold a ball.
+const strength_after_a_putt: Strength = 15
+
+// A shot stays under review until the player starts to aim the next.
+pub type Phase = aiming | rolling | reviewing
+
+pub var number: HoleNumber = 1
+pub var play = Play(course.hole(@number))
+pub var aim = aim_at_cup(@play, strength_at_tee)
+pub var phase = Phase.aiming
+
+// The latest shot on this hole, and how much of it has been played back.
+pub var latest: Shot? = none
+pub var seconds_since_strike = 0.0
+
+pub live can_putt = @phase != :rolling and not @play.is_holed
+
+// The putt that's rolling counts at once, but its penalty waits until the ball is seen to sink.
+pub live strokes = @play.strokes() + if @phase == :rolling { 1 } else { 0 }
+
+pub live rolling_ball: Ball? = if @phase == :rolling and @latest is some(shot) {
+  shot.path_by(@seconds_since_strike).last()
+} else {
+  none
+}
+
+fn aim_at_cup(play: Play, strength: Strength) -> Aim {
+  Aim { line: line_along(play.hole.cup - play.lie), strength }
+}
+
+pub fn start_hole(number: HoleNumber) {
+  play_back.stop()
+  @number = number
+  @play = Play(course.hole(number))
+  @aim = aim_at_cup(@play, strength_at_tee)
+  @phase = :aiming
+  @latest = none
+}
+
+pub fn set_aim(aim: Aim) {
+  if not @can_putt { return }
+  @aim = aim
+  @phase = :aiming
+}
+
+pub fn putt() {
+  if not @can_putt { return }
+  var after = copy @play
+  shot = after.putt(@aim)
+  play_back(shot, after)
+}
+
+action play_back(shot: Shot, after: Play) {
+  restart if running
+
+  @latest = shot
+  @phase = :rolling
+  @seconds_since_strike = 0.0
+  await run_clock_to(shot.seconds())
+
+  // After a sinking the aim is left alone, so that the player can adjust it and try again.
+  @play = after
+  @phase = :reviewing
+  if shot.ending == :at_rest { @aim = aim_at_cup(after, strength_after_a_putt) }
+}
+
+fn run_clock_to(seconds: F64) {
+  var last_frame = await Window.next_frame()
+  while @seconds_since_strike < seconds {
+    now = await Window.next_frame()
+
+    // A hidden tab gets no frames, so a long gap counts as a short one.
+    @seconds_since_strike += min(now - last_frame, 250.0) / 1000.0
+    last_frame = now
+  }
+}

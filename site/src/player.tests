@@ -1,0 +1,50 @@
+// What the page tests do and read, in a player's terms.
+import test_tabs { BrowserTab, TestColor, css, open_blank_tab, wait }
+
+// Frames are few, since each has to be painted and the game doesn't depend on their rate.
+pub fn open_game(width: Int = 1280, height: Int = 800) -> BrowserTab {
+  tab = open_blank_tab()
+  tab.resize(width, height)
+  tab.set_frame_rate(4)
+  tab.visit("/")
+  wait(500ms)
+  tab
+}
+
+pub fn set_aim(tab: BrowserTab, line: Int, strength: Int) {
+  tab.type("Line", "{line}")
+  tab.type("Strength", "{strength}")
+}
+
+// No putt in these tests rolls for longer than this waits.
+pub fn putt(tab: BrowserTab, line: Int, strength: Int) {
+  set_aim(tab, line, strength)
+  tab.click("Putt")
+  wait(7s)
+}
+
+// The hole's par, the strokes taken and the times that the ball has sunk.
+pub fn tally(tab: BrowserTab) -> List<Text> { tab.texts(css(".tally dd")) }
+
+pub fn shown_aim(tab: BrowserTab) -> List<Text> { tab.texts(css(".controls .reading")) }
+
+pub fn lie(tab: BrowserTab) -> Text { tab.attribute(css("#green"), "aria-label") else "" }
+
+// The color at a place on the table, in a wide window. This doesn't use the page's camera.
+pub fn color_on(tab: BrowserTab, canvas: Str, x: F64, y: F64) -> TestColor {
+  box = tab.bounding_box(css(canvas))
+  scale = min(box.width / 10.0, box.height / 5.0)
+  tab.color_at(
+    css(canvas),
+    box.width / 2.0 + (x - 5.0) * scale,
+    box.height / 2.0 + (y - 2.5) * scale,
+  )
+}
+
+pub fn is_orange(color: TestColor) -> Bool {
+  color.r > 220 and 60 < color.g < 150 and color.b < 100
+}
+
+pub fn shows_ball_at(tab: BrowserTab, x: F64, y: F64) -> Bool {
+  is_orange(color_on(tab, "#green", x, y))
+}
