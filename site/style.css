@@ -84,6 +84,14 @@ aside { display: flex; flex-direction: column; gap: 0.6rem; min-height: 0; overf
 .green { position: relative; }
 .green canvas { position: absolute; inset: 0; width: 100%; height: 100%; }
 
+/* The strip. */
+
+.strip { margin: 0; padding: 0.5rem 0.4rem 0.25rem; }
+.strip figcaption { display: flex; justify-content: space-between; gap: 0.5rem; margin: 0; padding: 0 0.6rem 0.3rem; font-size: 0.85rem; white-space: nowrap; }
+.strip strong { color: var(--chalk); }
+.strip .readout { color: var(--dim); font-variant-numeric: tabular-nums; }
+.strip canvas { display: block; width: 100%; height: clamp(8.5rem, 22dvh, 14rem); cursor: crosshair; touch-action: pan-y; }
+
 /* The controls. */
 
 .controls { display: grid; grid-template-columns: auto minmax(0, 1fr) 3.6rem; align-items: center; gap: 0.4rem 0.6rem; }

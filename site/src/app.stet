@@ -3,6 +3,7 @@ import ./controls { Controls }
 import ./game
 import ./green { Green }
 import ./rules/course { hole_count }
+import ./strip { Strip }
 
 view Page() {
   <div class="page dark">
@@ -14,6 +15,7 @@ view Page() {
       <div class="course">
         <HoleHeading/>
         <Green/>
+        <Strip/>
       </div>
       <aside><Controls/></aside>
     </main>

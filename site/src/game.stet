@@ -2,6 +2,7 @@
 import ./rules/ball { Ball }
 import ./rules/course { HoleNumber }
 import ./rules/play { Play }
+import ./rules/profile { of_aim, of_shot }
 import ./rules/shot { Aim, Shot, Strength, line_along }
 
 const strength_at_tee: Strength = 30
@@ -30,6 +31,12 @@ pub live rolling_ball: Ball? = if @phase == :rolling and @latest is some(shot) {
   shot.path_by(@seconds_since_strike).last()
 } else {
   none
+}
+
+pub live profile = if @phase != :aiming and @latest is some(shot) {
+  of_shot(@play.hole, shot)
+} else {
+  of_aim(@play.hole, @play.lie, @aim)
 }
 
 fn aim_at_cup(play: Play, strength: Strength) -> Aim {

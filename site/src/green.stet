@@ -6,6 +6,7 @@ import ./paint/camera { Camera }
 import ./paint/pieces
 import ./paint/scenery
 import ./paint/surface { Surface }
+import ./strip
 
 live description = if game.play.is_holed {
   "The ball is in the cup."
@@ -48,6 +49,10 @@ fn paint(blank: Surface, clock: F64) {
       ball => camera.to_screen(ball.place),
     )
     pen.global_alpha = 1
+  }
+
+  if strip.inspected is some(ball) {
+    pieces.paint_marker(pen, camera.to_screen(ball.place), pieces.ball_radius(camera))
   }
 
   pieces.paint_flag(pen, camera, game.play.hole.cup, clock)

@@ -23,6 +23,11 @@ pub fn paint_ball(pen: Pen, center: Vector, radius: F64) {
   ring(pen, center, radius, "#4a1500", 1.0)
 }
 
+pub fn paint_marker(pen: Pen, center: Vector, radius: F64) {
+  ring(pen, center, radius + 3.0, colors.ink, 5.0)
+  ring(pen, center, radius + 3.0, colors.chalk, 2.5)
+}
+
 // A line through a path that's white where the ground was firm, and amber where the ball bogged.
 pub fn paint_path(pen: Pen, path: [Ball], width: F64, position: fn(Ball) -> Vector) {
   points = path.map(ball => position(ball))

@@ -73,3 +73,14 @@ pub fn line(pen: Pen, points: [Vector], color: Str, width: F64) {
 pub fn scatter(index: Int, salt: Int) -> F64 {
   ((F64(index) * 12.9898 + F64(salt) * 78.233).sin() * 43758.5453).floor_mod(1.0)
 }
+
+pub fn set_font(pen: Pen, size: Int, weight: Int = 600) {
+  pen.font = "{weight} {size}px system-ui, sans-serif"
+  pen.text_baseline = :middle
+}
+
+pub fn label(pen: Pen, text: Str, place: Vector, color: Str, align: CanvasTextAlign = :center) {
+  pen.fill_style = color
+  pen.text_align = align
+  pen.fill_text(text, place.x, place.y)
+}

@@ -1,0 +1,164 @@
+// The strip's chart. Each stretch of ground is a column, colored by what it does at each speed, so
+// a good shot is a curve that stays out of the red.
+import browser
+import ../rules/ball { Ball }
+import ../rules/materials { Band, speed_text, top_speed }
+import ../rules/profile { Profile, Stretch }
+import ../rules/shot { cup_radius, too_fast_for_cup }
+import ../rules/vector { Vector, at }
+import ./colors
+import ./pieces
+import ./surface { Pen, fill, label, line, set_font, stroke, trace_shape }
+
+const ribbon_height = 17.0
+const faint = "#b9aec8"
+
+// The box that the curve is plotted in, in pixels, and the distance at its right edge.
+pub data Axes { left: F64, right: F64, top: F64, bottom: F64, length: F64 }
+
+pub fn Axes.new(width: F64, height: F64, length: F64) -> Axes {
+  Axes { left: 40.0, right: max(width - 16.0, 41.0), top: 4.0, bottom: height - 36.0, length }
+}
+
+fn Axes.x(self, distance: F64) -> F64 { @left + (@right - @left) * distance / @length }
+fn Axes.y(self, speed: Int) -> F64 { @bottom + (@top - @bottom) * F64(speed) / F64(top_speed) }
+
+pub fn Axes.point(self, ball: Ball) -> Vector { at(@x(ball.distance), @y(ball.speed)) }
+pub fn Axes.distance_at(self, x: F64) -> F64 { (x - @left) / (@right - @left) * @length }
+
+pub fn paint_ground(pen: Pen, axes: Axes, profile: Profile) {
+  paint_grid(pen, axes)
+  for stretch in profile.stretches {
+    for band in stretch.material.bands() { paint_band(pen, axes, stretch, band) }
+    paint_thresholds(pen, axes, stretch)
+    paint_ribbon(pen, axes, stretch)
+  }
+
+  for distance in profile.cups { paint_cup(pen, axes, distance) }
+}
+
+fn paint_grid(pen: Pen, axes: Axes) {
+  set_font(pen, 11, weight: 500)
+  for speed in 0..=6 by 2 {
+    y = axes.y(speed * 1000)
+    line(pen, [at(axes.left, y), at(axes.right, y)], "#ffffff16", 1.0)
+    label(
+      pen,
+      if speed == 6 { "6 m/s" } else { "{speed}" },
+      at(axes.left - 7.0, y),
+      faint,
+      align: :right,
+    )
+  }
+
+  step = if axes.x(1.0) - axes.left < 40.0 { 2 } else { 1 }
+  for meter in 0..=axes.length.to_int_clamped(0, 200) by step {
+    label(pen, "{meter} m", at(axes.x(F64(meter)), axes.bottom + ribbon_height + 12.0), faint)
+  }
+}
+
+fn paint_band(pen: Pen, axes: Axes, stretch: Stretch, band: Band) {
+  (left, right) = (axes.x(stretch.from), axes.x(stretch.to))
+  (top, bottom) = (axes.y(band.below), axes.y(band.from))
+  opacity = match band.footing {
+    :firm => "1a"
+    :bogging => "70"
+    :sinking => "78"
+  }
+
+  pen.begin_path()
+  pen.rect(left, top, right - left, bottom - top)
+  fill(pen, "{colors.signal(band.footing)}{opacity}")
+  if band.footing == :sinking { hatch(pen, at(left, top), at(right, bottom)) }
+}
+
+// This fills the current path with stripes, so that red isn't the only sign of danger.
+fn hatch(pen: Pen, top_left: Vector, bottom_right: Vector) {
+  height = bottom_right.y - top_left.y
+  pen.save()
+  pen.clip()
+  pen.begin_path()
+  var x = top_left.x - height
+  while x < bottom_right.x {
+    pen.move_to(x, bottom_right.y)
+    pen.line_to(x + height, top_left.y)
+    x += 8.0
+  }
+
+  stroke(pen, "{colors.ink}38", 2.0)
+  pen.restore()
+}
+
+// The speed at which the ball sinks is written inside the red, beside its edge.
+fn paint_thresholds(pen: Pen, axes: Axes, stretch: Stretch) {
+  band = stretch.material.bands().first_where(it => it.footing == :sinking) else return
+  (threshold, words, nudge) = if band.from == 0 {
+    (band.below, "sinks under", 9.0)
+  } else {
+    (band.from, "sinks from", -8.0)
+  }
+
+  (left, right, y) = (axes.x(stretch.from), axes.x(stretch.to), axes.y(threshold))
+  line(pen, [at(left, y), at(right, y)], colors.signal(:sinking), 1.5)
+  set_font(pen, 11)
+  choices = ["{words} {speed_text(threshold)}", speed_text(threshold)]
+  label_to_fit(pen, choices, left, right, y + nudge, colors.chalk)
+}
+
+fn paint_ribbon(pen: Pen, axes: Axes, stretch: Stretch) {
+  (left, right) = (axes.x(stretch.from), axes.x(stretch.to))
+  pen.fill_style = colors.body(stretch.material)
+  pen.fill_rect(left, axes.bottom + 2.0, right - left, ribbon_height)
+  if stretch.tilt != :level { paint_wedge(pen, axes, stretch) }
+
+  name = stretch.material.label
+  choices: List<Text> = match stretch.tilt {
+    :level => [name]
+    else => ["{name}, {stretch.tilt.name}", stretch.tilt.name]
+  }
+
+  set_font(pen, 11, weight: 700)
+  label_to_fit(pen, choices, left, right, axes.bottom + 2.5 + ribbon_height / 2.0, colors.ink)
+}
+
+fn paint_wedge(pen: Pen, axes: Axes, stretch: Stretch) {
+  (left, right) = (axes.x(stretch.from), axes.x(stretch.to))
+  (top, bottom) = (axes.bottom + 2.0, axes.bottom + 2.0 + ribbon_height)
+  peak = if stretch.tilt == :downhill { left } else { right }
+  trace_shape(pen, [at(left, bottom), at(peak, top), at(right, bottom)])
+  fill(pen, "#f4ffc070")
+}
+
+fn label_to_fit(pen: Pen, choices: [Text], left: F64, right: F64, y: F64, color: Str) {
+  text = choices.first_where(it => pen.measure_text(it).width + 4.0 < right - left) else return
+  label(pen, text, at((left + right) / 2.0, y), color)
+}
+
+// The cup is a slot that's as tall as the speeds that drop into it.
+fn paint_cup(pen: Pen, axes: Axes, distance: F64) {
+  (left, right) = (axes.x(distance), axes.x(distance + 2.0 * cup_radius))
+  top = axes.y(too_fast_for_cup)
+  pen.begin_path()
+  pen.rect(left, top, right - left, axes.bottom - top)
+  fill(pen, "#0e0b10")
+  stroke(pen, colors.chalk, 1.0)
+  set_font(pen, 11)
+  label(pen, "cup", at((left + right) / 2.0, top - 8.0), colors.chalk)
+}
+
+pub fn paint_curve(pen: Pen, axes: Axes, path: [Ball]) {
+  pieces.paint_path(pen, path, 2.5, ball => axes.point(ball))
+
+  // A bounce is marked, since it would otherwise be a drop in speed with no cause.
+  for ball in path {
+    if not ball.has_just_bounced { continue }
+    point = axes.point(ball)
+    line(pen, [point - at(0.0, 13.0), point + at(0.0, 7.0)], "#d9a566", 3.0)
+  }
+}
+
+pub fn paint_cursor(pen: Pen, axes: Axes, ball: Ball) {
+  point = axes.point(ball)
+  line(pen, [at(point.x, axes.top), at(point.x, axes.bottom)], "#ffffff50", 1.0)
+  pieces.paint_ball(pen, point, 5.5)
+}

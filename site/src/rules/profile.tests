@@ -1,0 +1,53 @@
+import ./course { HoleNumber }
+import ./lanes { lane, pool, ramp }
+import ./materials { speed_text }
+
+fn in_words(profile: Profile) -> List<Text> {
+  profile.stretches.map(it => "{it.material.name} {it.tilt.name} to {it.to.to_fixed(1)}")
+}
+
+test "an aim shows all the ground on its line, but only the start of the shot" {
+  hole = lane(patches: [pool(:custard, 3.0, 5.0)], slopes: [ramp(6.0, 7.0, -2.0)], cup_at: 8.16)
+  profile = of_aim(hole, hole.tee, Aim { line: 0, strength: 50 })
+  expect in_words(profile) == [
+    "turf level to 3.0",
+    "custard level to 5.0",
+    "turf level to 6.0",
+    "turf uphill to 7.0",
+    "turf level to 10.0",
+  ]
+  expect profile.cups.map(it => it.to_fixed(1)) == ["8.0"]
+  expect profile.ball_at(99.0).distance.is_near(2.5, 0.03)
+}
+
+test "the ground ahead ends at a rail" {
+  expect in_words(of_aim(lane(), lane().tee, Aim { line: 90, strength: 10 }))
+    == ["turf level to 1.9"]
+}
+
+test "ground that's crossed again after a bounce is shown again" {
+  hole = lane(patches: [pool(:berry_gel, -0.5, -0.2)])
+  profile = of_shot(hole, Shot(hole, hole.tee, Aim { line: 180, strength: 30 }))
+  expect profile.stretches.map(it => it.material) == [:turf, :berry_gel, :turf, :berry_gel, :turf]
+}
+
+test "a long shot lengthens the axis, and has its speed at every distance" {
+  profile = of_shot(lane(), Shot(lane(), lane().tee, Aim { line: 0, strength: 50 }))
+  expect profile.length == 13.0
+  expect [0.0, 4.0, 10.0, 13.0].map(it => speed_text(profile.ball_at(it).speed))
+    == ["5.0", "4.1", "2.2", "0.0"]
+}
+
+test "the stretch under each point of the curve is what the ball was on" (
+  number: HoleNumber,
+  aim: Aim,
+) {
+  set_time_limit(120s)
+  hole = course.hole(number)
+  profile = of_shot(hole, Shot(hole, hole.tee, aim))
+  for ball in profile.path {
+    stretch = profile.stretches.last_where(it => it.from <= ball.distance) else panic("a gap")
+    expect stretch.material == ball.ground.material
+      and ball.distance <= stretch.to <= profile.length
+  }
+}

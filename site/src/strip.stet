@@ -1,0 +1,72 @@
+// The strip beneath the green, which plots the ball's speed against the ground that it crosses.
+import browser
+import ./game
+import ./paint/chart { Axes }
+import ./paint/surface { Surface }
+import ./rules/ball { Ball }
+import ./rules/materials { speed_text }
+
+// The distance that the pointer is over.
+var pointed_at: F64? = none
+
+// The moment of the shot that the player is looking at, which the green marks too.
+pub live inspected: Ball? = if game.phase == :rolling {
+  none
+} else {
+  @pointed_at.map(distance => game.profile.ball_at(distance))
+}
+
+// The moment that the strip's cursor, its readout and the legend all show.
+pub live cursor: Ball = game.rolling_ball else @inspected else match game.phase {
+  :aiming => game.profile.ball_at(0.0)
+  else => game.profile.ball_at(game.profile.length)
+}
+
+fn point(event: PointerEvent) {
+  @pointed_at = Axes(event.width, event.height, game.profile.length).distance_at(event.x)
+}
+
+fn animate(canvas: HTMLCanvasElement) {
+  loop {
+    _ = await Window.next_frame()
+    if surface.blank(canvas) is some(blank) { paint(blank) }
+  }
+}
+
+fn paint(blank: Surface) {
+  pen = blank.pen
+  axes = Axes(blank.width, blank.height, game.profile.length)
+  chart.paint_ground(pen, axes, game.profile)
+  if game.phase == :rolling and game.latest is some(shot) {
+    chart.paint_curve(pen, axes, shot.path_by(game.seconds_since_strike))
+  } else {
+    chart.paint_curve(pen, axes, game.profile.path)
+  }
+
+  chart.paint_cursor(pen, axes, @cursor)
+}
+
+fn readout(ball: Ball) -> Text {
+  ground = ball.ground.material.label.lower_ascii()
+  "{ball.distance.to_fixed(1)} m · {speed_text(ball.speed)} m/s · {ball.footing().name} on {ground}"
+}
+
+pub view Strip() {
+  <figure class="panel strip">
+    <figcaption>
+      <strong>
+        if game.phase == :aiming { "Along your line" } else { "Your shot" }
+      </strong>
+      <span class="readout">{readout(@cursor)}</span>
+    </figcaption>
+    <canvas
+      id="strip"
+      role="img"
+      aria-label="The ball's speed, against the ground that it crosses"
+      on.mount={await animate(element)}
+      on.pointerdown={point(event)}
+      on.pointermove={point(event)}
+      on.pointerleave={@pointed_at = none}
+    ></canvas>
+  </figure>
+}
