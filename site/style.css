@@ -83,6 +83,9 @@ aside { display: flex; flex-direction: column; gap: 0.6rem; min-height: 0; overf
 
 .green { position: relative; }
 .green canvas { position: absolute; inset: 0; width: 100%; height: 100%; }
+#green { touch-action: none; user-select: none; }
+#green.ready { cursor: grab; }
+#green.pulling { cursor: grabbing; }
 
 /* The strip. */
 

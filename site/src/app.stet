@@ -6,7 +6,7 @@ import ./rules/course { hole_count }
 import ./strip { Strip }
 
 view Page() {
-  <div class="page dark">
+  <div class="page dark" on.keydown.escape={game.cancel_pull()}>
     <header>
       <h1>"Golf on " <em>"Cornstarch"</em></h1>
       <Holes/>

@@ -1,9 +1,12 @@
 // The state of the game, and everything that the player can do to it.
+import ./paint/camera { Camera }
+import ./pull { Pull }
 import ./rules/ball { Ball }
 import ./rules/course { HoleNumber }
 import ./rules/play { Play }
 import ./rules/profile { of_aim, of_shot }
 import ./rules/shot { Aim, Shot, Strength, line_along }
+import ./rules/vector { Vector }
 
 const strength_at_tee: Strength = 30
 
@@ -17,6 +20,7 @@ pub var number: HoleNumber = 1
 pub var play = Play(course.hole(@number))
 pub var aim = aim_at_cup(@play, strength_at_tee)
 pub var phase = Phase.aiming
+pub var pull: Pull? = none
 
 // The latest shot on this hole, and how much of it has been played back.
 pub var latest: Shot? = none
@@ -50,6 +54,7 @@ pub fn start_hole(number: HoleNumber) {
   @aim = aim_at_cup(@play, strength_at_tee)
   @phase = :aiming
   @latest = none
+  @pull = none
 }
 
 pub fn set_aim(aim: Aim) {
@@ -58,8 +63,32 @@ pub fn set_aim(aim: Aim) {
   @phase = :aiming
 }
 
+pub fn start_pull(pointer: Int, pixel: Vector, camera: Camera) {
+  if not @can_putt or @pull is not none { return }
+  @pull = Pull { pointer, from: pixel, to: pixel, camera, aim_before: @aim }
+}
+
+pub fn move_pull(pointer: Int, pixel: Vector) {
+  if @pull is some(held) and held.pointer == pointer {
+    moved = Pull { ..held, to: pixel }
+    @pull = moved
+    if moved.aim() is some(pulled) { set_aim(pulled) } else { @aim = moved.aim_before }
+  }
+}
+
+pub fn release_pull(pointer: Int) {
+  if @pull is some(held) and held.pointer == pointer {
+    if held.aim() is none { cancel_pull() } else { putt() }
+  }
+}
+
+pub fn cancel_pull() {
+  if @pull.take() is some(held) { @aim = held.aim_before }
+}
+
 pub fn putt() {
   if not @can_putt { return }
+  @pull = none
   var after = copy @play
   shot = after.putt(@aim)
   play_back(shot, after)

@@ -3,9 +3,11 @@
 import browser
 import ./game
 import ./paint/camera { Camera }
+import ./paint/guide
 import ./paint/pieces
 import ./paint/scenery
 import ./paint/surface { Surface }
+import ./rules/vector { at }
 import ./strip
 
 live description = if game.play.is_holed {
@@ -51,6 +53,9 @@ fn paint(blank: Surface, clock: F64) {
     pen.global_alpha = 1
   }
 
+  if game.phase == :aiming { guide.paint_forecast(pen, camera, game.profile.path) }
+  if game.phase == :aiming { guide.paint_putter(pen, camera, game.play.lie, game.aim) }
+  if game.pull is some(pull) { guide.paint_pull(pen, pull.from, pull.to) }
   if strip.inspected is some(ball) {
     pieces.paint_marker(pen, camera.to_screen(ball.place), pieces.ball_radius(camera))
   }
@@ -62,6 +67,19 @@ fn paint(blank: Surface, clock: F64) {
   }
 }
 
+fn press(event: PointerEvent) {
+  if event.button != 0 { return }
+  game.start_pull(event.id, at(event.x, event.y), Camera(event.width, event.height))
+}
+
+// A button that's let go in another window is never reported.
+task drop_pull {
+  loop {
+    await Window.wait_for(["blur"])
+    game.cancel_pull()
+  }
+}
+
 pub view Green() {
   <div class="green">
     <canvas id="scenery" aria-hidden="true" on.mount={await keep_scenery(element)}></canvas>
@@ -69,7 +87,13 @@ pub view Green() {
       id="green"
       role="img"
       aria-label={@description}
+      class.ready={game.can_putt}
+      class.pulling={game.pull is not none}
       on.mount={await animate(element)}
+      on.pointerdown={press(event)}
+      on.pointermove={game.move_pull(event.id, at(event.x, event.y))}
+      on.pointerup={game.release_pull(event.id)}
+      on.pointercancel={game.cancel_pull()}
     ></canvas>
   </div>
 }

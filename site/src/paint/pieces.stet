@@ -2,6 +2,7 @@
 // from above whichever way the table is turned.
 import browser
 import ../rules/ball { Ball }
+import ../rules/materials { Footing }
 import ../rules/vector { Vector, at }
 import ./camera { Camera }
 import ./colors
@@ -28,6 +29,18 @@ pub fn paint_marker(pen: Pen, center: Vector, radius: F64) {
   ring(pen, center, radius + 3.0, colors.chalk, 2.5)
 }
 
+pub fn paint_cross(pen: Pen, center: Vector) {
+  for (color, width) in [(colors.ink, 6.0), (colors.signal(:sinking), 3.0)] {
+    for arm in [at(6.0, 6.0), at(6.0, -6.0)] {
+      line(pen, [center - arm, center + arm], color, width)
+    }
+  }
+}
+
+pub fn path_color(footing: Footing) -> Literal {
+  if footing == :firm { colors.chalk } else { colors.signal(footing) }
+}
+
 // A line through a path that's white where the ground was firm, and amber where the ball bogged.
 pub fn paint_path(pen: Pen, path: [Ball], width: F64, position: fn(Ball) -> Vector) {
   points = path.map(ball => position(ball))
@@ -36,12 +49,7 @@ pub fn paint_path(pen: Pen, path: [Ball], width: F64, position: fn(Ball) -> Vect
   for end in 1..path.size {
     footing = path[start].footing()
     if end < path.size - 1 and path[end].footing() == footing { continue }
-    line(
-      pen,
-      points[start..end + 1],
-      if footing == :firm { colors.chalk } else { colors.signal(footing) },
-      width,
-    )
+    line(pen, points[start..end + 1], path_color(footing), width)
     start = end
   }
 }
