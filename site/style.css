@@ -102,3 +102,35 @@ aside { display: flex; flex-direction: column; gap: 0.6rem; min-height: 0; overf
 .controls input { width: 100%; }
 .controls .reading { font-weight: 700; font-variant-numeric: tabular-nums; text-align: end; white-space: nowrap; }
 .controls button { grid-column: 1 / -1; margin-top: 0.2rem; font-weight: 700; }
+
+/* The legend. */
+
+.legend h2 { font-size: 0.95rem; }
+.legend h2 small { color: var(--dim); font-size: 0.8rem; font-weight: 400; }
+.legend ul { margin: 0.35rem -0.45rem; padding: 0; list-style: none; }
+.legend p { margin: 0; color: var(--dim); font-size: 0.8rem; }
+
+.legend li {
+  display: grid;
+  grid-template-columns: auto 5rem minmax(0, 1fr);
+  align-items: center;
+  gap: 0.1rem 0.45rem;
+  margin: 0;
+  padding: 0.4rem 0.45rem;
+  border-radius: 8px;
+  transition: background 0.15s;
+}
+
+.legend li.underfoot { background: #ffffff16; }
+.legend li small { grid-column: 2 / -1; color: var(--dim); font-size: 0.78rem; }
+
+.swatch { width: 0.9rem; height: 0.9rem; border-radius: 55% 45% 60% 40% / 50% 60% 40% 50%; }
+
+.gauge { position: relative; display: flex; height: 0.55rem; }
+.gauge span:first-of-type { border-radius: 4px 0 0 4px; }
+.gauge span:last-of-type { border-radius: 0 4px 4px 0; }
+.gauge i { position: absolute; inset-block: -4px; width: 3px; margin-left: -1.5px; border-radius: 2px; background: var(--chalk); box-shadow: 0 0 0 1px var(--ink); }
+
+.band-firm { background: var(--firm); }
+.band-bogging { background: var(--bogging); }
+.band-sinking { background: repeating-linear-gradient(135deg, var(--sinking) 0 3px, #b03a4c 3px 5px); }

@@ -2,6 +2,7 @@ import icons { Icon }
 import ./controls { Controls }
 import ./game
 import ./green { Green }
+import ./legend { Legend }
 import ./rules/course { hole_count }
 import ./strip { Strip }
 
@@ -17,7 +18,10 @@ view Page() {
         <Green/>
         <Strip/>
       </div>
-      <aside><Controls/></aside>
+      <aside>
+        <Controls/>
+        <Legend/>
+      </aside>
     </main>
   </div>
 }
