@@ -134,3 +134,14 @@ aside { display: flex; flex-direction: column; gap: 0.6rem; min-height: 0; overf
 .band-firm { background: var(--firm); }
 .band-bogging { background: var(--bogging); }
 .band-sinking { background: repeating-linear-gradient(135deg, var(--sinking) 0 3px, #b03a4c 3px 5px); }
+
+/* The caddie. It keeps its height, so that the controls don't move under the pointer. */
+
+.caddie { flex: none; min-height: 9.6rem; border-inline-start: 4px solid var(--tone, var(--edge)); }
+.caddie h2 { color: var(--tone, var(--chalk)); font-size: 1.25rem; }
+.caddie p { margin: 0.3rem 0 0; color: var(--dim); line-height: 1.35; }
+.caddie .advice { color: var(--chalk); }
+
+.ending-sunk { --tone: var(--sinking); }
+.ending-at_rest { --tone: var(--firm); }
+.ending-holed { --tone: var(--custard); }

@@ -1,4 +1,5 @@
 import icons { Icon }
+import ./caddie { Caddie }
 import ./controls { Controls }
 import ./game
 import ./green { Green }
@@ -19,6 +20,7 @@ view Page() {
         <Strip/>
       </div>
       <aside>
+        <Caddie/>
         <Controls/>
         <Legend/>
       </aside>

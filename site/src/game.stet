@@ -7,6 +7,7 @@ import ./rules/play { Play }
 import ./rules/profile { of_aim, of_shot }
 import ./rules/shot { Aim, Shot, Strength, line_along }
 import ./rules/vector { Vector }
+import ./rules/verdict { Verdict, judge }
 
 const strength_at_tee: Strength = 30
 
@@ -25,6 +26,7 @@ pub var pull: Pull? = none
 // The latest shot on this hole, and how much of it has been played back.
 pub var latest: Shot? = none
 pub var seconds_since_strike = 0.0
+pub var verdict: Verdict? = none
 
 pub live can_putt = @phase != :rolling and not @play.is_holed
 
@@ -54,6 +56,7 @@ pub fn start_hole(number: HoleNumber) {
   @aim = aim_at_cup(@play, strength_at_tee)
   @phase = :aiming
   @latest = none
+  @verdict = none
   @pull = none
 }
 
@@ -98,13 +101,16 @@ action play_back(shot: Shot, after: Play) {
   restart if running
 
   @latest = shot
+  @verdict = none
   @phase = :rolling
   @seconds_since_strike = 0.0
   await run_clock_to(shot.seconds())
 
-  // After a sinking the aim is left alone, so that the player can adjust it and try again.
   @play = after
   @phase = :reviewing
+  @verdict = judge(after, @aim.line, shot)
+
+  // After a sinking the aim is left alone, so that the player can adjust it and try again.
   if shot.ending == :at_rest { @aim = aim_at_cup(after, strength_after_a_putt) }
 }
 

@@ -14,7 +14,7 @@ live description = if game.play.is_holed {
   "The ball is in the cup."
 } else {
   material = game.play.hole.ground_at(game.play.lie).material
-  distance = game.play.lie.distance_to(game.play.hole.cup)
+  distance = game.play.distance_to_cup()
   "The ball is on {material.label.lower_ascii()}, {distance.to_fixed(1)} m from the cup."
 }
 
@@ -61,6 +61,10 @@ fn paint(blank: Surface, clock: F64) {
   }
 
   pieces.paint_flag(pen, camera, game.play.hole.cup, clock)
+  if game.latest is some(shot) and game.verdict is some(verdict) and verdict.ending == :sunk {
+    pieces.paint_fault(blank, camera.to_screen(shot.last().place), verdict.title)
+  }
+
   if not game.play.is_holed {
     place = game.rolling_ball?.place else game.play.lie
     pieces.paint_ball(pen, camera.to_screen(place), pieces.ball_radius(camera))

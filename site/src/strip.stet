@@ -2,6 +2,7 @@
 import browser
 import ./game
 import ./paint/chart { Axes }
+import ./paint/pieces
 import ./paint/surface { Surface }
 import ./rules/ball { Ball }
 import ./rules/materials { speed_text }
@@ -37,6 +38,14 @@ fn paint(blank: Surface) {
   pen = blank.pen
   axes = Axes(blank.width, blank.height, game.profile.length)
   chart.paint_ground(pen, axes, game.profile)
+
+  // After a sinking the ball is back where it was, so the failed curve is there to compare with.
+  if game.phase == :aiming and game.latest is some(shot) and shot.ending == :sunk {
+    pen.global_alpha = 0.3
+    chart.paint_curve(pen, axes, shot.path)
+    pen.global_alpha = 1
+  }
+
   if game.phase == :rolling and game.latest is some(shot) {
     chart.paint_curve(pen, axes, shot.path_by(game.seconds_since_strike))
   } else {
@@ -44,6 +53,9 @@ fn paint(blank: Surface) {
   }
 
   chart.paint_cursor(pen, axes, @cursor)
+  if game.phase == :reviewing and game.verdict is some(verdict) and verdict.ending == :sunk {
+    pieces.paint_fault(blank, axes.point(game.profile.ball_at(game.profile.length)), verdict.title)
+  }
 }
 
 fn readout(ball: Ball) -> Text {

@@ -6,7 +6,9 @@ import ../rules/materials { Footing }
 import ../rules/vector { Vector, at }
 import ./camera { Camera }
 import ./colors
-import ./surface { Pen, disc, fill, line, ring, trace_circle, trace_shape }
+import ./surface {
+  Pen, Surface, disc, fill, label, line, ring, set_font, trace_circle, trace_shape,
+}
 
 // On a small screen the ball is drawn larger than life, so that it can be seen.
 pub fn ball_radius(camera: Camera) -> F64 { max(ball.radius * 1.15 * camera.scale, 5.5) }
@@ -35,6 +37,20 @@ pub fn paint_cross(pen: Pen, center: Vector) {
       line(pen, [center - arm, center + arm], color, width)
     }
   }
+}
+
+// A cross where the ball sank, with a tag that stays on the canvas.
+pub fn paint_fault(surface: Surface, place: Vector, text: Str) {
+  pen = surface.pen
+  set_font(pen, 13, weight: 700)
+  width = pen.measure_text(text).width + 18.0
+  x = min(max(place.x, width / 2.0), surface.width - width / 2.0)
+  y = place.y + if place.y < 40.0 { 26.0 } else { -26.0 }
+  pen.begin_path()
+  pen.round_rect(x - width / 2.0, y - 12.0, width, 24, 12)
+  fill(pen, colors.signal(:sinking))
+  label(pen, text, at(x, y + 0.5), colors.ink)
+  paint_cross(pen, place)
 }
 
 pub fn path_color(footing: Footing) -> Literal {

@@ -26,6 +26,7 @@ pub fn Play.new(take hole: Hole) -> Play {
 }
 
 pub fn Play.strokes(self) -> Int { @putts + @penalties }
+pub fn Play.distance_to_cup(self) -> F64 { @lie.distance_to(@hole.cup) }
 
 pub fn Play.putt(edit self, aim: Aim) -> Shot {
   require not @is_holed

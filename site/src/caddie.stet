@@ -1,0 +1,20 @@
+// The caddie says how to begin, and then how each shot went.
+import ./game
+
+pub view Caddie() {
+  <section class="panel caddie ending-{game.verdict?.ending.name else "none"}" role="status">
+    if game.verdict is some(verdict) {
+      <h2>{verdict.title}</h2>
+      <p>{verdict.detail}</p>
+      if not verdict.advice.is_empty() { <p class="advice">{verdict.advice}</p> }
+    } else if game.phase == :rolling {
+      <h2>"Rolling…"</h2>
+    } else {
+      <h2>"Your putt"</h2>
+      <p>
+        "Drag back anywhere on the green, and let go. The farther you pull, the faster the ball."
+      </p>
+      <p class="advice">"Keep its speed out of the red in the strip."</p>
+    }
+  </section>
+}

@@ -1,0 +1,78 @@
+// What the player is told about a shot once it's over.
+import ./materials { speed_text }
+import ./play { Play }
+import ./safe_speeds { Span, safe_spans }
+import ./shot { Ending, Line, Shot, is_over_cup, too_fast_for_cup }
+
+pub data Verdict { ending: Ending, title: Text, detail: Text, advice: Text = "" }
+
+// `play` is as the shot left it.
+pub fn judge(play: Play, line: Line, shot: Shot) -> Verdict {
+  match shot.ending {
+    :sunk => sinking(play, line, shot)
+    :at_rest => resting(play, shot)
+    :holed => Verdict {
+      ending: :holed,
+      title: score_name(play.strokes(), play.hole.par),
+      detail: "Holed in {play.strokes().with_noun("stroke")}, on a par {play.hole.par}.",
+    }
+  }
+}
+
+fn sinking(play: Play, line: Line, shot: Shot) -> Verdict {
+  ball = shot.last()
+  ground = ball.ground.material.label.lower_ascii()
+  (title, fault) = match ball.ground.material.response {
+    :hardens(bogs_from, _) => ("Too timid", "swallows anything under {speed_text(bogs_from)}")
+    :yields(_, sinks_from) => ("Too bold", "gives way from {speed_text(sinks_from)}")
+    :steady => panic("nothing sinks in turf")
+  }
+
+  place = "{ball.distance.to_fixed(1)} m{if shot.path.any(it => it.has_just_bounced) { ", after a bounce," } else { "" }}"
+  Verdict {
+    ending: :sunk,
+    title,
+    detail: "At {place} it was doing {speed_text(ball.speed)} m/s, and {ground} {fault}. One penalty stroke.",
+    advice: safe_speeds_text(line, safe_spans(play.hole, play.lie, line)),
+  }
+}
+
+fn safe_speeds_text(line: Line, spans: [Span]) -> Text {
+  if spans.is_empty() { return "No strength is safe at {line}°. Try another line." }
+  "Safe at {line}°: {spans.map(span_text).join(", ")} m/s."
+}
+
+fn span_text(span: Span) -> Text {
+  (from, to) = (speed_text(span.from * 100), speed_text(span.to * 100))
+  if from == to { from } else { "{from} to {to}" }
+}
+
+fn resting(play: Play, shot: Shot) -> Verdict {
+  Verdict {
+    ending: :at_rest,
+    title: "Safe on {shot.last().ground.material.label.lower_ascii()}",
+    detail: "It rolled {shot.last().distance.to_fixed(1)} m, and lies {play.distance_to_cup().to_fixed(1)} m from the cup.",
+    advice: close_call(play, shot),
+  }
+}
+
+fn close_call(play: Play, shot: Shot) -> Text {
+  if shot.path.first_where(ball => is_over_cup(ball, play.hole)) is some(ball) {
+    return "It skipped the cup at {speed_text(ball.speed)} m/s, and only drops under {speed_text(too_fast_for_cup)}."
+  }
+
+  bogged = shot.path.first_where(ball => ball.footing() == :bogging) else return ""
+  "It bogged down in {bogged.ground.material.label.lower_ascii()} at {bogged.distance.to_fixed(1)} m."
+}
+
+fn score_name(strokes: Int, par: Int) -> Text {
+  if strokes == 1 { return "Hole in one!" }
+  match strokes - par {
+    -2 => "Eagle!"
+    -1 => "Birdie!"
+    0 => "Par"
+    1 => "Bogey"
+    2 => "Double bogey"
+    else => "{(strokes - par).abs()} {if strokes > par { "over" } else { "under" }} par"
+  }
+}

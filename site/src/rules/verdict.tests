@@ -1,0 +1,45 @@
+import ./hole { Hole }
+import ./lanes { lane, pool }
+import ./shot { Aim, Strength }
+
+fn told(hole: Hole, line: Line, strength: Strength) -> List<Text> {
+  var play = Play(hole)
+  shot = play.putt(Aim { line, strength })
+  verdict = judge(play, line, shot)
+  [verdict.title, verdict.detail, verdict.advice]
+}
+
+expect told(lane(patches: [pool(:custard, 1.0, 2.0)]), 0, 20) == [
+  "Too timid",
+  "At 1.0 m it was doing 1.4 m/s, and custard swallows anything under 2.0. One penalty stroke.",
+  "Safe at 0°: 0.3 to 1.4, 3.4 to 6.0 m/s.",
+]
+
+expect told(lane(patches: [pool(:berry_gel, 2.0, 3.0)]), 0, 50) == [
+  "Too bold",
+  "At 2.0 m it was doing 4.5 m/s, and berry gel gives way from 4.0. One penalty stroke.",
+  "Safe at 0°: 0.3 to 4.4 m/s.",
+]
+
+expect told(lane(patches: [pool(:custard, 0.5, 2.0)]), 180, 27)[1]
+  .starts_with("At 2.4 m, after a bounce, it")
+
+expect told(lane(patches: [pool(:blue_gel, 1.0, 9.0)]), 0, 28) == [
+  "Safe on blue gel",
+  "It rolled 4.6 m, and lies 24.4 m from the cup.",
+  "It bogged down in blue gel at 1.0 m.",
+]
+
+expect told(lane(cup_at: 2.0), 0, 30) == [
+  "Safe on turf",
+  "It rolled 4.5 m, and lies 2.5 m from the cup.",
+  "It skipped the cup at 2.3 m/s, and only drops under 1.6.",
+]
+
+expect told(lane(cup_at: 2.0), 0, 21) == ["Hole in one!", "Holed in 1 stroke, on a par 2.", ""]
+
+expect [2, 3, 4, 5, 6, 7].map(strokes => score_name(strokes, 4))
+  == ["Eagle!", "Birdie!", "Par", "Bogey", "Double bogey", "3 over par"]
+
+expect safe_speeds_text(5, []) == "No strength is safe at 5°. Try another line."
+expect span_text(Span { from: 31, to: 31 }) == "3.1"
