@@ -64,3 +64,22 @@ test "only Restart starts the hole over, and its own number doesn't" {
   tab.click("Restart hole")
   expect tally(tab) == ["2", "0", "0"]
 }
+
+test "a putt that's played while the last ball is still sinking starts from the lie" {
+  tab = open_game()
+  set_aim(tab, 0, 20)
+  tab.click("Putt")
+  wait(2s)
+  expect tally(tab) == ["2", "2", "1"] and not shows_ball_at(tab, 1.4, 2.5)
+  putt(tab, 90, 14)
+  expect tally(tab) == ["2", "3", "1"] and shows_ball_at(tab, 1.4, 3.48)
+}
+
+test "with reduced motion, a sunken ball is back at once" {
+  tab = open_game()
+  tab.set_reduced_motion(true)
+  set_aim(tab, 0, 20)
+  tab.click("Putt")
+  wait(2s)
+  expect tally(tab) == ["2", "2", "1"] and shows_ball_at(tab, 1.4, 2.5)
+}

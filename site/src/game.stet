@@ -1,5 +1,6 @@
 // The state of the game, and everything that the player can do to it.
 import ./paint/camera { Camera }
+import ./paint/endings { seconds_to_settle }
 import ./pull { Pull }
 import ./rules/ball { Ball }
 import ./rules/course { HoleNumber }
@@ -112,6 +113,7 @@ action play_back(shot: Shot, after: Play) {
 
   // After a sinking the aim is left alone, so that the player can adjust it and try again.
   if shot.ending == :at_rest { @aim = aim_at_cup(after, strength_after_a_putt) }
+  await run_clock_to(shot.seconds() + seconds_to_settle)
 }
 
 fn run_clock_to(seconds: F64) {

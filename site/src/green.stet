@@ -3,10 +3,13 @@
 import browser
 import ./game
 import ./paint/camera { Camera }
+import ./paint/endings
 import ./paint/guide
+import ./paint/liquids
 import ./paint/pieces
 import ./paint/scenery
-import ./paint/surface { Surface }
+import ./paint/surface { Pen, Surface }
+import ./rules/shot { Shot }
 import ./rules/vector { at }
 import ./strip
 
@@ -39,33 +42,55 @@ fn animate(canvas: HTMLCanvasElement) {
   }
 }
 
-fn paint(blank: Surface, clock: F64) {
+fn paint(blank: Surface, seconds_open: F64) {
   pen = blank.pen
   camera = Camera(blank.width, blank.height)
-  if game.latest is some(shot) {
-    pen.global_alpha = if game.phase == :aiming { 0.3 } else { 1.0 }
-    pieces.paint_path(
-      pen,
-      shot.path_by(game.seconds_since_strike),
-      2.5,
-      ball => camera.to_screen(ball.place),
-    )
-    pen.global_alpha = 1
-  }
-
-  if game.phase == :aiming { guide.paint_forecast(pen, camera, game.profile.path) }
-  if game.phase == :aiming { guide.paint_putter(pen, camera, game.play.lie, game.aim) }
-  if game.pull is some(pull) { guide.paint_pull(pen, pull.from, pull.to) }
+  is_calm = Window.matches_media("(prefers-reduced-motion: reduce)")
+  clock = if is_calm { 0.0 } else { seconds_open }
+  liquids.paint(pen, camera, game.play.hole, game.latest, game.seconds_since_strike, clock)
+  if game.latest is some(shot) { paint_trail(blank, camera, shot) }
+  if game.phase == :aiming { paint_aim(pen, camera) }
   if strip.inspected is some(ball) {
     pieces.paint_marker(pen, camera.to_screen(ball.place), pieces.ball_radius(camera))
   }
 
   pieces.paint_flag(pen, camera, game.play.hole.cup, clock)
-  if game.latest is some(shot) and game.verdict is some(verdict) and verdict.ending == :sunk {
+  paint_ball(pen, camera, is_calm)
+}
+
+// The last shot stays on the green, faintly, while the next is aimed.
+fn paint_trail(blank: Surface, camera: Camera, shot: Shot) {
+  blank.pen.global_alpha = if game.phase == :aiming { 0.35 } else { 1.0 }
+  path = shot.path_by(game.seconds_since_strike)
+  pieces.paint_path(blank.pen, path, 2.0, ball => camera.to_screen(ball.place))
+  has_gone_under = game.seconds_since_strike > shot.seconds() + endings.seconds_to_sink
+  if has_gone_under and game.verdict is some(verdict) and verdict.ending == :sunk {
     pieces.paint_fault(blank, camera.to_screen(shot.last().place), verdict.title)
   }
 
-  if not game.play.is_holed {
+  blank.pen.global_alpha = 1
+}
+
+fn paint_aim(pen: Pen, camera: Camera) {
+  guide.paint_forecast(pen, camera, game.profile.path)
+  guide.paint_putter(pen, camera, game.play.lie, game.aim)
+  if game.pull is some(pull) { guide.paint_pull(pen, pull.from, pull.to) }
+}
+
+fn paint_ball(pen: Pen, camera: Camera, is_calm: Bool) {
+  if game.phase == :reviewing and game.latest is some(shot) and shot.ending != :at_rest {
+    since = if is_calm {
+      endings.seconds_to_settle
+    } else {
+      game.seconds_since_strike - shot.seconds()
+    }
+
+    if shot.ending == :sunk {
+      endings.paint_sinking(pen, camera, shot.last(), game.play.lie, since)
+    } else {
+      endings.paint_holing(pen, camera, shot.last(), game.play.hole.cup, since)
+    }
+  } else {
     place = game.rolling_ball?.place else game.play.lie
     pieces.paint_ball(pen, camera.to_screen(place), pieces.ball_radius(camera))
   }
