@@ -1,5 +1,14 @@
 // The caddie says how to begin, and then how each shot went.
 import ./game
+import ./rules/materials { Footing, Material }
+
+table commentary(material: Material, footing: Footing) -> Str {
+  _                       | :sinking => "Going under…"
+  _                       | :bogging => "Bogging down…"
+  :turf                   | :firm    => "Rolling…"
+  :cornstarch or :custard | :firm    => "Skimming…"
+  _                       | :firm    => "Gliding…"
+}
 
 pub view Caddie() {
   <section class="panel caddie ending-{game.verdict?.ending.name else "none"}" role="status">
@@ -7,8 +16,8 @@ pub view Caddie() {
       <h2>{verdict.title}</h2>
       <p>{verdict.detail}</p>
       if not verdict.advice.is_empty() { <p class="advice">{verdict.advice}</p> }
-    } else if game.phase == :rolling {
-      <h2>"Rolling…"</h2>
+    } else if game.rolling_ball is some(ball) {
+      <h2>{commentary(ball.ground.material, ball.footing())}</h2>
     } else {
       <h2>"Your putt"</h2>
       <p>

@@ -1,4 +1,4 @@
-import test_tabs { BrowserTab, css }
+import test_tabs { BrowserTab, css, wait }
 import ./player { open_game, putt, set_aim, tally }
 
 with test_tabs
@@ -20,6 +20,15 @@ test "the caddie explains a sinking, and its advice holds while the player aims 
   expect told(tab)[0] == "Safe on blue gel" and tally(tab) == ["3", "3", "1"]
   tab.click("Restart hole")
   expect told(tab)[0] == "Your putt"
+}
+
+test "the caddie follows the ball from turf to cornstarch" {
+  tab = open_game()
+  set_aim(tab, 0, 39)
+  tab.click("Putt")
+  expect told(tab) == ["Rolling…"]
+  wait(1250ms)
+  expect told(tab) == ["Skimming…"]
 }
 
 test "the name of a score counts its penalties" {

@@ -6,6 +6,7 @@ import ./paint/pieces
 import ./paint/surface { Surface }
 import ./rules/ball { Ball }
 import ./rules/materials { speed_text }
+import ./rules/shot { Shot }
 
 // The distance that the pointer is over.
 var pointed_at: F64? = none
@@ -34,15 +35,19 @@ fn animate(canvas: HTMLCanvasElement) {
   }
 }
 
+// A failed curve stays on the strip to compare with, for as long as it's over the same ground.
+fn is_being_retried(shot: Shot) -> Bool {
+  shot.ending == :sunk and shot.path[0].heading == game.aim.heading()
+}
+
 fn paint(blank: Surface) {
   pen = blank.pen
   axes = Axes(blank.width, blank.height, game.profile.length)
   chart.paint_ground(pen, axes, game.profile)
 
-  // After a sinking the ball is back where it was, so the failed curve is there to compare with.
-  if game.phase == :aiming and game.latest is some(shot) and shot.ending == :sunk {
+  if game.phase == :aiming and game.latest is some(shot) and is_being_retried(shot) {
     pen.global_alpha = 0.3
-    chart.paint_curve(pen, axes, shot.path)
+    chart.paint_curve(pen, axes, shot.path.filter(ball => ball.distance <= axes.length))
     pen.global_alpha = 1
   }
 

@@ -49,6 +49,17 @@ test "an aim plots its first 2.5 m, and the shot plots the rest" {
   expect is_curve(color(tab, 1.0, 3.74)) and is_curve(color(tab, 6.0, 2.24))
 }
 
+test "a failed curve stays on the strip only while the line is the same" {
+  tab = open_game()
+  putt(tab, 0, 20)
+  set_aim(tab, 0, 50)
+  wait(500ms)
+  expect color(tab, 1.0, 1.41).a > color(tab, 1.0, 3.0).a + 40
+  set_aim(tab, 5, 50)
+  wait(500ms)
+  expect color(tab, 1.0, 1.41) == color(tab, 1.0, 3.0)
+}
+
 test "a sunken shot ends where it sank, and can be read back with the pointer" {
   tab = open_game()
   putt(tab, 0, 20)

@@ -4,7 +4,7 @@ import browser
 import ../rules/ball { Ball }
 import ../rules/materials { Band, speed_text, top_speed }
 import ../rules/profile { Profile, Stretch }
-import ../rules/shot { cup_radius, too_fast_for_cup }
+import ../rules/shot { too_fast_for_cup }
 import ../rules/vector { Vector, at }
 import ./colors
 import ./pieces
@@ -34,7 +34,7 @@ pub fn paint_ground(pen: Pen, axes: Axes, profile: Profile) {
     paint_ribbon(pen, axes, stretch)
   }
 
-  for distance in profile.cups { paint_cup(pen, axes, distance) }
+  for (from, to) in profile.cups { paint_cup(pen, axes, from, to) }
 }
 
 fn paint_grid(pen: Pen, axes: Axes) {
@@ -135,8 +135,8 @@ fn label_to_fit(pen: Pen, choices: [Text], left: F64, right: F64, y: F64, color:
 }
 
 // The cup is a slot that's as tall as the speeds that drop into it.
-fn paint_cup(pen: Pen, axes: Axes, distance: F64) {
-  (left, right) = (axes.x(distance), axes.x(distance + 2.0 * cup_radius))
+fn paint_cup(pen: Pen, axes: Axes, from: F64, to: F64) {
+  (left, right) = (axes.x(from), axes.x(to))
   top = axes.y(too_fast_for_cup)
   pen.begin_path()
   pen.rect(left, top, right - left, axes.bottom - top)

@@ -15,8 +15,9 @@ pub type Tilt = level | downhill | uphill
 // A run of one kind of ground. Distances here are in meters from where the ball was struck.
 pub data Stretch { from: F64, to: F64, material: Material, tilt: Tilt }
 
-// `length` is how far the strip's axis goes, and `cups` is where the line passes over the cup.
-pub data Profile { path: List<Ball>, stretches: List<Stretch>, cups: List<F64>, length: F64 }
+// `length` is how far the strip's axis goes, and `cups` has each part of the line that's over the
+// cup.
+pub data Profile { path: List<Ball>, stretches: List<Stretch>, cups: List<(F64, F64)>, length: F64 }
 
 pub fn of_shot(hole: Hole, shot: Shot) -> Profile { of_path(hole, shot.path) }
 
@@ -69,11 +70,12 @@ fn stretches(route: [Ball]) -> List<Stretch> {
   found
 }
 
-fn cup_crossings(hole: Hole, route: [Ball]) -> List<F64> {
-  var crossings = List<F64>(), was_over = false
+fn cup_crossings(hole: Hole, route: [Ball]) -> List<(F64, F64)> {
+  var crossings = List<(F64, F64)>(), was_over = false
   for ball in route {
     is_over = is_over_cup(ball, hole)
-    if is_over and not was_over { crossings.push(ball.distance) }
+    if is_over and not was_over { crossings.push((ball.distance, ball.distance)) }
+    if is_over { crossings[crossings.size - 1].1 = ball.distance }
     was_over = is_over
   }
 

@@ -16,7 +16,8 @@ test "an aim shows all the ground on its line, but only the start of the shot" {
     "turf uphill to 7.0",
     "turf level to 10.0",
   ]
-  expect profile.cups.map(it => it.to_fixed(1)) == ["8.0"]
+  expect profile.cups.map(((from, to)) => "{from.to_fixed(1)} to {to.to_fixed(1)}")
+    == ["8.0 to 8.3"]
   expect profile.ball_at(99.0).distance.is_near(2.5, 0.03)
 }
 
