@@ -34,7 +34,7 @@ body { background: var(--ink); }
 
 .page > header { display: flex; align-items: center; gap: 0.5rem 1.5rem; }
 
-h1 { margin-inline-end: auto; font-size: 1.65rem; white-space: nowrap; }
+h1 { margin: 0 auto 0 0; font-size: 1.65rem; white-space: nowrap; }
 h1 em { color: var(--custard); }
 
 main { display: grid; grid-template-columns: minmax(0, 1fr) 19.5rem; gap: 1.25rem; }
@@ -66,6 +66,8 @@ aside { display: flex; flex-direction: column; gap: 0.6rem; min-height: 0; overf
   font-weight: 600;
 }
 
+.holes .within-par { border-color: var(--firm); background: #7fe3a622; color: var(--firm); }
+.holes .over-par { border-color: var(--bogging); border-radius: 25%; background: #ffb34022; color: var(--bogging); }
 .holes button:hover { border-color: var(--dim); color: var(--chalk); }
 .holes button[aria-current="step"] { border-color: var(--chalk); background: var(--chalk); color: var(--ink); }
 
@@ -86,6 +88,28 @@ aside { display: flex; flex-direction: column; gap: 0.6rem; min-height: 0; overf
 #green { touch-action: none; user-select: none; }
 #green.ready { cursor: grab; }
 #green.pulling { cursor: grabbing; }
+
+.holed {
+  position: absolute;
+  top: 50%;
+  left: 50%;
+  display: grid;
+  gap: 0.6rem;
+  padding: 1rem 1.75rem 1.25rem;
+  border-radius: 18px;
+  background: #1a1523e6;
+  box-shadow: 0 10px 40px #0007;
+  text-align: center;
+  translate: -50% -50%;
+}
+
+.holed strong { color: var(--custard); font: italic 700 2rem var(--font-heading); white-space: nowrap; }
+
+@media (prefers-reduced-motion: no-preference) {
+  .holed { animation: pop 0.35s cubic-bezier(0.3, 1.5, 0.6, 1); }
+}
+
+@keyframes pop { from { opacity: 0; scale: 0.6; } }
 
 /* The strip. */
 
@@ -145,3 +169,9 @@ aside { display: flex; flex-direction: column; gap: 0.6rem; min-height: 0; overf
 .ending-sunk { --tone: var(--sinking); }
 .ending-at_rest { --tone: var(--firm); }
 .ending-holed { --tone: var(--custard); }
+
+/* The dialogs. */
+
+dialog { border-color: var(--edge); background: var(--panel); }
+
+.scorecard .summary { color: var(--custard); font-size: 1.1rem; font-weight: 600; }

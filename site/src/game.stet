@@ -3,12 +3,13 @@ import ./paint/camera { Camera }
 import ./paint/endings { seconds_to_settle }
 import ./pull { Pull }
 import ./rules/ball { Ball }
-import ./rules/course { HoleNumber }
+import ./rules/course { HoleNumber, hole_count }
 import ./rules/play { Play }
 import ./rules/profile { of_aim, of_shot }
 import ./rules/shot { Aim, Shot, Strength, line_along }
 import ./rules/vector { Vector }
 import ./rules/verdict { Verdict, judge }
+import ./scores
 
 const strength_at_tee: Strength = 30
 
@@ -18,7 +19,8 @@ const strength_after_a_putt: Strength = 15
 // A shot stays under review until the player starts to aim the next.
 pub type Phase = aiming | rolling | reviewing
 
-pub var number: HoleNumber = 1
+// A player who comes back carries on at the first hole that has no score.
+pub var number: HoleNumber = scores.card.next_after(hole_count) else 1
 pub var play = Play(course.hole(@number))
 pub var aim = aim_at_cup(@play, strength_at_tee)
 pub var phase = Phase.aiming
@@ -110,6 +112,7 @@ action play_back(shot: Shot, after: Play) {
   @play = after
   @phase = :reviewing
   @verdict = judge(after, @aim.line, shot)
+  if after.is_holed { scores.record(@number, after.strokes()) }
 
   // After a sinking the aim is left alone, so that the player can adjust it and try again.
   if shot.ending == :at_rest { @aim = aim_at_cup(after, strength_after_a_putt) }

@@ -109,7 +109,7 @@ task drop_pull {
   }
 }
 
-pub view Green() {
+pub view Green(children: view()) {
   <div class="green">
     <canvas id="scenery" aria-hidden="true" on.mount={await keep_scenery(element)}></canvas>
     <canvas
@@ -124,5 +124,6 @@ pub view Green() {
       on.pointerup={game.release_pull(event.id)}
       on.pointercancel={game.cancel_pull()}
     ></canvas>
+    children()
   </div>
 }

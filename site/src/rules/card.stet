@@ -1,0 +1,62 @@
+// The scorecard: the strokes on each hole of this round, and the fewest there have ever been.
+import json { Json }
+import ./course { HoleNumber, hole_count }
+
+pub type Strokes = Int where it >= 1
+
+pub type Card {
+  pub readonly round: Map<HoleNumber, Strokes> = Map(),
+  pub readonly bests: Map<HoleNumber, Strokes> = Map(),
+}
+
+pub Card is Json
+
+pub fn Card.new() -> Card { Card {} }
+
+// A hole that's played again has its score replaced, whether the new one is better or worse.
+pub fn Card.record(edit self, number: HoleNumber, strokes: Strokes) {
+  claim @round.get(number) == strokes
+  claim @bests.get(number) == min(strokes, (old @bests).get(number) else strokes)
+  claim every other: HoleNumber {
+    if other != number {
+      @round.get(other) == (old @round).get(other) and @bests.get(other) == (old @bests).get(other)
+    }
+  }
+
+  @round[number] = strokes
+  @bests[number] = min(strokes, @bests.get(number) else strokes)
+}
+
+pub fn Card.start_round(edit self) {
+  claim @round.is_empty() and identical(@bests, old @bests)
+
+  @round = Map()
+}
+
+pub fn Card.total(self) -> Int { @round.values().sum(strokes => Int(strokes)) }
+
+// Only the holes that have been played count.
+pub fn Card.over_par(self) -> Int {
+  @total() - @round.keys().sum(number => course.hole(number).par)
+}
+
+// The next hole with no score, going round to the first again. It's none when the round is over.
+pub fn Card.next_after(self, number: HoleNumber) -> HoleNumber? {
+  for step in 0..hole_count {
+    next = (number + step) % hole_count + 1
+    if not @round.has(next) { return next }
+  }
+
+  none
+}
+
+pub fn Card.is_complete(self) -> Bool { @round.size == hole_count }
+
+pub fn against_par(over: Int) -> Text {
+  if over == 0 { "level par" } else if over > 0 { "{over} over par" } else { "{-over} under par" }
+}
+
+pub fn Card.summary(self) -> Text {
+  if @round.is_empty() { return "No holes played yet." }
+  "{@total().with_noun("stroke")} on {@round.size.with_noun("hole")}, {against_par(@over_par())}."
+}
