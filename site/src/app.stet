@@ -10,6 +10,7 @@ import ./legend { Legend }
 import ./rules/course { HoleNumber, hole_count }
 import ./scorecard { Scorecard }
 import ./scores
+import ./sound
 import ./strip { Strip }
 
 var shows_scorecard = false
@@ -27,6 +28,15 @@ view Page() {
           on.click={@shows_scorecard = true}
         >
           <Icon name={icons.clipboard_list}/>
+        </button>
+        <button
+          class="ghost icon"
+          aria-label="Sound"
+          data-tip="Sound"
+          aria-pressed={sound.is_on}
+          on.click={sound.toggle()}
+        >
+          <Icon name={if sound.is_on { icons.volume_2 } else { icons.volume_x }}/>
         </button>
       </div>
     </header>

@@ -83,3 +83,11 @@ test "with reduced motion, a sunken ball is back at once" {
   wait(2s)
   expect tally(tab) == ["2", "2", "1"] and shows_ball_at(tab, 1.4, 2.5)
 }
+
+test "sound stays off after a reload" {
+  tab = open_game()
+  expect tab.attribute("Sound", "aria-pressed") == "true"
+  tab.click("Sound")
+  tab.reload()
+  expect tab.attribute("Sound", "aria-pressed") == "false"
+}

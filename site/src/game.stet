@@ -4,12 +4,14 @@ import ./paint/endings { seconds_to_settle }
 import ./pull { Pull }
 import ./rules/ball { Ball }
 import ./rules/course { HoleNumber, hole_count }
+import ./rules/cues { cue_at }
 import ./rules/play { Play }
 import ./rules/profile { of_aim, of_shot }
 import ./rules/shot { Aim, Shot, Strength, line_along }
 import ./rules/vector { Vector }
 import ./rules/verdict { Verdict, judge }
 import ./scores
+import ./sound
 
 const strength_at_tee: Strength = 30
 
@@ -107,7 +109,8 @@ action play_back(shot: Shot, after: Play) {
   @verdict = none
   @phase = :rolling
   @seconds_since_strike = 0.0
-  await run_clock_to(shot.seconds())
+  play_sounds(shot, 0, 1)
+  await run_clock_to(shot.seconds(), shot)
 
   @play = after
   @phase = :reviewing
@@ -116,16 +119,24 @@ action play_back(shot: Shot, after: Play) {
 
   // After a sinking the aim is left alone, so that the player can adjust it and try again.
   if shot.ending == :at_rest { @aim = aim_at_cup(after, strength_after_a_putt) }
-  await run_clock_to(shot.seconds() + seconds_to_settle)
+  await run_clock_to(shot.seconds() + seconds_to_settle, shot)
 }
 
-fn run_clock_to(seconds: F64) {
+fn run_clock_to(seconds: F64, shot: Shot) {
   var last_frame = await Window.next_frame()
   while @seconds_since_strike < seconds {
     now = await Window.next_frame()
+    ticks_heard = shot.path_by(@seconds_since_strike).size
 
     // A hidden tab gets no frames, so a long gap counts as a short one.
     @seconds_since_strike += min(now - last_frame, 250.0) / 1000.0
     last_frame = now
+    play_sounds(shot, ticks_heard, shot.path_by(@seconds_since_strike).size)
+  }
+}
+
+fn play_sounds(shot: Shot, from_tick: Int, to_tick: Int) {
+  for tick in from_tick..to_tick {
+    if cue_at(shot, tick) is some(cue) { sound.play(cue) }
   }
 }
