@@ -85,7 +85,8 @@ aside { display: flex; flex-direction: column; gap: 0.6rem; min-height: 0; overf
 
 .green { position: relative; }
 .green canvas { position: absolute; inset: 0; width: 100%; height: 100%; }
-#green { touch-action: none; user-select: none; }
+#green { border-radius: var(--radius); outline: none; touch-action: none; user-select: none; }
+#green:focus-visible { box-shadow: inset 0 0 0 1px #fff8ec55; }
 #green.ready { cursor: grab; }
 #green.pulling { cursor: grabbing; }
 
@@ -175,3 +176,7 @@ aside { display: flex; flex-direction: column; gap: 0.6rem; min-height: 0; overf
 dialog { border-color: var(--edge); background: var(--panel); }
 
 .scorecard .summary { color: var(--custard); font-size: 1.1rem; font-weight: 600; }
+
+.help { width: min(40rem, 100vw - 2rem); max-width: none; }
+.help h2 { outline: none; }
+.help .shortcuts { display: block; columns: 15rem; column-gap: 2rem; }

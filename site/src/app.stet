@@ -3,9 +3,11 @@ import widgets/dialog
 import widgets/toasts
 import widgets/tooltips
 import ./caddie { Caddie }
+import ./commands
 import ./controls { Controls }
 import ./game
 import ./green { Green }
+import ./help { Help }
 import ./legend { Legend }
 import ./rules/course { HoleNumber, hole_count }
 import ./scorecard { Scorecard }
@@ -13,31 +15,21 @@ import ./scores
 import ./sound
 import ./strip { Strip }
 
-var shows_scorecard = false
-
 view Page() {
-  <div class="page dark" on.keydown.escape={game.cancel_pull()}>
+  <div class="page dark" on.keydown={commands.press(event)}>
     <header>
       <h1>"Golf on " <em>"Cornstarch"</em></h1>
       <Holes/>
       <div class="tools">
-        <button
-          class="ghost icon"
-          aria-label="Scorecard"
-          data-tip="Scorecard"
-          on.click={@shows_scorecard = true}
-        >
+        <Tool label="Scorecard" command={:show(:scorecard)}>
           <Icon name={icons.clipboard_list}/>
-        </button>
-        <button
-          class="ghost icon"
-          aria-label="Sound"
-          data-tip="Sound"
-          aria-pressed={sound.is_on}
-          on.click={sound.toggle()}
-        >
+        </Tool>
+        <Tool label="Sound" command={:toggle_sound} aria-pressed={sound.is_on}>
           <Icon name={if sound.is_on { icons.volume_2 } else { icons.volume_x }}/>
-        </button>
+        </Tool>
+        <Tool label="How to play" command={:show(:help)}>
+          <Icon name={icons.circle_question_mark}/>
+        </Tool>
       </div>
     </header>
     <main>
@@ -54,7 +46,8 @@ view Page() {
         <Legend/>
       </aside>
     </main>
-    if @shows_scorecard { <Scorecard on.close={@shows_scorecard = false}/> }
+    if commands.open_dialog == :scorecard { <Scorecard on.close={commands.close_dialog()}/> }
+    if commands.open_dialog == :help { <Help on.close={commands.close_dialog()}/> }
     <dialog.ConfirmDialog/>
     <toasts.ToastList/>
     <tooltips.Tooltips/>
@@ -72,7 +65,9 @@ view Holed() {
     if scores.card.next_after(game.number) is some(next) {
       <button class="primary" autofocus on.click={game.start_hole(next)}>"Next hole"</button>
     } else {
-      <button class="primary" autofocus on.click={@shows_scorecard = true}>"See your round"</button>
+      <button class="primary" autofocus on.click={commands.run(:show(:scorecard))}>
+        "See your round"
+      </button>
     }
   </div>
 }
@@ -103,13 +98,18 @@ view HoleHeading() {
       <div><dt>"Strokes"</dt><dd>"{game.strokes}"</dd></div>
       <div><dt>"Sunk"</dt><dd>"{game.play.penalties}"</dd></div>
     </dl>
-    <button
-      class="ghost icon"
-      aria-label="Restart hole"
-      data-tip="Restart hole"
-      on.click={game.start_hole(game.number)}
-    >
-      <Icon name={icons.rotate_ccw}/>
-    </button>
+    <Tool label="Restart hole" command={:restart}><Icon name={icons.rotate_ccw}/></Tool>
   </div>
+}
+
+view Tool(label: Str, command: commands.Action, children: view(), ...button) {
+  <button
+    class="ghost icon"
+    aria-label={label}
+    data-tip={label}
+    on.click={commands.run(command)}
+    ...
+  >
+    children()
+  </button>
 }

@@ -63,6 +63,9 @@ pub fn start_hole(number: HoleNumber) {
   @latest = none
   @verdict = none
   @pull = none
+
+  // Space would otherwise press the button that led here again, instead of putting.
+  Window.focus("green")
 }
 
 pub fn set_aim(aim: Aim) {

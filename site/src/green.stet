@@ -115,6 +115,7 @@ pub view Green(children: view()) {
     <canvas
       id="green"
       role="img"
+      tabindex="0"
       aria-label={@description}
       class.ready={game.can_putt}
       class.pulling={game.pull is not none}

@@ -24,6 +24,14 @@ pub data Aim { line: Line, strength: Strength }
 pub fn Aim.speed(self) -> Speed { @strength * 100 }
 pub fn Aim.heading(self) -> Vector { toward(F64(@line).to_radians()) }
 
+pub fn Aim.turned(self, degrees: Int) -> Aim {
+  Aim { ..self, line: (@line + degrees + 179).floor_mod(360) - 179 }
+}
+
+pub fn Aim.strengthened(self, steps: Int) -> Aim {
+  Aim { ..self, strength: (@strength + steps).clamp(weakest, strongest) }
+}
+
 // The line that's nearest to a direction.
 pub fn line_along(direction: Vector) -> Line {
   direction.angle().to_degrees().round().to_int_clamped(-180, 180)

@@ -87,3 +87,9 @@ test "a shot is played back from its first tick to its last" {
 
 expect [at(1.0, 0.0), at(1.0, 1.0), at(0.0, -2.0), at(-1.0, 0.0)].map(line_along)
   == [0, 45, -90, 180]
+
+expect [5, 6, -360].map(degrees => Aim { line: 175, strength: 9 }.turned(degrees).line)
+  == [180, -179, 175]
+
+expect [-9, 1, 99].map(steps => Aim { line: 0, strength: 9 }.strengthened(steps).strength)
+  == [3, 10, 60]

@@ -1,0 +1,69 @@
+// What the keys and the toolbar do, and which dialog they have opened.
+import browser
+import widgets/shortcuts { Command }
+import ./game
+import ./sound
+
+pub type Dialog = scorecard | help
+
+pub type Action =
+  | turn(degrees: Int)
+  | strengthen(steps: Int)
+  | putt
+  | call_off
+  | restart
+  | toggle_sound
+  | show(Dialog)
+
+pub const all: List<Command<Action>> = [
+  Command { id: :turn(-1), label: "Turn left", keys: "left" },
+  Command { id: :turn(1), label: "Turn right", keys: "right" },
+  Command { id: :turn(-10), label: "Turn left by 10°", keys: "shift+left" },
+  Command { id: :turn(10), label: "Turn right by 10°", keys: "shift+right" },
+  Command { id: :strengthen(1), label: "Harder", keys: "up" },
+  Command { id: :strengthen(-1), label: "Softer", keys: "down" },
+  Command { id: :putt, label: "Putt", keys: "space" },
+  Command { id: :call_off, label: "Call off a drag", keys: "escape" },
+  Command { id: :restart, label: "Restart the hole", keys: "r" },
+  Command { id: :show(:scorecard), label: "Scorecard", keys: "s" },
+  Command { id: :toggle_sound, label: "Sound on or off", keys: "m" },
+  Command { id: :show(:help), label: "How to play", keys: "?" },
+]
+
+pub var open_dialog: Dialog? = none
+
+var listener = shortcuts.Listener()
+
+pub fn close_dialog() { @open_dialog = none }
+
+pub fn run(action: Action) {
+  match action {
+    :turn(degrees) => game.set_aim(game.aim.turned(degrees))
+    :strengthen(steps) => game.set_aim(game.aim.strengthened(steps))
+    :putt => game.putt()
+    :call_off => game.cancel_pull()
+    :restart => game.start_hole(game.number)
+    :toggle_sound => sound.toggle()
+    :show(dialog) => {
+      game.cancel_pull()
+      @open_dialog = dialog
+    }
+  }
+}
+
+pub fn press(event: KeyEvent) {
+  if belongs_to_focused_control(event) { return }
+  action = @listener.press(event, all) else return
+
+  // A key that's held down goes on aiming, but it mustn't go on spending strokes.
+  if not event.repeat or action is :turn(_) | :strengthen(_) { run(action) }
+}
+
+fn belongs_to_focused_control(event: KeyEvent) -> Bool {
+  focused = document.active_element else return false
+  if event.key == " " {
+    focused.matches("button:enabled")
+  } else {
+    event.key.starts_with("Arrow") and focused.matches("input:enabled")
+  }
+}

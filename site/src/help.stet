@@ -1,0 +1,26 @@
+// The dialog that explains the game.
+import widgets/dialog
+import widgets/shortcuts
+import ./commands
+import ./rules/profile { forecast_length }
+
+pub view Help(on.close) {
+  <dialog.Dialog class="help" aria-label="How to play" on.close={on.close()}>
+    <h2 tabindex="-1" autofocus>"How to play"</h2>
+    <p>
+      "Cornstarch and custard harden under a fast ball, and swallow a slow one. Gels hold a slow "
+      "ball, and give way to a fast one. In between, the ball bogs down and loses speed quickly."
+    </p>
+    <p>
+      "Drag back on the green and let go, or use the sliders. You're shown the first "
+      "{forecast_length} m of the shot, and the rest is up to you. A sunken ball goes back to where "
+      "it last rested, for one penalty stroke."
+    </p>
+    <p>
+      "The strip plots the ball's speed against the ground that it crosses. It bogs down in the "
+      "amber, and sinks in the red. Point at the strip to find that moment on the green."
+    </p>
+    <shortcuts.Sheet commands={commands.all}/>
+    <footer class="row"><button class="primary end" on.click={on.close()}>"Close"</button></footer>
+  </dialog.Dialog>
+}
