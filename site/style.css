@@ -14,6 +14,16 @@
   --firm: #7fe3a6;
   --bogging: #ffb340;
   --sinking: #ff5d6c;
+
+  /* The look's own parts take these, so that they match the panels. */
+  --background: #1a1523;
+  --card: #251e31;
+  --popover: #251e31;
+  --muted: #332a42;
+  --secondary: #3b3149;
+  --accent: #3b3149;
+  --border: #3b3149;
+  --muted-foreground: #b9aec8;
 }
 
 body { background: var(--ink); }
@@ -36,6 +46,8 @@ body { background: var(--ink); }
 
 h1 { margin: 0 auto 0 0; font-size: 1.65rem; white-space: nowrap; }
 h1 em { color: var(--custard); }
+
+.tools { display: flex; }
 
 main { display: grid; grid-template-columns: minmax(0, 1fr) 19.5rem; gap: 1.25rem; }
 
@@ -75,6 +87,7 @@ aside { display: flex; flex-direction: column; gap: 0.6rem; min-height: 0; overf
 .hole-heading hgroup { flex: 1; min-width: 0; }
 .hole-heading h2 { font-size: 1.3rem; }
 .hole-heading p { margin: 0; color: var(--dim); }
+.hole-heading .advice { display: none; color: var(--chalk); font-weight: 600; }
 
 .tally { display: flex; gap: 1.1rem; margin: 0; text-align: center; }
 .tally div { display: block; }
@@ -89,6 +102,20 @@ aside { display: flex; flex-direction: column; gap: 0.6rem; min-height: 0; overf
 #green:focus-visible { box-shadow: inset 0 0 0 1px #fff8ec55; }
 #green.ready { cursor: grab; }
 #green.pulling { cursor: grabbing; }
+
+.first-hint {
+  position: absolute;
+  top: 22%;
+  left: 50%;
+  margin: 0;
+  padding: 0.45rem 1rem;
+  border-radius: 2rem;
+  background: #1a1523d9;
+  font-weight: 600;
+  white-space: nowrap;
+  translate: -50% 0;
+  pointer-events: none;
+}
 
 .holed {
   position: absolute;
@@ -173,10 +200,41 @@ aside { display: flex; flex-direction: column; gap: 0.6rem; min-height: 0; overf
 
 /* The dialogs. */
 
-dialog { border-color: var(--edge); background: var(--panel); }
-
 .scorecard .summary { color: var(--custard); font-size: 1.1rem; font-weight: 600; }
 
 .help { width: min(40rem, 100vw - 2rem); max-width: none; }
+.help p { color: var(--chalk); }
 .help h2 { outline: none; }
 .help .shortcuts { display: block; columns: 15rem; column-gap: 2rem; }
+
+/* On a narrow screen the green and the strip fill the window, and the panels follow below them. */
+
+@media (max-width: 56rem) {
+  .page { height: auto; min-height: 100dvh; padding: 0.5rem 0.6rem 1rem; }
+  main { grid-template-columns: minmax(0, 1fr); gap: 0.6rem; }
+  .course { grid-template-rows: auto minmax(15rem, 1fr) auto; min-height: calc(100svh - 4.25rem); }
+  aside { display: grid; grid-template-columns: repeat(auto-fit, minmax(min(18rem, 100%), 1fr)); }
+  .legend { grid-column: 1 / -1; }
+
+  /* The caddie is out of sight, so its advice takes the place of the hole's tip. */
+  .hole-heading .advice { display: block; }
+  .hole-heading .tip:has(+ .advice) { display: none; }
+}
+
+@media (max-width: 46rem) {
+  .page { gap: 0.4rem; }
+  .page > header { flex-wrap: wrap; gap: 0.15rem 0.5rem; }
+  h1 { font-size: 1.3rem; }
+  .holes { order: 1; justify-content: space-between; gap: 0; width: 100%; }
+  .holes button { width: 2rem; height: 2rem; }
+  .course { gap: 0.25rem; min-height: calc(100svh - 6.25rem); }
+  .hole-heading { display: grid; grid-template-columns: minmax(0, 1fr) auto auto; gap: 0 0.4rem; }
+  .hole-heading hgroup { display: contents; }
+  .hole-heading h2 { font-size: 1.05rem; }
+  .hole-heading p { grid-area: 2 / 1 / 3 / -1; min-height: 2lh; font-size: 0.8rem; line-height: 1.25; }
+  .tally { gap: 0.6rem; }
+  .tally dt { font-size: 0.6rem; }
+  .tally dd { font-size: 1.05rem; }
+  .strip figcaption { font-size: 0.72rem; }
+  .strip canvas { height: 8rem; }
+}

@@ -15,6 +15,9 @@ import ./scores
 import ./sound
 import ./strip { Strip }
 
+live is_new_player =
+  scores.card.bests.is_empty() and game.number == 1 and game.strokes == 0 and game.pull is none
+
 view Page() {
   <div class="page dark" on.keydown={commands.press(event)}>
     <header>
@@ -36,6 +39,7 @@ view Page() {
       <div class="course">
         <HoleHeading/>
         <Green>
+          if @is_new_player { <p class="first-hint">"Drag back anywhere, and let go"</p> }
           if game.play.is_holed { <Holed/> }
         </Green>
         <Strip/>
@@ -91,7 +95,10 @@ view HoleHeading() {
   <div class="hole-heading">
     <hgroup>
       <h2>"{game.number}. {game.play.hole.name}"</h2>
-      <p>{game.play.hole.tip}</p>
+      <p class="tip">{game.play.hole.tip}</p>
+      if game.verdict is some(verdict) and not verdict.advice.is_empty() {
+        <p class="advice">{verdict.advice}</p>
+      }
     </hgroup>
     <dl class="tally">
       <div><dt>"Par"</dt><dd>"{game.play.hole.par}"</dd></div>

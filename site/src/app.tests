@@ -91,3 +91,29 @@ test "sound stays off after a reload" {
   tab.reload()
   expect tab.attribute("Sound", "aria-pressed") == "false"
 }
+
+test "a new player is told to drag, until the first putt" {
+  tab = open_game()
+  expect tab.is_visible("Drag back anywhere, and let go")
+  tab.click("Putt")
+  expect not tab.is_visible("Drag back anywhere, and let go")
+}
+
+test "on a phone the green and the strip both fit, and a pull down putts up the screen" {
+  tab = open_game(width: 360, height: 700)
+  (green, strip) = (tab.bounding_box(css("#green")), tab.bounding_box(css("#strip")))
+  expect not tab.overflows_horizontally(css("html")) and strip.y + strip.height <= 700.0
+  expect green.height > green.width
+  tab.point_at(css("#green"), 100.0, 100.0)
+  tab.pointer_down()
+  tab.point_at(css("#green"), 100.0, 164.0)
+  expect shown_aim(tab) == ["0°", "2.0 m/s"]
+  tab.pointer_up()
+  wait(3s)
+  expect tab.is_visible(css(".hole-heading .advice")) and not tab.is_visible(css(".tip"))
+}
+
+test "no run of clicks and keys breaks the page" {
+  set_time_limit(120s)
+  open_game().run_random_steps(60)
+}

@@ -39,13 +39,14 @@ pub fn paint_cross(pen: Pen, center: Vector) {
   }
 }
 
-// A cross where the ball sank, with a tag that stays on the canvas.
+// A cross where the ball sank, with a tag that stays on the canvas. The tag is to the right, where
+// it doesn't hide the curve that led there.
 pub fn paint_fault(surface: Surface, place: Vector, text: Str) {
   pen = surface.pen
   set_font(pen, 13, weight: 700)
   width = pen.measure_text(text).width + 18.0
-  x = min(max(place.x, width / 2.0), surface.width - width / 2.0)
-  y = place.y + if place.y < 40.0 { 26.0 } else { -26.0 }
+  x = min(place.x + 6.0 + width / 2.0, surface.width - width / 2.0)
+  y = place.y + if place.y < 40.0 { 23.0 } else { -23.0 }
   pen.begin_path()
   pen.round_rect(x - width / 2.0, y - 12.0, width, 24, 12)
   fill(pen, colors.signal(:sinking))
