@@ -3,6 +3,12 @@ import ./game
 import ./rules/materials { speed_text }
 import ./rules/shot { Aim, strongest, weakest }
 
+// On a phone the green may have been scrolled away, and giving it the focus brings it back.
+fn putt() {
+  game.putt()
+  Window.focus("green")
+}
+
 pub view Controls() {
   live strength = "{speed_text(game.aim.speed())} m/s"
 
@@ -31,6 +37,6 @@ pub view Controls() {
       on.input={game.set_aim(Aim { ..game.aim, strength: value })}
     />
     <span class="reading">{@strength}</span>
-    <button class="primary" disabled={not game.can_putt} on.click={game.putt()}>"Putt"</button>
+    <button class="primary" disabled={not game.can_putt} on.click={putt()}>"Putt"</button>
   </section>
 }

@@ -39,6 +39,7 @@ test "a whole round can be played, and the next keeps only the best scores" {
 
   expect tab.is_visible("Round complete")
     and summary(tab) == ["14 strokes on 9 holes, 10 under par."]
+  expect tab.count(css(".holes .within-par")) == 9
   tab.click("New round")
   expect heading(tab) == ["1. First Dip"] and tally(tab) == ["2", "0", "0"]
   tab.click("Scorecard")

@@ -1,7 +1,7 @@
 import ./ball
 import ./hole { table_length, table_width }
 import ./play { Play }
-import ./shot { Aim, Line, Strength, cup_radius, patience }
+import ./shot { Aim, Line, Shot, Strength, cup_radius, patience }
 
 test "every hole fits the table, with its tee and its cup on open, level turf" {
   for number in 1..=hole_count {
@@ -24,6 +24,23 @@ test "the ball stays inside the rails, and stops by itself" (number: HoleNumber,
     expect shot.path.all(it => play.hole.is_in_bounds(it.place))
     expect play.hole.away_from_rail(play.lie, ball.radius / 2.0) is none
   }
+}
+
+test "off the slopes, no stride is longer than the one before" (number: HoleNumber, aim: Aim) {
+  set_time_limit(120s)
+  path = Shot(hole(number), hole(number).tee, aim).path
+  for i in 2..path.size {
+    if path[i - 1].ground.slope is not none { continue }
+    (first, middle, last) = (path[i - 2].place, path[i - 1].place, path[i].place)
+    expect middle.distance_to(last) <= first.distance_to(middle)
+  }
+}
+
+test "the blue stepping stone isn't a dead end" {
+  var play = Play(Hole { ..hole(6), tee: at(5.5, 3.7) })
+  _ = play.putt(Aim { line: -100, strength: 7 })
+  _ = play.putt(Aim { line: -100, strength: 24 })
+  expect play.penalties == 0 and play.hole.ground_at(play.lie).material == :berry_gel
 }
 
 // Each putt is a line and a strength.
