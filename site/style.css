@@ -79,9 +79,21 @@ aside { display: flex; flex-direction: column; gap: 0.6rem; min-height: 0; overf
 }
 
 .holes .within-par { border-color: var(--firm); background: #7fe3a622; color: var(--firm); }
-.holes .over-par { border-color: var(--bogging); border-radius: 25%; background: #ffb34022; color: var(--bogging); }
+
+.holes .over-par {
+  border-color: var(--bogging);
+  border-radius: 25%;
+  background: #ffb34022;
+  color: var(--bogging);
+}
+
 .holes button:hover { border-color: var(--dim); color: var(--chalk); }
-.holes button[aria-current="step"] { border-color: var(--chalk); background: var(--chalk); color: var(--ink); }
+
+.holes button[aria-current="step"] {
+  border-color: var(--chalk);
+  background: var(--chalk);
+  color: var(--ink);
+}
 
 .hole-heading { display: flex; align-items: center; gap: 1rem; }
 .hole-heading hgroup { flex: 1; min-width: 0; }
@@ -91,7 +103,14 @@ aside { display: flex; flex-direction: column; gap: 0.6rem; min-height: 0; overf
 
 .tally { display: flex; gap: 1.1rem; margin: 0; text-align: center; }
 .tally div { display: block; }
-.tally dt { color: var(--dim); font-size: 0.7rem; letter-spacing: 0.06em; text-transform: uppercase; }
+
+.tally dt {
+  color: var(--dim);
+  font-size: 0.7rem;
+  letter-spacing: 0.06em;
+  text-transform: uppercase;
+}
+
 .tally dd { margin: 0; font-size: 1.4rem; font-weight: 700; line-height: 1.15; }
 
 /* The green. */
@@ -131,7 +150,11 @@ aside { display: flex; flex-direction: column; gap: 0.6rem; min-height: 0; overf
   translate: -50% -50%;
 }
 
-.holed strong { color: var(--custard); font: italic 700 2rem var(--font-heading); white-space: nowrap; }
+.holed strong {
+  color: var(--custard);
+  font: italic 700 2rem var(--font-heading);
+  white-space: nowrap;
+}
 
 @media (prefers-reduced-motion: no-preference) {
   .holed { animation: pop 0.35s cubic-bezier(0.3, 1.5, 0.6, 1); }
@@ -142,17 +165,47 @@ aside { display: flex; flex-direction: column; gap: 0.6rem; min-height: 0; overf
 /* The strip. */
 
 .strip { margin: 0; padding: 0.5rem 0.4rem 0.25rem; }
-.strip figcaption { display: flex; justify-content: space-between; gap: 0.5rem; margin: 0; padding: 0 0.6rem 0.3rem; font-size: 0.85rem; white-space: nowrap; }
+
+.strip figcaption {
+  display: flex;
+  justify-content: space-between;
+  gap: 0.5rem;
+  margin: 0;
+  padding: 0 0.6rem 0.3rem;
+  font-size: 0.85rem;
+  white-space: nowrap;
+}
+
 .strip strong { color: var(--chalk); }
 .strip .readout { color: var(--dim); font-variant-numeric: tabular-nums; }
-.strip canvas { display: block; width: 100%; height: clamp(8.5rem, 22dvh, 14rem); cursor: crosshair; touch-action: pan-y; }
+
+.strip canvas {
+  display: block;
+  width: 100%;
+  height: clamp(8.5rem, 22dvh, 14rem);
+  cursor: crosshair;
+  touch-action: pan-y;
+}
 
 /* The controls. */
 
-.controls { display: grid; grid-template-columns: auto minmax(0, 1fr) 3.6rem; align-items: center; gap: 0.4rem 0.6rem; }
+.controls {
+  display: grid;
+  grid-template-columns: auto minmax(0, 1fr) 3.6rem;
+  align-items: center;
+  gap: 0.4rem 0.6rem;
+}
+
 .controls label { color: var(--dim); }
 .controls input { width: 100%; }
-.controls .reading { font-weight: 700; font-variant-numeric: tabular-nums; text-align: end; white-space: nowrap; }
+
+.controls .reading {
+  font-weight: 700;
+  font-variant-numeric: tabular-nums;
+  text-align: end;
+  white-space: nowrap;
+}
+
 .controls button { grid-column: 1 / -1; margin-top: 0.2rem; font-weight: 700; }
 
 /* The legend. */
@@ -181,11 +234,23 @@ aside { display: flex; flex-direction: column; gap: 0.6rem; min-height: 0; overf
 .gauge { position: relative; display: flex; height: 0.55rem; }
 .gauge span:first-of-type { border-radius: 4px 0 0 4px; }
 .gauge span:last-of-type { border-radius: 0 4px 4px 0; }
-.gauge i { position: absolute; inset-block: -4px; width: 3px; margin-left: -1.5px; border-radius: 2px; background: var(--chalk); box-shadow: 0 0 0 1px var(--ink); }
+
+.gauge i {
+  position: absolute;
+  inset-block: -4px;
+  width: 3px;
+  margin-left: -1.5px;
+  border-radius: 2px;
+  background: var(--chalk);
+  box-shadow: 0 0 0 1px var(--ink);
+}
 
 .band-firm { background: var(--firm); }
 .band-bogging { background: var(--bogging); }
-.band-sinking { background: repeating-linear-gradient(135deg, var(--sinking) 0 3px, #b03a4c 3px 5px); }
+
+.band-sinking {
+  background: repeating-linear-gradient(135deg, var(--sinking) 0 3px, #b03a4c 3px 5px);
+}
 
 /* The caddie. It keeps its height, so that the controls don't move under the pointer. */
 
@@ -200,6 +265,7 @@ aside { display: flex; flex-direction: column; gap: 0.6rem; min-height: 0; overf
 
 /* The dialogs. */
 
+.scorecard :is(td, th) { height: auto; padding-block: 0.4rem; }
 .scorecard .summary { color: var(--custard); font-size: 1.1rem; font-weight: 600; }
 
 .help { width: min(40rem, 100vw - 2rem); max-width: none; }

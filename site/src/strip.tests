@@ -36,6 +36,16 @@ test "cornstarch is red at the bottom and a gel at the top, each from its own th
   expect zone(tab, 6.8, 5.0) == "firm"
 }
 
+test "the ground ends at the rail that the line runs into" {
+  tab = open_game()
+  set_aim(tab, 0, 30)
+  wait(500ms)
+
+  // The rail is 8.3 m from the tee, less the ball's radius.
+  expect color(tab, 8.26, 5.0) == TestColor { r: 217, g: 165, b: 102, a: 255 }
+  expect color(tab, 8.0, 5.0).a > 0 and color(tab, 8.5, 5.0).a == 0
+}
+
 test "an aim plots its first 2.5 m, and the shot plots the rest" {
   tab = open_game()
   set_aim(tab, 0, 40)

@@ -34,6 +34,7 @@ pub fn paint_ground(pen: Pen, axes: Axes, profile: Profile) {
     paint_ribbon(pen, axes, stretch)
   }
 
+  if profile.stretches.last() is some(last) { paint_far_rail(pen, axes, last.to) }
   for (from, to) in profile.cups { paint_cup(pen, axes, from, to) }
 }
 
@@ -89,20 +90,20 @@ fn hatch(pen: Pen, top_left: Vector, bottom_right: Vector) {
   pen.restore()
 }
 
-// The speed at which the ball sinks is written inside the red, beside its edge.
+// The speed at which the ball sinks is written at the bottom of the red.
 fn paint_thresholds(pen: Pen, axes: Axes, stretch: Stretch) {
   band = stretch.material.bands().first_where(it => it.footing == :sinking) else return
-  (threshold, words, nudge) = if band.from == 0 {
-    (band.below, "sinks under", 9.0)
+  (threshold, words) = if band.from == 0 {
+    (band.below, "sinks under")
   } else {
-    (band.from, "sinks from", -8.0)
+    (band.from, "sinks from")
   }
 
   (left, right, y) = (axes.x(stretch.from), axes.x(stretch.to), axes.y(threshold))
   line(pen, [at(left, y), at(right, y)], colors.signal(:sinking), 1.5)
   set_font(pen, 11)
   choices = ["{words} {speed_text(threshold)}", speed_text(threshold)]
-  label_to_fit(pen, choices, left, right, y + nudge, colors.chalk)
+  label_to_fit(pen, choices, left, right, axes.y(band.from) - 8.0, colors.chalk)
 }
 
 fn paint_ribbon(pen: Pen, axes: Axes, stretch: Stretch) {
@@ -134,6 +135,15 @@ fn label_to_fit(pen: Pen, choices: [Text], left: F64, right: F64, y: F64, color:
   label(pen, text, at((left + right) / 2.0, y), color)
 }
 
+// The ground ahead only stops short of the axis's end where it meets a rail.
+fn paint_far_rail(pen: Pen, axes: Axes, distance: F64) {
+  if distance > axes.length - 0.1 { return }
+  x = axes.x(distance) + 2.0
+  line(pen, [at(x, axes.top + 2.0), at(x, axes.bottom + ribbon_height)], colors.wood, 4.0)
+  set_font(pen, 11, weight: 500)
+  label_to_fit(pen, ["rail"], x + 4.0, min(x + 34.0, axes.right), axes.bottom + 11.0, colors.wood)
+}
+
 // The cup is a slot that's as tall as the speeds that drop into it.
 fn paint_cup(pen: Pen, axes: Axes, from: F64, to: F64) {
   (left, right) = (axes.x(from), axes.x(to))
@@ -153,7 +163,7 @@ pub fn paint_curve(pen: Pen, axes: Axes, path: [Ball]) {
   for ball in path {
     if not ball.has_just_bounced { continue }
     point = axes.point(ball)
-    line(pen, [point - at(0.0, 13.0), point + at(0.0, 7.0)], "#d9a566", 3.0)
+    line(pen, [point - at(0.0, 13.0), point + at(0.0, 7.0)], colors.wood, 3.0)
   }
 }
 

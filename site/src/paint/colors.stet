@@ -3,6 +3,7 @@ import ../rules/materials { Footing, Material }
 
 pub const ink = "#1a1523"
 pub const chalk = "#fff8ec"
+pub const wood = "#d9a566"
 pub const ball_orange = "#ff6b2c"
 
 pub table body(material: Material) -> Literal {

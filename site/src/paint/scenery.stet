@@ -44,7 +44,7 @@ fn paint_rails(pen: Pen, fairway: Outline) {
   trace_shape(pen, fairway.points)
   stroke(pen, "#00000030", 2.0 * rail_width + 0.16)
   stroke(pen, "#7a4a26", 2.0 * rail_width)
-  stroke(pen, "#d9a566", 2.0 * rail_width - 0.05)
+  stroke(pen, colors.wood, 2.0 * rail_width - 0.05)
   stroke(pen, "#ecc48c", rail_width + 0.02)
   stroke(pen, "#a56d38", 0.07)
 }
@@ -149,7 +149,12 @@ fn paint_slope(pen: Pen, slope: Slope) {
 fn paint_block(pen: Pen, block: Outline) {
   trace_shape(pen, block.points.map(point => point + at(0.04, 0.06)))
   fill(pen, "#06210f55")
-  for (share, color) in [(1.0, "#7a4a26"), (0.88, "#d9a566"), (0.6, "#ecc48c"), (0.22, "#d9a566")] {
+  for (share, color) in [
+    (1.0, "#7a4a26"),
+    (0.88, colors.wood),
+    (0.6, "#ecc48c"),
+    (0.22, colors.wood),
+  ] {
     trace_shape(pen, block.points.map(point => middle(block).part_way_to(point, share)))
     fill(pen, color)
   }

@@ -49,7 +49,7 @@ fn straight_on(hole: Hole, from: Ball, length: F64) -> List<Ball> {
   ahead
 }
 
-pub fn tilt_under(ball: Ball) -> Tilt {
+fn tilt_under(ball: Ball) -> Tilt {
   pull = ball.ground.slope else return :level
   if pull.dot(ball.heading) >= 0.0 { :downhill } else { :uphill }
 }
