@@ -124,6 +124,7 @@ pub view Green(children: view()) {
       on.pointermove={game.move_pull(event.id, at(event.x, event.y))}
       on.pointerup={game.release_pull(event.id)}
       on.pointercancel={game.cancel_pull()}
+      on.contextmenu={game.cancel_pull()}
     ></canvas>
     children()
   </div>

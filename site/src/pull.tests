@@ -33,12 +33,13 @@ test "a click isn't a putt, and leaves the last shot on the strip" {
   expect tally(tab) == ["2", "2", "1"] and tab.is_visible("Your shot")
 }
 
-test "a pull is called off by going back, by Escape or by leaving the hole" {
+test "a pull is called off by going back, by Escape, by the browser's menu or by a restart" {
   tab = open_game()
   pull_by(tab, 60.0, 60.0)
-  match each(0..3) {
+  match each(0..4) {
     0 => tab.point_at(css("#green"), 402.0, 200.0)
     1 => tab.press("escape")
+    2 => tab.fire_event(css("#green"), "contextmenu")
     else => tab.press_in("Restart hole", "enter")
   }
 
