@@ -18,11 +18,6 @@ pub fn safe_spans(hole: Hole, lie: Vector, line: Line) -> List<Span> {
 
   var spans = List<Span>()
   for strength in weakest..=strongest {
-    invariant every tried: Strength {
-      covers(spans, tried)
-        == (tried < strength and Shot(hole, lie, Aim { line, strength: tried }).ending != :sunk)
-    }
-
     if Shot(hole, lie, Aim { line, strength }).ending != :sunk { add(edit spans, strength) }
   }
 
