@@ -14,16 +14,19 @@
   --firm: #7fe3a6;
   --bogging: #ffb340;
   --sinking: #ff5d6c;
+}
 
-  /* The look's own parts take these, so that they match the panels. */
-  --background: #1a1523;
-  --card: #251e31;
-  --popover: #251e31;
-  --muted: #332a42;
-  --secondary: #3b3149;
-  --accent: #3b3149;
-  --border: #3b3149;
-  --muted-foreground: #b9aec8;
+/* The look's own parts take these, so that they match the panels. */
+
+.page {
+  --background: var(--ink);
+  --card: var(--panel);
+  --popover: var(--panel);
+  --muted: var(--edge);
+  --secondary: var(--edge);
+  --accent: var(--edge);
+  --border: var(--edge);
+  --muted-foreground: var(--dim);
 }
 
 body { background: var(--ink); }
