@@ -51,3 +51,13 @@ test "when the window becomes tall, the scenery and the ball turn the same way" 
   cornstarch = tab.color_at(css("#scenery"), x - 1.3 * meter, y + 1.6 * meter)
   expect custard.r > 200 and custard.b < 170 and cornstarch.r > 200 and cornstarch.b > 190
 }
+
+test "a rolling ball is drawn as far along as the strip says" {
+  tab = open_game()
+  set_aim(tab, 0, 38)
+  tab.click("Putt")
+  wait(1s)
+  readout = tab.texts(css(".readout"))[0]
+  distance = readout.cut(' ').0.to_float() else panic("the readout has no distance")
+  expect distance > 1.0 and is_orange(color_on(tab, "#green", 1.4 + distance, 2.5))
+}

@@ -82,3 +82,19 @@ test "a sunken shot ends where it sank, and can be read back with the pointer" {
   tab.hover("Putt")
   expect caption(tab) == ["Your shot", "1.8 m · 0.6 m/s · sinking on cornstarch"]
 }
+
+test "the ribbon has each ground's color, and the cup's slot is as tall as the speeds that drop" {
+  tab = open_game()
+  expect color(tab, 0.2, -0.5) == TestColor { r: 63, g: 157, b: 92, a: 255 }
+  expect color(tab, 2.0, -0.5) == TestColor { r: 244, g: 239, b: 228, a: 255 }
+  expect color(tab, 7.1, 1.4) == TestColor { r: 14, g: 11, b: 16, a: 255 }
+  expect color(tab, 7.1, 2.6).a < 100
+}
+
+test "the curve is only drawn as far as the ball has rolled" {
+  tab = open_game()
+  set_aim(tab, 0, 40)
+  tab.click("Putt")
+  wait(1s)
+  expect is_curve(color(tab, 1.0, 3.74)) and not is_curve(color(tab, 6.0, 2.24))
+}
