@@ -25,7 +25,12 @@ pub data Ball {
   has_just_bounced: Bool = false,
 }
 
-pub fn Ball.footing(self) -> Footing { @ground.material.footing(@speed) }
+// A shot's claims rest on this, so it's tied here to the thresholds that the page displays.
+pub fn Ball.footing(self) -> Footing {
+  claim any band in @ground.material.bands() { band.has(@speed) and band.footing == result }
+
+  @ground.material.footing(@speed)
+}
 
 // The speed that's lost in a tick. Here 5 comes to 1 m/s in each second.
 table drag(material: Material, footing: Footing) -> Speed {

@@ -34,7 +34,11 @@ pub fn Material.footing(self, speed: Speed) -> Footing {
   }
 }
 
-pub fn Material.holds_a_still_ball(self) -> Bool { @footing(0) == :firm }
+pub fn Material.holds_a_still_ball(self) -> Bool {
+  claim result == (self == :turf or @is_gel())
+
+  @footing(0) == :firm
+}
 
 // The speeds from `from` up to, but not including, `below`.
 pub data Band { from: Int, below: Int, footing: Footing }
