@@ -60,15 +60,32 @@ pub fn Shot.path_by(self, seconds: F64) -> [Ball] {
   @path[..(seconds * F64(ticks_a_second)).to_int_clamped(0, @path.size - 1) + 1]
 }
 
-pub fn is_over_cup(ball: Ball, hole: Hole) -> Bool { ball.place.distance_to(hole.cup) < cup_radius }
+// A shot's claims rest on this, so it's tied here to a circle, give or take rounding.
+pub fn is_over_cup(ball: Ball, hole: Hole) -> Bool {
+  spec squared = ball.place.squared_distance_to(hole.cup)
+  claim if ball.place.is_within_sight() and hole.cup.is_within_sight() {
+    if result { squared < 0.160001 * 0.160001 } else { squared > 0.159999 * 0.159999 }
+  }
+
+  ball.place.distance_to(hole.cup) < cup_radius
+}
+
+// The cup takes a ball that's under 1.6 m/s, unless the ground swallows it in that same tick.
+spec fn drops(ball: Ball, hole: Hole) -> Bool {
+  is_over_cup(ball, hole) and ball.speed < 1600 and ball.footing() != :sinking
+}
 
 pub fn Shot.new(hole: Hole, from: Vector, aim: Aim) -> Shot {
   claim terminates
   claim identical(result.path[0].place, from) and result.path[0].speed == aim.speed()
   claim every ball in result.path { identical(ball.ground, hole.ground_at(ball.place)) }
-  claim if result.ending == :holed {
-    is_over_cup(result.last(), hole) and result.last().speed < too_fast_for_cup
-  }
+
+  // The ball drops at the first tick when it's gentle and over the cup, and at no other time.
+  claim every i in 0..result.path.size - 1 { not drops(result.path[i], hole) }
+  claim (result.ending == :holed) == drops(result.last(), hole)
+
+  // Nobody sees a ball come to a stop over the cup and stay up.
+  claim if result.ending == :at_rest { not is_over_cup(result.last(), hole) }
 
   var ball = Ball {
     place: from,

@@ -45,6 +45,19 @@ test "the cup takes a gentle ball, and a fast one skips over it" {
   expect ends(straight(hole, 27), :at_rest, 3.645)
 }
 
+test "a ball that's struck over the cup drops at 1.5 m/s, and at 1.6 only once it has slowed" {
+  hole = lane(cup_at: 0.0)
+  expect straight(hole, 15).path.map(ball => ball.speed) == [1500]
+  expect straight(hole, 16).path.map(ball => ball.speed) == [1600, 1595]
+  expect straight(hole, 15).ending == :holed and straight(hole, 16).ending == :holed
+}
+
+test "a ball that's all but stopped at the lip drops, and one that passes beside it doesn't" {
+  expect ends(straight(lane(cup_at: 0.65), 10), :holed, 0.49)
+  expect straight(Hole { ..lane(), cup: at(1.5, 2.15) }, 20).ending == :holed
+  expect straight(Hole { ..lane(), cup: at(1.5, 2.17) }, 20).ending == :at_rest
+}
+
 test "a rail returns four fifths of the speed that's aimed into it" {
   // It meets the rail at √2.15 m/s.
   shot = Shot(lane(), at(0.0, 2.0), Aim { line: 180, strength: 20 })

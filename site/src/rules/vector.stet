@@ -12,6 +12,15 @@ pub fn Vector.length(self) -> F64 { @dot(self).sqrt() }
 pub fn Vector.distance_to(self, other: Vector) -> F64 { (other - self).length() }
 pub fn Vector.angle(self) -> F64 { @y.atan2(@x) }
 
+// Rounding can only be bounded for numbers of a bounded size, so the claims about lengths are for
+// places within a kilometer of the table.
+pub spec fn Vector.is_within_sight(self) -> Bool { @x.abs() <= 1000.0 and @y.abs() <= 1000.0 }
+
+// This is Pythagoras, written out so that a claim doesn't share a slip with `distance_to`.
+pub spec fn Vector.squared_distance_to(self, other: Vector) -> F64 {
+  (other.x - @x) * (other.x - @x) + (other.y - @y) * (other.y - @y)
+}
+
 pub fn Vector.part_way_to(self, other: Vector, share: F64) -> Vector {
   self + (other - self) * share
 }
