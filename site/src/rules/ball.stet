@@ -2,7 +2,7 @@
 // thing that can change the speed is plain to see: a slope, a rail and the drag of the ground.
 import ./hole { Ground, Hole }
 import ./materials { Footing, Material, Speed, top_speed }
-import ./vector { Vector }
+import ./vector { Direction, Vector }
 
 pub const ticks_a_second = 200
 pub const radius = 0.075
@@ -18,7 +18,7 @@ const softest_bounce = 60.0
 // `distance` is how far it has rolled since it was struck, in meters.
 pub data Ball {
   place: Vector,
-  heading: Vector,
+  heading: Direction,
   speed: Speed,
   ground: Ground,
   distance: F64 = 0.0,
@@ -40,9 +40,20 @@ table drag(material: Material, footing: Footing) -> Speed {
   _                       | _     => 15
 }
 
+// The ball has moved along its heading, and its distance has grown, by what its speed covers in a
+// two-hundredth of a second. That's to within a nanometer.
+pub spec fn Ball.is_a_stride_from(self, before: Ball) -> Bool {
+  stride = F64(@speed) / 200_000.0
+  (@place.x - before.place.x - @heading.x * stride).abs() <= 1e-9
+    and (@place.y - before.place.y - @heading.y * stride).abs() <= 1e-9
+    and (@distance - before.distance - stride).abs() <= 1e-9
+}
+
 // The ball one tick later.
 pub fn Ball.next(self, hole: Hole, feels_slopes: Bool = true) -> Ball {
   claim identical(result.ground, hole.ground_at(result.place))
+  claim if @place.is_within_sight() and 0.0 <= @distance <= 1000.0 { result.is_a_stride_from(self) }
+  claim if 0.0 <= @distance <= 1000.0 { @distance <= result.distance <= @distance + 0.0326 }
   claim if @ground.slope is none or not feels_slopes { result.speed < @speed or result.speed == 0 }
 
   var ball = Ball { ..self, has_just_bounced: false }
@@ -50,11 +61,23 @@ pub fn Ball.next(self, hole: Hole, feels_slopes: Bool = true) -> Ball {
   if hole.away_from_rail(@place, radius) is some(away) { ball.meet_rail(away) }
   ball.speed = max(0, ball.speed - drag(@ground.material, @footing()))
 
-  stride = F64(ball.speed) / 1000.0 * tick
-  ball.place += ball.heading * stride
-  ball.distance += stride
+  ball.take_stride()
   ball.ground = hole.ground_at(ball.place)
   ball
+}
+
+fn Ball.take_stride(edit self) {
+  claim identical(self, Ball { ..old self, place: @place, distance: @distance })
+  claim if (old @place).is_within_sight() and 0.0 <= old @distance <= 1000.0 {
+    @is_a_stride_from(old self)
+  }
+
+  claim if 0.0 <= old @distance <= 1000.0 { old @distance <= @distance <= old @distance + 0.0326 }
+
+  prove @heading.x.abs() <= 2.0 and @heading.y.abs() <= 2.0
+  stride = F64(@speed) / 1000.0 * tick
+  @place += @heading * stride
+  @distance += stride
 }
 
 fn Ball.velocity(self) -> Vector { @heading * F64(@speed) }
@@ -77,4 +100,32 @@ fn Ball.meet_rail(edit self, away: Vector) {
   @has_just_bounced = closing_speed >= softest_bounce
   push = closing_speed * if @has_just_bounced { 1.0 + springiness } else { 1.0 }
   @set_velocity(@velocity() + away * push, @speed)
+}
+
+// The harm that a stride rules out: a ball that covers more ground, or less, than its speed says.
+pub proof fn a_stride_is_as_long_as_the_speed_says(before: Ball, after: Ball) {
+  require before.place.is_within_sight() and after.is_a_stride_from(before)
+
+  spec stride = F64(after.speed) / 200_000.0
+  claim (before.place.squared_distance_to(after.place) - stride * stride).abs() <= 3e-10
+
+  prove after.heading.x.abs() <= 2.0 and after.heading.y.abs() <= 2.0
+  prove after.place.x.abs() <= 1001.0 and after.place.y.abs() <= 1001.0
+  length_along(
+    after.place.x - before.place.x,
+    after.place.y - before.place.y,
+    after.heading,
+    stride,
+  )
+}
+
+proof fn length_along(x: F64, y: F64, heading: Direction, stride: F64) {
+  require 0.0 <= stride <= 0.033
+  require (x - heading.x * stride).abs() <= 1e-9 and (y - heading.y * stride).abs() <= 1e-9
+  claim (x * x + y * y - stride * stride).abs() <= 3e-10
+
+  prove heading.x.abs() <= 1.001 and heading.y.abs() <= 1.001
+  prove x.abs() <= 0.034 and y.abs() <= 0.034
+  prove (x * x - heading.x * stride * (heading.x * stride)).abs() <= 1e-10
+  prove (y * y - heading.y * stride * (heading.y * stride)).abs() <= 1e-10
 }

@@ -1,8 +1,8 @@
 // A whole shot. It's worked out as soon as the ball is struck, and the page then plays it back.
 import ./ball { Ball, ticks_a_second }
 import ./hole { Hole }
-import ./materials { Speed }
-import ./vector { Vector, toward }
+import ./materials { Speed, top_speed }
+import ./vector { Direction, Vector, toward }
 
 pub const cup_radius = 0.16
 
@@ -19,10 +19,15 @@ pub const weakest = 3
 pub const strongest = 60
 pub type Strength = Int where weakest <= it <= strongest
 
+// No proof can follow a sine, so the build works these out, and checks that each has a length of 1.
+const headings: List<Direction> = List.filled_by(361, i => heading_at(i - 180))
+
+fn heading_at(degrees: Int) -> Direction { toward(F64(degrees).to_radians()) }
+
 pub data Aim { line: Line, strength: Strength }
 
 pub fn Aim.speed(self) -> Speed { @strength * 100 }
-pub fn Aim.heading(self) -> Vector { toward(F64(@line).to_radians()) }
+pub fn Aim.heading(self) -> Direction { headings[@line + 180] }
 
 pub fn Aim.turned(self, degrees: Int) -> Aim {
   Aim { ..self, line: (@line + degrees + 179).floor_mod(360) - 179 }
@@ -46,6 +51,14 @@ pub type Shot { pub readonly path: List<Ball>, pub readonly ending: Ending }
   claim every i in 1..@path.size {
     if @path[i - 1].ground.slope is none { @path[i].speed <= @path[i - 1].speed }
   }
+  // It's never faster or slower over the ground than its speed says, and its distance is how far it
+  // has really gone.
+  claim identical(@path[0].distance, 0.0)
+  claim every i in 1..@path.size {
+    if @path[i - 1].place.is_within_sight() { @path[i].is_a_stride_from(@path[i - 1]) }
+  }
+  claim every i in 1..@path.size { @path[i - 1].distance <= @path[i].distance }
+  claim every ball in @path { 0.0 <= ball.distance <= 500.0 }
   // The ball sinks at the first tick when its speed is wrong for the ground, and at no other time.
   claim every i in 0..@path.size - 1 { @path[i].footing() != :sinking }
   claim (@ending == :sunk) == (@path[@path.size - 1].footing() == :sinking)
@@ -77,7 +90,8 @@ spec fn drops(ball: Ball, hole: Hole) -> Bool {
 
 pub fn Shot.new(hole: Hole, from: Vector, aim: Aim) -> Shot {
   claim terminates
-  claim identical(result.path[0].place, from) and result.path[0].speed == aim.speed()
+  claim identical(result.path[0].place, from) and identical(result.path[0].heading, aim.heading())
+  claim result.path[0].speed == aim.strength * 100
   claim every ball in result.path { identical(ball.ground, hole.ground_at(ball.place)) }
 
   // The ball drops at the first tick when it's gentle and over the cup, and at no other time.
@@ -97,6 +111,8 @@ pub fn Shot.new(hole: Hole, from: Vector, aim: Aim) -> Shot {
   var path = List<Ball>()
   loop {
     decreases (max(0, patience - path.size), ball.speed)
+    invariant path.size <= patience or path.size + ball.speed <= patience + top_speed
+    invariant is_reachable(ball.distance, path.size)
 
     path.push(ball)
     if ball.footing() == :sinking { return Shot { path, ending: :sunk } }
@@ -107,6 +123,17 @@ pub fn Shot.new(hole: Hole, from: Vector, aim: Aim) -> Shot {
     // A ball that has stopped on a slope may yet roll back.
     next = ball.next(hole, feels_slopes: path.size < patience)
     if ball.speed == 0 and next.speed == 0 { return Shot { path, ending: :at_rest } }
+    proof one_more_stride(ball.distance, next.distance, path.size - 1)
     ball = next
   }
+}
+
+// Even at top speed, a ball rolls under 33 mm in a tick.
+spec fn is_reachable(distance: F64, ticks: Int) -> Bool {
+  0.0 <= distance <= 500.0 and distance <= F64(ticks) * 0.033
+}
+
+proof fn one_more_stride(before: F64, after: F64, ticks: Int) {
+  require 0 <= ticks <= patience + top_speed and is_reachable(before, ticks)
+  claim if before <= after <= before + 0.0326 { is_reachable(after, ticks + 1) }
 }

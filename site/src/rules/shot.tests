@@ -92,6 +92,15 @@ test "on level ground, the ball really covers less ground in each tick" (aim: Ai
   }
 }
 
+test "every line has a heading of length 1 that leads back to it" {
+  for line in -179..=180 {
+    heading = Aim { line, strength: 30 }.heading()
+    expect heading.length().is_near(1.0, 1e-15) and line_along(heading) == line
+  }
+
+  expect Aim { line: -180, strength: 30 }.heading().distance_to(at(-1.0, 0.0)) < 1e-15
+}
+
 test "a shot is played back from its first tick to its last" {
   shot = straight(lane(), 20)
   expect shot.seconds() == 2.0

@@ -2,6 +2,9 @@
 pub data Vector { x: F64 = 0.0, y: F64 = 0.0 }
 pub Vector is vector
 
+// A heading that was longer than 1 would carry a ball faster than its speed says.
+pub type Direction = Vector where (it.x * it.x + it.y * it.y - 1.0).abs() <= 1e-12
+
 pub fn at(x: F64, y: F64) -> Vector { Vector { x, y } }
 
 // The direction at an angle that's measured clockwise from the right.
@@ -25,8 +28,12 @@ pub fn Vector.part_way_to(self, other: Vector, share: F64) -> Vector {
   self + (other - self) * share
 }
 
-// The same direction at a length of 1. A vector that's all but zero has no direction.
-pub fn Vector.direction(self) -> Vector? {
+// The same direction at a length of 1. A vector that's all but zero has no direction, and nor has
+// one that's too long to measure.
+pub fn Vector.direction(self) -> Direction? {
+  claim never panics
+
+  if not (@x.abs() <= 1e9 and @y.abs() <= 1e9) { return none }
   length = @length()
   if length < 1e-9 { none } else { self / length }
 }
