@@ -9,8 +9,11 @@ pub const table_width = 5.0
 
 pub data Patch { material: Material, outline: Outline }
 
-// `pull` points downhill, and its length is the ball's acceleration in meters a second squared.
-pub data Slope { outline: Outline, pull: Vector }
+// This points downhill, and its length is the ball's acceleration in meters a second squared. No
+// slope can pull harder than a fall does.
+pub type SlopePull = Vector where it.x.abs() <= 9.8 and it.y.abs() <= 9.8
+
+pub data Slope { outline: Outline, pull: SlopePull }
 
 pub data Hole {
   name: Text,
@@ -25,7 +28,7 @@ pub data Hole {
 }
 
 // What's under the ball. `slope` is none where it's level.
-pub data Ground { material: Material, slope: Vector? }
+pub data Ground { material: Material, slope: SlopePull? }
 
 // The fairway is turf, and each patch covers the ones before it.
 pub fn Hole.ground_at(self, point: Vector) -> Ground {

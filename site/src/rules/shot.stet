@@ -51,6 +51,17 @@ pub type Shot { pub readonly path: List<Ball>, pub readonly ending: Ending }
   claim every i in 1..@path.size {
     if @path[i - 1].ground.slope is none { @path[i].speed <= @path[i - 1].speed }
   }
+  // A slope only adds the speed that the ball earns by going down it, so a climbing ball slows.
+  claim every i in 1..@path.size {
+    if @path[i - 1].ground.slope is some(pull) and @path[i].speed > @path[i - 1].speed {
+      @path[i].has_earned_its_speed(@path[i - 1], pull)
+    }
+  }
+  claim every i in 1..@path.size {
+    if @path[i - 1].ground.slope is some(pull) and @path[i - 1].is_climbing(pull) {
+      @path[i].speed < @path[i - 1].speed or @path[i].speed == 0
+    }
+  }
   // It's never faster or slower over the ground than its speed says, and its distance is how far it
   // has really gone.
   claim identical(@path[0].distance, 0.0)

@@ -1,3 +1,4 @@
+import ./hole { Slope }
 import ./lanes { lane, pool, ramp }
 import ./vector { at }
 
@@ -74,6 +75,28 @@ test "a slope can speed the ball up, until a gel gives way under it" {
 test "a ball that can't climb a slope rolls back" {
   // It climbs 7 / 6 m against 3 m/s², comes down at 1 m/s², and rolls as far again.
   expect ends(straight(lane(slopes: [ramp(1.0, 4.0, -2.0)]), 30), :at_rest, 1.0 - 7.0 / 6.0)
+}
+
+test "a slope pulls in whichever direction it falls" {
+  // Half a second of 2 m/s² adds 1 m/s downhill, less what the turf takes from it.
+  (x, y) = each((2.0, 0.0), (-2.0, 0.0), (0.0, 2.0), (0.0, -2.0), (1.2, -1.6))
+  hole = lane(slopes: [Slope { ..ramp(-1.0, 30.0, 0.0), pull: at(x, y) }])
+  downhill = line_along(at(x, y))
+  speed_along = Shot(hole, at(9.0, 2.0), Aim { line: downhill, strength: 20 }).path[100].speed
+  expect speed_along == 2500
+
+  // Across the slope, the ball falls about ½at² = 0.25 m off its line.
+  across = Aim { line: downhill, strength: 20 }.turned(90)
+  moved = Shot(hole, at(9.0, 2.0), across).path[100].place - at(9.0, 2.0)
+  expect moved.dot(at(x, y) / 2.0).is_near(0.23, 0.02)
+}
+
+test "a ball really covers less ground in each tick that takes it uphill" (aim: Aim) {
+  path = Shot(lane(slopes: [ramp(-1.0, 30.0, -2.8)]), at(9.0, 2.0), aim).path
+  for i in 2..path.size {
+    (first, middle, last) = (path[i - 2].place, path[i - 1].place, path[i].place)
+    if first.x < middle.x < last.x { expect middle.distance_to(last) < first.distance_to(middle) }
+  }
 }
 
 test "a ball comes to rest against a rail at the foot of a slope" {
