@@ -1,5 +1,5 @@
 // What the player is told about a shot once it's over.
-import ./materials { speed_text }
+import ./materials { speed_text, top_speed }
 import ./play { Play }
 import ./safe_speeds { Span, safe_spans }
 import ./shot { Ending, Line, Shot, is_over_cup, too_fast_for_cup }
@@ -8,6 +8,24 @@ pub data Verdict { ending: Ending, title: Text, detail: Text, advice: Text = "" 
 
 // `play` is as the shot left it.
 pub fn judge(play: Play, line: Line, shot: Shot) -> Verdict {
+  spec ball = shot.last()
+  spec ground = ball.ground.material
+  claim result.ending == shot.ending
+  claim (result.title == "Too timid") == (shot.ending == :sunk and ground is :cornstarch | :custard)
+  claim (result.title == "Too bold") == (shot.ending == :sunk and ground is :blue_gel | :berry_gel)
+
+  // The words never send a player the wrong way. On that ground, erring further would have sunk
+  // the ball too, and some speed in the other direction would have been firm.
+  claim if result.title == "Too timid" {
+    ground.footing(top_speed) == :firm
+      and every speed in 0..=ball.speed { ground.footing(speed) == :sinking }
+  }
+
+  claim if result.title == "Too bold" {
+    ground.footing(0) == :firm
+      and every speed in ball.speed..=top_speed { ground.footing(speed) == :sinking }
+  }
+
   match shot.ending {
     :sunk => sinking(play, line, shot)
     :at_rest => resting(play, shot)

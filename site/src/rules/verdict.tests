@@ -21,6 +21,23 @@ expect told(lane(patches: [pool(:berry_gel, 2.0, 3.0)]), 0, 50) == [
   "Safe at 0°: 0.3 to 4.4 m/s.",
 ]
 
+expect told(lane(patches: [pool(:cornstarch, 1.0, 2.0)]), 0, 16)[..2] == [
+  "Too timid",
+  "At 1.0 m it was doing 0.7 m/s, and cornstarch swallows anything under 1.0. One penalty stroke.",
+]
+
+expect told(lane(patches: [pool(:blue_gel, 2.0, 3.0)]), 0, 40)[..2] == [
+  "Too bold",
+  "At 2.0 m it was doing 3.4 m/s, and blue gel gives way from 2.5. One penalty stroke.",
+]
+
+// It's the ground that took the ball that's blamed, and not one that it crossed on the way.
+expect told(lane(patches: [pool(:cornstarch, 1.0, 2.0), pool(:blue_gel, 2.0, 3.0)]), 0, 40)[0]
+  == "Too bold"
+
+expect told(lane(patches: [pool(:blue_gel, 0.2, 1.0), pool(:custard, 1.0, 3.0)]), 0, 19)[0]
+  == "Too timid"
+
 expect told(lane(patches: [pool(:custard, 0.5, 2.0)]), 180, 27)[1]
   .starts_with("At 2.4 m, after a bounce, it")
 
