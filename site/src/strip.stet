@@ -21,7 +21,7 @@ pub live inspected: Ball? = if game.phase == :rolling {
 // The moment that the strip's cursor, its readout and the legend all show.
 pub live cursor: Ball = game.rolling_ball else @inspected else match game.phase {
   :aiming => game.profile.ball_at(0.0)
-  else => game.profile.ball_at(game.profile.length)
+  else => game.profile.end()
 }
 
 fn point(event: PointerEvent) {
@@ -59,7 +59,7 @@ fn paint(blank: Surface) {
 
   chart.paint_cursor(pen, axes, @cursor)
   if game.phase == :reviewing and game.verdict is some(verdict) and verdict.ending == :sunk {
-    pieces.paint_fault(blank, axes.point(game.profile.ball_at(game.profile.length)), verdict.title)
+    pieces.paint_fault(blank, axes.point(game.profile.end()), verdict.title)
   }
 }
 

@@ -52,3 +52,51 @@ test "the stretch under each point of the curve is what the ball was on" (
       and ball.distance <= stretch.to <= profile.length
   }
 }
+
+test "past the forecast, the stretches are the ground that lies straight ahead" (
+  number: HoleNumber,
+  aim: Aim,
+) {
+  set_time_limit(120s)
+  hole = course.hole(number)
+  profile = of_aim(hole, hole.tee, aim)
+  end = profile.end()
+  for stretch in profile.stretches {
+    // The ground ahead is sampled every 2 cm, so a stretch is compared at its first sample.
+    if stretch.from < end.distance { continue }
+    ground = hole.ground_at(end.place + end.heading * (stretch.from - end.distance))
+    expect ground.material == stretch.material
+      and (ground.slope is none) == (stretch.tilt == :level)
+  }
+
+  reach = profile.stretches[profile.stretches.size - 1].to
+  far_end = end.place + end.heading * (reach - end.distance)
+  expect hole.is_in_bounds(far_end)
+  expect reach > profile.length - 0.021 or hole.away_from_rail(far_end, 0.076) is not none
+}
+
+test "a slope is uphill until the ball turns round on it, and then downhill" {
+  // The ball climbs 7 / 6 m from x = 1, and is back at the foot after as far again.
+  hole = lane(slopes: [ramp(1.0, 4.0, -2.0)])
+  profile = of_shot(hole, Shot(hole, hole.tee, Aim { line: 0, strength: 30 }))
+  expect in_words(profile)[..3]
+    == ["turf level to 1.0", "turf uphill to 2.2", "turf downhill to 3.3"]
+  expect profile.stretches.size == 4 and profile.stretches[3].tilt == :level
+}
+
+test "a cup that's crossed twice has two slots" {
+  hole = lane(cup_at: -0.5)
+  profile = of_shot(hole, Shot(hole, hole.tee, Aim { line: 180, strength: 40 }))
+
+  // The ball turns round 0.925 m from the tee, and covers 2 cm in a tick.
+  [there, back] = profile.cups else panic("there aren't two")
+  expect there.0.is_near(0.34, 0.02) and there.1.is_near(0.66, 0.02)
+  expect back.0.is_near(1.19, 0.04) and back.1.is_near(1.51, 0.04)
+}
+
+test "a ball that sinks where it's struck has a profile, which ends there" {
+  hole = lane(patches: [pool(:blue_gel, -0.5, 2.0)])
+  profile = of_shot(hole, Shot(hole, hole.tee, Aim { line: 0, strength: 30 }))
+  expect in_words(profile) == ["blue_gel level to 2.0", "turf level to 10.0"]
+  expect profile.end().distance == 0.0 and profile.end().speed == 3000
+}

@@ -68,12 +68,18 @@ pub type Shot { pub readonly path: List<Ball>, pub readonly ending: Ending }
   claim every i in 1..@path.size {
     if @path[i - 1].place.is_within_sight() { @path[i].is_a_stride_from(@path[i - 1]) }
   }
-  claim every i in 1..@path.size { @path[i - 1].distance <= @path[i].distance }
+  claim is_in_order(@path)
   claim every ball in @path { 0.0 <= ball.distance <= 500.0 }
   // The ball sinks at the first tick when its speed is wrong for the ground, and at no other time.
   claim every i in 0..@path.size - 1 { @path[i].footing() != :sinking }
   claim (@ending == :sunk) == (@path[@path.size - 1].footing() == :sinking)
   claim if @ending == :at_rest { @path[@path.size - 1].speed == 0 }
+
+pub spec fn is_in_order(path: [Ball]) -> Bool {
+  every later in 0..path.size {
+    every earlier in 0..=later { path[earlier].distance <= path[later].distance }
+  }
+}
 
 pub fn Shot.last(self) -> read Ball { @path[@path.size - 1] }
 
