@@ -1,15 +1,15 @@
 // The state of the game, and everything that the player can do to it.
+import ./current
 import ./paint/camera { Camera }
 import ./paint/endings { seconds_to_settle }
 import ./pull { Pull }
 import ./rules/ball { Ball }
-import ./rules/course { HoleNumber, hole_count }
+import ./rules/course { HoleNumber }
 import ./rules/cues { cue_at }
 import ./rules/play { Play }
 import ./rules/profile { of_aim, of_shot }
 import ./rules/shot { Aim, Shot, Strength, line_along }
 import ./rules/vector { Vector }
-import ./rules/verdict { Verdict, judge }
 import ./scores
 import ./sound
 
@@ -18,25 +18,19 @@ const strength_at_tee: Strength = 30
 // This is gentle enough for any ground that can hold a ball.
 const strength_after_a_putt: Strength = 15
 
-// A shot stays under review until the player starts to aim the next.
-pub type Phase = aiming | rolling | reviewing
-
-// A player who comes back carries on at the first hole that has no score.
-pub var number: HoleNumber = scores.card.next_after(hole_count) else 1
-pub var play = Play(course.hole(@number))
-pub var aim = aim_at_cup(@play, strength_at_tee)
-pub var phase = Phase.aiming
+pub var aim = aim_at_cup(current.attempt.play, strength_at_tee)
 pub var pull: Pull? = none
 
-// The latest shot on this hole, and how much of it has been played back.
-pub var latest: Shot? = none
+// How much of the latest shot has been played back.
 pub var seconds_since_strike = 0.0
-pub var verdict: Verdict? = none
 
-pub live can_putt = @phase != :rolling and not @play.is_holed
-
-// The putt that's rolling counts at once, but its penalty waits until the ball is seen to sink.
-pub live strokes = @play.strokes() + if @phase == :rolling { 1 } else { 0 }
+pub live number = current.attempt.number
+pub live play = current.attempt.play
+pub live phase = current.attempt.phase
+pub live latest = current.attempt.latest
+pub live verdict = current.attempt.verdict
+pub live can_putt = current.attempt.can_putt()
+pub live strokes = current.attempt.strokes()
 
 pub live rolling_ball: Ball? = if @phase == :rolling and @latest is some(shot) {
   shot.path_by(@seconds_since_strike).last()
@@ -56,12 +50,8 @@ fn aim_at_cup(play: Play, strength: Strength) -> Aim {
 
 pub fn start_hole(number: HoleNumber) {
   play_back.stop()
-  @number = number
-  @play = Play(course.hole(number))
+  current.start(number)
   @aim = aim_at_cup(@play, strength_at_tee)
-  @phase = :aiming
-  @latest = none
-  @verdict = none
   @pull = none
 
   // Space would otherwise press the button that led here again, instead of putting.
@@ -71,7 +61,7 @@ pub fn start_hole(number: HoleNumber) {
 pub fn set_aim(aim: Aim) {
   if not @can_putt { return }
   @aim = aim
-  @phase = :aiming
+  current.take_aim()
 }
 
 pub fn start_pull(pointer: Int, pixel: Vector, camera: Camera) {
@@ -98,30 +88,22 @@ pub fn cancel_pull() {
 }
 
 pub fn putt() {
-  if not @can_putt { return }
+  shot = current.strike(@aim) else return
   @pull = none
-  var after = copy @play
-  shot = after.putt(@aim)
-  play_back(shot, after)
+  play_back(shot)
 }
 
-action play_back(shot: Shot, after: Play) {
+action play_back(shot: Shot) {
   restart if running
 
-  @latest = shot
-  @verdict = none
-  @phase = :rolling
   @seconds_since_strike = 0.0
   play_sounds(shot, 0, 1)
   await run_clock_to(shot.seconds(), shot)
 
-  @play = after
-  @phase = :reviewing
-  @verdict = judge(after, @aim.line, shot)
-  if after.is_holed { scores.record(@number, after.strokes()) }
+  if current.land() is some(score) { scores.record(score) }
 
   // After a sinking the aim is left alone, so that the player can adjust it and try again.
-  if shot.ending == :at_rest { @aim = aim_at_cup(after, strength_after_a_putt) }
+  if shot.ending == :at_rest { @aim = aim_at_cup(@play, strength_after_a_putt) }
   await run_clock_to(shot.seconds() + seconds_to_settle, shot)
 }
 

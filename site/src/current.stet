@@ -1,0 +1,17 @@
+// The hole that's being played. Only a var's own file can change it, so these functions are all
+// that a handler can do to it. None of them waits, or puts back an earlier copy, and that must stay
+// so.
+import ./rules/attempt { Attempt, Score }
+import ./rules/course { HoleNumber, hole_count }
+import ./rules/shot { Aim, Shot }
+import ./scores
+
+pub var attempt = first_attempt()
+
+// A player who comes back carries on at the first hole that has no score.
+fn first_attempt() -> Attempt { Attempt(scores.card.next_after(hole_count) else 1) }
+
+pub fn start(number: HoleNumber) { @attempt = Attempt(number) }
+pub fn take_aim() { @attempt.take_aim() }
+pub fn strike(aim: Aim) -> Shot? { @attempt.strike(aim) }
+pub fn land() -> Score? { @attempt.land() }

@@ -1,0 +1,131 @@
+// A hole as the page shows it. A putt is worked out when it's struck, but it mustn't move the lie
+// or cost a penalty until the player has seen it end, and they can do anything in the meantime.
+import ./card { Strokes }
+import ./course { HoleNumber }
+import ./play { Play }
+import ./shot { Aim, Shot }
+import ./verdict { Verdict, judge }
+
+// A shot stays under review until the player starts to aim the next.
+pub type Phase = aiming | rolling | reviewing
+
+// A putt that's still rolling, and how it will leave the hole.
+type Pending { aim: Aim, after: Play }
+
+// Only a ball that lands in the cup makes one of these.
+pub type Score { pub readonly number: HoleNumber, pub readonly strokes: Strokes }
+
+pub type Attempt {
+  pub readonly number: HoleNumber,
+  pub readonly play: Play,
+  pub readonly phase: Phase = :aiming,
+  pub readonly latest: Shot? = none,
+  pub readonly verdict: Verdict? = none,
+  pending: Pending? = none,
+}
+  claim identical(@play.hole, course.hole(@number))
+  claim (@phase == :rolling) == (@pending is not none)
+  // The shot that's being played back was struck from the lie, and is the one that will be scored.
+  claim if @pending is some(pending) {
+    @latest is some(shot)
+      and identical(shot, Shot(@play.hole, @play.lie, pending.aim))
+      and follows_the_rules(@play, shot, pending.after)
+  }
+  // The verdict is always about the latest shot, and isn't given away while that rolls.
+  claim (@verdict is not none) == (@latest is not none and @phase != :rolling)
+  claim if @verdict is some(verdict) and @latest is some(shot) { verdict.ending == shot.ending }
+  // Nothing but a landing changes the lie or the score, and nothing else disturbs a rolling ball.
+  claim every method { @number == old @number }
+  claim every method except [land] {
+    identical(@play, old @play) and if old @phase == :rolling { identical(self, old self) }
+  }
+  claim every method except [strike] { identical(@latest, old @latest) }
+
+// This is the brief's rule, written apart from `Play.putt`.
+spec fn follows_the_rules(before: Play, shot: Shot, after: Play) -> Bool {
+  not before.is_holed
+    and identical(after.hole, before.hole)
+    and after.putts == before.putts + 1
+    and after.penalties == before.penalties + (if shot.ending == :sunk { 1 } else { 0 })
+    and identical(after.lie, if shot.ending == :at_rest { shot.last().place } else { before.lie })
+    and after.is_holed == (shot.ending == :holed)
+}
+
+pub fn Attempt.new(number: HoleNumber) -> Attempt {
+  claim result.number == number and result.phase == :aiming and result.latest is none
+  claim identical(result.play.lie, result.play.hole.tee) and result.strokes() == 0
+  claim result.can_putt()
+
+  Attempt { number, play: Play(course.hole(number)) }
+}
+
+pub fn Attempt.can_putt(self) -> Bool {
+  claim result == (@phase != :rolling and not @play.is_holed)
+
+  @pending is none and not @play.is_holed
+}
+
+// The putt that's rolling counts at once, but its penalty waits until the ball is seen to sink.
+pub fn Attempt.strokes(self) -> Int {
+  claim result == @play.putts + @play.penalties + (if @phase == :rolling { 1 } else { 0 })
+
+  @play.strokes() + if @phase == :rolling { 1 } else { 0 }
+}
+
+pub fn Attempt.take_aim(edit self) {
+  claim @phase == if (old self).can_putt() { :aiming } else { old @phase }
+  claim identical(@verdict, old @verdict)
+
+  if @can_putt() { @phase = :aiming }
+}
+
+// Returns the shot to play back, or none if there's no ball to strike.
+pub fn Attempt.strike(edit self, aim: Aim) -> Shot? {
+  claim (result is not none) == (old self).can_putt()
+  claim if result is some(shot) {
+    identical(shot, Shot(@play.hole, @play.lie, aim))
+      and identical(@latest, result)
+      and @phase == :rolling
+      and @strokes() == (old self).strokes() + 1
+  } else {
+    identical(self, old self)
+  }
+
+  if not @can_putt() { return none }
+  var after = copy @play
+  shot = after.putt(aim)
+  @pending = Pending { aim, after }
+  @latest = shot
+  @verdict = none
+  @phase = :rolling
+  shot
+}
+
+// Scores the shot that was rolling. Returns what goes on the card, if it dropped.
+pub fn Attempt.land(edit self) -> Score? {
+  claim if old @pending is some(pending) and @latest is some(shot) {
+    follows_the_rules(old @play, shot, @play)
+      and @phase == :reviewing
+      and identical(@verdict, some(judge(@play, pending.aim.line, shot)))
+      and (result is not none) == (shot.ending == :holed)
+  } else {
+    identical(self, old self) and result is none
+  }
+
+  claim if result is some(score) { score.number == @number and score.strokes == @strokes() }
+
+  // A sinking costs the player one more stroke than they've been shown, and leaves them on the
+  // ground that they struck from. Nothing else costs anything.
+  claim if old @phase == :rolling and @latest is some(shot) and shot.ending == :sunk {
+    @strokes() == (old self).strokes() + 1 and identical(@play.lie, shot.path[0].place)
+  } else {
+    @strokes() == (old self).strokes()
+  }
+
+  Pending { aim, after } = try @pending.take()
+  shot = @latest else panic("a putt is pending with no shot")
+  @verdict = judge(after, aim.line, shot)
+  @play = after
+  @phase = :reviewing
+  if @play.is_holed { Score { number: @number, strokes: @play.strokes() } } else { none }
+}
