@@ -5,15 +5,34 @@ import widgets/tooltips
 import ./caddie { Caddie }
 import ./commands
 import ./controls { Controls }
+import ./current
 import ./game
 import ./green { Green }
 import ./help { Help }
 import ./legend { Legend }
+import ./rules/attempt { Attempt }
+import ./rules/card { Card }
 import ./rules/course { HoleNumber, hole_count }
+import ./rules/play { Play }
 import ./scorecard { Scorecard }
 import ./scores
 import ./sound
 import ./strip { Strip }
+
+// Whatever the player does, and whenever, a ball is only putted by way of the hole's Attempt, and
+// only starting a hole replaces that.
+claim never uses Play.putt except [Attempt.strike]
+claim never uses Attempt.new except [current.start, current.first_attempt]
+claim never uses current.start except [game.start_hole]
+
+// A shot only lands by being played back, and that's the only way for a score to go on the card.
+claim never uses Attempt.land except [game.play_back]
+claim never uses Card.record except [current.land]
+
+// Scores only come off the card for a new round, once the last is over or the player has agreed.
+claim before Card.start_round(_) {
+  Card.is_complete returned true or dialog.confirm returned true
+}
 
 live is_new_player =
   scores.card.bests.is_empty() and game.number == 1 and game.strokes == 0 and game.pull is none

@@ -1,7 +1,7 @@
 // The hole that's being played. Only a var's own file can change it, so these functions are all
 // that a handler can do to it. None of them waits, or puts back an earlier copy, and that must stay
 // so.
-import ./rules/attempt { Attempt, Score }
+import ./rules/attempt { Attempt }
 import ./rules/course { HoleNumber, hole_count }
 import ./rules/shot { Aim, Shot }
 import ./scores
@@ -14,4 +14,7 @@ fn first_attempt() -> Attempt { Attempt(scores.card.next_after(hole_count) else 
 pub fn start(number: HoleNumber) { @attempt = Attempt(number) }
 pub fn take_aim() { @attempt.take_aim() }
 pub fn strike(aim: Aim) -> Shot? { @attempt.strike(aim) }
-pub fn land() -> Score? { @attempt.land() }
+
+pub fn land() {
+  if @attempt.land() is some(score) { scores.record(score) }
+}

@@ -10,7 +10,6 @@ import ./rules/play { Play }
 import ./rules/profile { of_aim, of_shot }
 import ./rules/shot { Aim, Shot, Strength, line_along }
 import ./rules/vector { Vector }
-import ./scores
 import ./sound
 
 const strength_at_tee: Strength = 30
@@ -43,6 +42,9 @@ pub live profile = if @phase != :aiming and @latest is some(shot) {
 } else {
   of_aim(@play.hole, @play.lie, @aim)
 }
+
+// A ball that's rolling is on its way to a landing, and no pull is left over to strike it again.
+tested claim if @phase == :rolling { play_back.running and @pull is none }
 
 fn aim_at_cup(play: Play, strength: Strength) -> Aim {
   Aim { line: line_along(play.hole.cup - play.lie), strength }
@@ -100,7 +102,7 @@ action play_back(shot: Shot) {
   play_sounds(shot, 0, 1)
   await run_clock_to(shot.seconds(), shot)
 
-  if current.land() is some(score) { scores.record(score) }
+  current.land()
 
   // After a sinking the aim is left alone, so that the player can adjust it and try again.
   if shot.ending == :at_rest { @aim = aim_at_cup(@play, strength_after_a_putt) }

@@ -7,6 +7,6 @@ live saved = storage.slot("card", Card())
 
 pub live card = @saved.value
 
-pub fn record(score: Score) { @saved.change(it => it.record(score.number, score.strokes)) }
+pub fn record(score: Score) { @saved.change(it => it.record(score)) }
 
 pub fn start_round() { @saved.change(it => it.start_round()) }

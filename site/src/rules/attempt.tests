@@ -4,6 +4,9 @@ const into_the_pool = Aim { line: 0, strength: 20 }
 const aside = Aim { line: 90, strength: 14 }
 const into_the_cup = Aim { line: -3, strength: 39 }
 
+// The card's tests need scores that nobody has played for.
+pub fn scored(number: HoleNumber, strokes: Strokes) -> Score { Score { number, strokes } }
+
 test "a penalty waits for the landing, and is counted once however often the ball lands" {
   var attempt = Attempt(1)
   expect attempt.strike(into_the_pool)?.ending == :sunk

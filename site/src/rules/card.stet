@@ -1,5 +1,6 @@
 // The scorecard: the strokes on each hole of this round, and the fewest there have ever been.
 import json { Json }
+import ./attempt { Score }
 import ./course { HoleNumber, hole_count }
 
 pub type Strokes = Int where it >= 1
@@ -14,7 +15,9 @@ pub Card is Json
 pub fn Card.new() -> Card { Card {} }
 
 // A hole that's played again has its score replaced, whether the new one is better or worse.
-pub fn Card.record(edit self, number: HoleNumber, strokes: Strokes) {
+pub fn Card.record(edit self, score: Score) {
+  spec number = score.number
+  spec strokes = score.strokes
   claim @round.get(number) == strokes
   claim @bests.get(number) == min(strokes, (old @bests).get(number) else strokes)
   claim every other: HoleNumber {
@@ -23,8 +26,8 @@ pub fn Card.record(edit self, number: HoleNumber, strokes: Strokes) {
     }
   }
 
-  @round[number] = strokes
-  @bests[number] = min(strokes, @bests.get(number) else strokes)
+  @round[score.number] = score.strokes
+  @bests[score.number] = min(score.strokes, @bests.get(score.number) else score.strokes)
 }
 
 pub fn Card.start_round(edit self) {
