@@ -1,0 +1,162 @@
+// The scenery is read back by pixel, and compared with the ground that the ball is played on.
+import test_tabs { BrowserTab, TestColor, css, wait }
+import ../player { open_game }
+import ../rules/course { HoleNumber, hole_count }
+import ../rules/materials { Material }
+import ../rules/vector { toward }
+
+with test_tabs
+
+// What a place is to the ball, or what it looks like to the player.
+type Sight = ground(Material) | wood | cup | nothing
+
+// This goes by hue, as a player does, so shadows and gloss don't change it. It doesn't use the
+// page's own colors.
+fn looks_like(color: TestColor) -> Sight {
+  TestColor { r, g, b, a } = color
+  (most, least) = (max(r, max(g, b)), min(r, min(g, b)))
+  if a < 255 { return :nothing }
+  if most < 60 and g <= r { return :cup }
+  if b > g and b > r + 15 { return :ground(:blue_gel) }
+  if b > g and r > g + 15 { return :ground(:berry_gel) }
+  if (most - least) * 100 < most * 27 { return :ground(:cornstarch) }
+  if g > r + 20 { return :ground(:turf) }
+  if (g - b) * 100 > (r - b) * 62 { :ground(:custard) } else { :wood }
+}
+
+// It's none on the cup's white rim, and where a rail fades into its shadow.
+fn plays_like(hole: Hole, place: Vector) -> Sight? {
+  if not hole.fairway.contains(place) {
+    if hole.fairway.edge_near(place, 0.15) is not none { return :wood }
+    return if hole.fairway.edge_near(place, 0.2) is none { :nothing } else { none }
+  }
+
+  if not hole.is_in_bounds(place) { return :wood }
+  from_cup = place.distance_to(hole.cup)
+  if from_cup < cup_radius { return :cup }
+  if from_cup < cup_radius + 0.02 { none } else { :ground(hole.ground_at(place).material) }
+}
+
+// A place that's within this many meters of an edge, which is about three pixels, isn't judged.
+const blur = 0.03
+
+fn around(center: Vector, reach: F64) -> List<Vector> {
+  List.filled_by(8, i => center + toward(tau * F64(i) / 8.0) * reach)
+}
+
+// A grid over the table, and places close to each side of every edge.
+fn probes(hole: Hole) -> List<Vector> {
+  var places = List.filled_by(200, i => at(0.25 + 0.5 * F64(i % 20), 0.25 + 0.5 * F64(i / 20)))
+  for outline in [hole.fairway] + hole.patches.map(it => it.outline) + hole.blocks {
+    for i in 1..outline.points.size by outline.points.size / 12 {
+      (from, to) = (outline.points[i - 1], outline.points[i])
+      along = (to - from).direction() else continue
+      for side in [-0.05, 0.05] { places.push(to + at(-along.y, along.x) * side) }
+    }
+  }
+
+  places + [hole.cup] + around(hole.cup, cup_radius - 0.04) + around(hole.cup, cup_radius + 0.06)
+}
+
+data Picture { tab: BrowserTab, width: F64, height: F64 }
+
+fn open_hole(number: HoleNumber) -> Picture {
+  tab = open_game()
+  tab.click("Hole {number}")
+  wait(500ms)
+  box = tab.bounding_box(css("#scenery"))
+  Picture { tab, width: box.width, height: box.height }
+}
+
+fn Picture.color(self, place: Vector) -> TestColor {
+  scale = min(@width / 10.0, @height / 5.0)
+  @tab.color_at(
+    css("#scenery"),
+    @width / 2.0 + (place.x - 5.0) * scale,
+    @height / 2.0 + (place.y - 2.5) * scale,
+  )
+}
+
+test "every pool, island, post, rail and cup is drawn where it's played" {
+  set_time_limit(120s)
+  number = each(1..=hole_count)
+  (hole, picture) = (course.hole(number), open_hole(number))
+  var seen = List<Sight>()
+  for place in probes(hole) {
+    sight = plays_like(hole, place) else continue
+    is_on_table = 0.0 < place.x < table_length and 0.0 < place.y < table_width
+    if not is_on_table or around(place, blur).any(it => plays_like(hole, it) != sight) { continue }
+    expect (place, looks_like(picture.color(place))) == (place, sight)
+    seen.push(sight)
+  }
+
+  // Nothing on the hole has slipped between the probes.
+  expect seen.count(it => it == :cup) >= 9
+    and seen.count(it => it == :wood) >= 10 * (1 + hole.blocks.size)
+  for patch in hole.patches { expect seen.count(it => it == :ground(patch.material)) >= 5 }
+}
+
+fn Picture.brightness(self, place: Vector) -> Int {
+  color = @color(place)
+  color.r + color.g + color.b
+}
+
+// Where an arrow crosses a line down the slope, in meters downhill from `center`.
+fn Picture.arrow_along(self, center: Vector, downhill: Vector) -> F64 {
+  steps = List.filled_by(41, i => F64(i - 20) / 100.0)
+  steps.max_by(step => @brightness(center + downhill * step)) else panic("there are no steps")
+}
+
+// The last place on the slope, going this way from one that's on it.
+fn far_end(hole: Hole, from: Vector, way: Vector) -> Vector {
+  var place = from
+  while hole.ground_at(place + way * 0.01).slope is not none { place += way * 0.01 }
+  place
+}
+
+const sloping_holes =
+  List.filled_by(hole_count, i => i + 1).filter(it => not course.hole(it).slopes.is_empty())
+
+expect sloping_holes == [5, 9]
+
+test "a slope is lit at its top and dark at its foot, and its arrows point the way that it pulls" {
+  set_time_limit(120s)
+  number = sloping_holes[each(0..sloping_holes.size)]
+  (hole, picture) = (course.hole(number), open_hole(number))
+  for slope in hole.slopes {
+    center = (slope.outline.top_left + slope.outline.bottom_right) / 2.0
+    downhill = hole.ground_at(center).slope?.direction() else panic("it's level here")
+
+    // Each end stands out from the level ground beyond it, which shows where the slope stops too.
+    // These are read between two rows of arrows.
+    across = at(-downhill.y, downhill.x)
+    top = far_end(hole, center - across * 0.3, -downhill)
+    foot = far_end(hole, center - across * 0.3, downhill)
+    expect picture.brightness(top + downhill * 0.05)
+      > picture.brightness(top - downhill * 0.05) + 50
+    expect picture.brightness(foot - downhill * 0.05)
+      < picture.brightness(foot + downhill * 0.05) - 50
+
+    // An arrow's tip is further downhill than either of its arms.
+    tip = picture.arrow_along(center, downhill)
+    for side in [-0.11, 0.11] {
+      expect tip > picture.arrow_along(center + across * side, downhill) + 0.04
+    }
+  }
+}
+
+test "level turf isn't shaded as if it sloped" {
+  set_time_limit(120s)
+  number = each(1..=hole_count)
+  (hole, picture) = (course.hole(number), open_hole(number))
+  for place in probes(hole)[..200] {
+    is_open = (around(place, 0.4) + [place]).all(it => {
+      plays_like(hole, it) == :ground(:turf) and hole.ground_at(it).slope is none
+    })
+
+    // Plain turf comes to 312, a mown stripe to 340, and a tuft to a little less than either.
+    if is_open and min(place.distance_to(hole.tee), place.distance_to(hole.cup)) > 0.4 {
+      expect 280 < picture.brightness(place) < 345
+    }
+  }
+}
