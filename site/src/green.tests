@@ -1,5 +1,6 @@
 import test_tabs { BrowserTab, css, wait }
-import ./player { color_on, is_orange, open_game, putt, set_aim }
+import ./player { color_on, is_orange, open_game, putt, set_aim, shows_ball_at }
+import ./rules/course
 
 with test_tabs
 
@@ -60,4 +61,22 @@ test "a rolling ball is drawn as far along as the strip says" {
   readout = tab.texts(css(".readout"))[0]
   distance = readout.cut(' ').0.to_float() else panic("the readout has no distance")
   expect distance > 1.0 and is_orange(color_on(tab, "#green", 1.4 + distance, 2.5))
+}
+
+test "the flag stands in the cup on every hole, and the ball is on the tee" {
+  tab = open_game()
+  for number in 1..=9 {
+    tab.click("Hole {number}")
+    wait(500ms)
+    hole = course.hole(number)
+    expect shows_ball_at(tab, hole.tee.x, hole.tee.y)
+    expect color_on(tab, "#green", hole.cup.x, hole.cup.y - 0.05).a > 200
+    expect color_on(tab, "#green", hole.cup.x, hole.cup.y + 0.05).a < 100
+  }
+}
+
+test "a holed ball ends up in the cup" {
+  tab = open_game()
+  putt(tab, -3, 39)
+  expect shows_ball_at(tab, 8.5, 2.1) and not shows_ball_at(tab, 1.4, 2.5)
 }

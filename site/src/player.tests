@@ -48,3 +48,6 @@ pub fn is_orange(color: TestColor) -> Bool {
 pub fn shows_ball_at(tab: BrowserTab, x: F64, y: F64) -> Bool {
   is_orange(color_on(tab, "#green", x, y))
 }
+
+// The red of the cross and the tag that mark a sinking.
+pub fn is_cross(color: TestColor) -> Bool { color == TestColor { r: 255, g: 93, b: 108, a: 255 } }

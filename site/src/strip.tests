@@ -1,5 +1,8 @@
 import test_tabs { BrowserTab, TestColor, css, wait }
-import ./player { is_orange, open_game, putt, set_aim }
+import ./rules/course
+import ./rules/materials { Material }
+import ./rules/vector { at }
+import ./player { is_cross, is_orange, open_game, putt, set_aim }
 
 with test_tabs
 
@@ -97,4 +100,99 @@ test "the curve is only drawn as far as the ball has rolled" {
   tab.click("Putt")
   wait(1s)
   expect is_curve(color(tab, 1.0, 3.74)) and not is_curve(color(tab, 6.0, 2.24))
+}
+
+fn ribbon(tab: BrowserTab, distance: F64) -> (Int, Int, Int) {
+  // This is below the labels.
+  (x, y) = pixel(tab, distance, 0.0)
+  found = tab.color_at(css("#strip"), x, y + 18.0)
+  (found.r, found.g, found.b)
+}
+
+// Each ground's color, and its zones just under and just over each of its thresholds.
+table expected(material: Material) -> ((Int, Int, Int), List<(F64, Text)>) {
+  :turf       => ((63, 157, 92), [(0.5, "firm"), (5.5, "firm")])
+  :cornstarch => ((244, 239, 228), [(0.85, "sinking"), (1.15, "bogging"), (1.85, "bogging"), (2.15, "firm")])
+  :custard    => ((248, 203, 77), [(1.85, "sinking"), (2.15, "bogging"), (2.85, "bogging"), (3.15, "firm")])
+  :blue_gel   => ((63, 180, 234), [(1.85, "firm"), (2.15, "bogging"), (2.35, "bogging"), (2.65, "sinking")])
+  :berry_gel  => ((217, 70, 143), [(3.35, "firm"), (3.65, "bogging"), (3.85, "bogging"), (4.15, "sinking")])
+}
+
+test "over all four layers of the trifle, the strip shows the ground that's there" {
+  set_time_limit(120s)
+  tab = open_game()
+  tab.click("Hole 8")
+  if each(true, false) { putt(tab, 0, 38) } else { set_aim(tab, 0, 38) }
+  wait(500ms)
+  hole = course.hole(8)
+  var seen = Set<Material>()
+  for step in 1..80 {
+    distance = F64(step) / 10.0
+    [before, material, after] = [-0.03, 0.0, 0.03].map(
+      it => hole.ground_at(hole.tee + at(distance + it, 0.0)).material
+    ) else continue
+    if before != material or material != after { continue }
+    expect (distance, ribbon(tab, distance)) == (distance, expected(material).0)
+    seen.add(material)
+  }
+
+  expect seen.size == 5
+}
+
+test "each of the four liquids has its zones at its own thresholds" {
+  tab = open_game()
+  tab.click("Hole 8")
+  set_aim(tab, 0, 3)
+  wait(500ms)
+
+  // These are just inside each layer, clear of its label.
+  layers: List<(F64, Material)> = [
+    (0.3, :turf), (0.9, :custard), (2.6, :berry_gel), (4.1, :cornstarch), (5.85, :blue_gel),
+  ]
+  for (distance, material) in layers {
+    expect ribbon(tab, distance) == expected(material).0
+    for (speed, name) in expected(material).1 {
+      expect (material, speed, zone(tab, distance, speed)) == (material, speed, name)
+    }
+  }
+}
+
+test "a cross marks where the shot was too timid or too bold, once the ball has sunk there" {
+  // On hole 2 the gel begins 1.82 m from the tee, where a putt of 5 m/s has √21.36 m/s left.
+  (number, strength, distance, speed) = each((1, 20, 1.77, 0.68), (2, 50, 1.82, 4.62))
+  tab = open_game()
+  tab.click("Hole {number}")
+  set_aim(tab, 0, strength)
+  tab.click("Putt")
+  wait(250ms)
+  expect not is_cross(color(tab, distance, speed))
+  wait(3s)
+  expect is_cross(color(tab, distance, speed))
+
+  // Its tag is above it and to the right.
+  (x, y) = pixel(tab, distance, speed)
+  expect is_cross(tab.color_at(css("#strip"), x + 20.0, y - 33.0))
+  set_aim(tab, 0, 4)
+  wait(500ms)
+  expect not is_cross(color(tab, distance, speed))
+}
+
+test "a shot that stops safely ends in a ball, and one that bounces has a mark at the rail" {
+  tab = open_game()
+  putt(tab, 180, 20)
+
+  // The rail is met after 1.03 m at √1.95 m/s, and four fifths of that lasts for 0.62 m more.
+  expect is_orange(color(tab, 1.65, 0.0))
+  expect color(tab, 1.03, 1.55) == TestColor { r: 217, g: 165, b: 102, a: 255 }
+}
+
+test "a slope's wedge is high at the end that's uphill" {
+  tab = open_game()
+  tab.click("Hole 5")
+  set_aim(tab, 0, 30)
+  wait(500ms)
+
+  // The slope runs down from 0.9 m to 3.0 m, and its wedge is paler than the turf.
+  expect color(tab, 1.0, -0.3).r > 100 and color(tab, 2.9, -0.3).r < 100
+  expect color(tab, 0.8, -0.3).r < 100
 }
