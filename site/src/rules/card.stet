@@ -45,6 +45,12 @@ pub fn Card.over_par(self) -> Int {
 
 // The next hole with no score, going round to the first again. It's none when the round is over.
 pub fn Card.next_after(self, number: HoleNumber) -> HoleNumber? {
+  claim if result is some(next) {
+    not @round.has(next)
+  } else {
+    every other: HoleNumber { @round.has(other) }
+  }
+
   for step in 0..hole_count {
     next = (number + step) % hole_count + 1
     if not @round.has(next) { return next }

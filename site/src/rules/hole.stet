@@ -32,6 +32,26 @@ pub data Ground { material: Material, slope: SlopePull? }
 
 // The fairway is turf, and each patch covers the ones before it.
 pub fn Hole.ground_at(self, point: Vector) -> Ground {
+  // The rule about speeding up lets slopes off, so no ground may pass for one.
+  claim if result.slope is some(pull) {
+    any slope in @slopes {
+      slope.outline.contains(point) and identical(slope.pull, pull)
+    }
+  } else {
+    every slope in @slopes { not slope.outline.contains(point) }
+  }
+
+  claim result.material == :turf or any patch in @patches {
+    patch.outline.contains(point) and patch.material == result.material
+  }
+
+  claim every i, patch in @patches {
+    if patch.outline.contains(point)
+        and every j in i + 1..@patches.size { not @patches[j].outline.contains(point) } {
+      result.material == patch.material
+    }
+  }
+
   Ground {
     material: @patches.last_where(patch => patch.outline.contains(point))?.material else :turf,
     slope: @slopes.last_where(slope => slope.outline.contains(point))?.pull,

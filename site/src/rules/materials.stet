@@ -70,6 +70,19 @@ pub proof fn bands_tell_the_truth(material: Material, speed: Speed) {
   }
 }
 
+// These are the figures in README.md's table.
+pub proof fn thresholds_are_as_published(speed: Speed) {
+  claim Material.turf.footing(speed) == :firm
+  claim (Material.cornstarch.footing(speed) == :sinking) == (speed < 1000)
+    and (Material.cornstarch.footing(speed) == :firm) == (speed >= 2000)
+  claim (Material.custard.footing(speed) == :sinking) == (speed < 2000)
+    and (Material.custard.footing(speed) == :firm) == (speed >= 3000)
+  claim (Material.blue_gel.footing(speed) == :sinking) == (speed >= 2500)
+    and (Material.blue_gel.footing(speed) == :firm) == (speed < 2000)
+  claim (Material.berry_gel.footing(speed) == :sinking) == (speed >= 4000)
+    and (Material.berry_gel.footing(speed) == :firm) == (speed < 3500)
+}
+
 // More speed never hurts on a pool that hardens, and less speed never hurts on a gel.
 pub proof fn liquids_are_true_to_type(material: Material, slow: Speed, fast: Speed) {
   require slow <= fast
