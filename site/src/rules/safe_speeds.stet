@@ -17,7 +17,13 @@ pub fn safe_spans(hole: Hole, lie: Vector, line: Line) -> List<Span> {
   }
 
   var spans = List<Span>()
-  for strength in weakest..=strongest {
+  for strength in weakest..strongest + 1 {
+    // The spans so far hold the safe strengths that have been tried, and no others.
+    invariant every other: Strength {
+      covers(spans, other)
+        == (other < strength and Shot(hole, lie, Aim { line, strength: other }).ending != :sunk)
+    }
+
     if Shot(hole, lie, Aim { line, strength }).ending != :sunk { add(edit spans, strength) }
   }
 
