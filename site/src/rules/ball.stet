@@ -144,8 +144,6 @@ pub proof fn a_stride_is_as_long_as_the_speed_says(before: Ball, after: Ball) {
   spec stride = F64(after.speed) / 200_000.0
   claim (before.place.squared_distance_to(after.place) - stride * stride).abs() <= 3e-10
 
-  prove after.heading.x.abs() <= 2.0 and after.heading.y.abs() <= 2.0
-  prove after.place.x.abs() <= 1001.0 and after.place.y.abs() <= 1001.0
   length_along(
     after.place.x - before.place.x,
     after.place.y - before.place.y,
@@ -183,12 +181,7 @@ proof fn rounding_adds_under_one(squared: F64, speed: Speed) {
   spec is_rounded = 0.0 <= squared <= 1e8 and 0 < speed <= root.round().to_int_clamped(0, top_speed)
   claim if is_rounded { is_nearly_within(speed, squared) }
 
-  if is_rounded {
-    prove 0.0 <= root <= 1e5
-    prove F64(speed) <= root.round()
-    prove 0.0 <= F64(speed) - 1.0 <= root - 0.4
-    prove (root * root - squared).abs() <= 1e-6
-  }
+  if is_rounded { prove F64(speed) <= root.round() }
 }
 
 // Any ground's drag takes away more than rounding can have added.
@@ -197,11 +190,6 @@ proof fn drag_outweighs_rounding(before: Ball, pulled: Speed, dragged: Speed) {
       and 0 < dragged <= pulled - 3
       and is_nearly_within(pulled, before.energy_after(pull) + 0.01) {
     F64(dragged) * F64(dragged) + 1.0 <= before.energy_after(pull)
-  }
-
-  if 0 < dragged <= pulled - 3 {
-    prove 1.0 <= F64(dragged) <= F64(pulled) - 3.0
-    prove F64(dragged) * F64(dragged) + 2.0 <= (F64(pulled) - 1.0) * (F64(pulled) - 1.0)
   }
 }
 

@@ -162,7 +162,6 @@ fn cup_crossings(hole: Hole, route: [Ball]) -> List<(F64, F64)> {
 
   var crossings = List<(F64, F64)>(), was_over = false
   for i, ball in route {
-    invariant was_over == (i > 0 and is_over_cup(route[i - 1], hole))
     invariant every (from, to) in crossings { i > 0 and from <= to <= route[i - 1].distance }
     invariant if was_over {
       crossings.last() is some((_, to)) and to == route[i - 1].distance

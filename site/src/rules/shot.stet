@@ -129,6 +129,8 @@ pub fn Shot.new(hole: Hole, from: Vector, aim: Aim) -> Shot {
   loop {
     decreases (max(0, patience - path.size), ball.speed)
     invariant path.size <= patience or path.size + ball.speed <= patience + top_speed
+
+    // With the ticks bounded, so is the distance, and so is its rounding.
     invariant is_reachable(ball.distance, path.size)
 
     path.push(ball)
