@@ -127,6 +127,14 @@ test "a shot that's cut short by a restart or a reload has no effect on the next
   expect standing(tab) == stops.outcome
 }
 
+test "a shot that was cut short doesn't come back to move the aim" {
+  tab = open_game()
+  strike(tab, stops)
+  tab.press("r")
+  wait(7s)
+  expect shown_aim(tab) == ["-3°", "3.0 m/s"] and standing(tab) == ["0", "0", on_the_tee, "", ""]
+}
+
 test "a restart as the ball drops keeps its score, and a worse try leaves the best alone" {
   set_time_limit(120s)
   tab = open_game()

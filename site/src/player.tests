@@ -1,5 +1,6 @@
 // What the page tests do and read, in a player's terms.
 import test_tabs { BrowserTab, TestColor, css, open_blank_tab, wait }
+import ./rules/materials { Material }
 
 // Frames are few, since each has to be painted and the game doesn't depend on their rate.
 pub fn open_game(width: Int = 1280, height: Int = 800) -> BrowserTab {
@@ -51,3 +52,11 @@ pub fn shows_ball_at(tab: BrowserTab, x: F64, y: F64) -> Bool {
 
 // The red of the cross and the tag that mark a sinking.
 pub fn is_cross(color: TestColor) -> Bool { color == TestColor { r: 255, g: 93, b: 108, a: 255 } }
+
+pub table plain_color(material: Material) -> (Int, Int, Int) {
+  :turf => (63, 157, 92)
+  :cornstarch => (244, 239, 228)
+  :custard => (248, 203, 77)
+  :blue_gel => (63, 180, 234)
+  :berry_gel => (217, 70, 143)
+}

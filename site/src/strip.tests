@@ -2,7 +2,7 @@ import test_tabs { BrowserTab, TestColor, css, wait }
 import ./rules/course
 import ./rules/materials { Material }
 import ./rules/vector { at }
-import ./player { is_cross, is_orange, open_game, putt, set_aim }
+import ./player { is_cross, is_orange, open_game, plain_color, putt, set_aim }
 
 with test_tabs
 
@@ -109,13 +109,13 @@ fn ribbon(tab: BrowserTab, distance: F64) -> (Int, Int, Int) {
   (found.r, found.g, found.b)
 }
 
-// Each ground's color, and its zones just under and just over each of its thresholds.
-table expected(material: Material) -> ((Int, Int, Int), List<(F64, Text)>) {
-  :turf       => ((63, 157, 92), [(0.5, "firm"), (5.5, "firm")])
-  :cornstarch => ((244, 239, 228), [(0.85, "sinking"), (1.15, "bogging"), (1.85, "bogging"), (2.15, "firm")])
-  :custard    => ((248, 203, 77), [(1.85, "sinking"), (2.15, "bogging"), (2.85, "bogging"), (3.15, "firm")])
-  :blue_gel   => ((63, 180, 234), [(1.85, "firm"), (2.15, "bogging"), (2.35, "bogging"), (2.65, "sinking")])
-  :berry_gel  => ((217, 70, 143), [(3.35, "firm"), (3.65, "bogging"), (3.85, "bogging"), (4.15, "sinking")])
+// Each ground's zones, just under and just over each of its thresholds.
+table zones(material: Material) -> List<(F64, Text)> {
+  :turf       => [(0.5, "firm"), (5.5, "firm")]
+  :cornstarch => [(0.85, "sinking"), (1.15, "bogging"), (1.85, "bogging"), (2.15, "firm")]
+  :custard    => [(1.85, "sinking"), (2.15, "bogging"), (2.85, "bogging"), (3.15, "firm")]
+  :blue_gel   => [(1.85, "firm"), (2.15, "bogging"), (2.35, "bogging"), (2.65, "sinking")]
+  :berry_gel  => [(3.35, "firm"), (3.65, "bogging"), (3.85, "bogging"), (4.15, "sinking")]
 }
 
 test "over all four layers of the trifle, the strip shows the ground that's there" {
@@ -132,7 +132,7 @@ test "over all four layers of the trifle, the strip shows the ground that's ther
       it => hole.ground_at(hole.tee + at(distance + it, 0.0)).material
     ) else continue
     if before != material or material != after { continue }
-    expect (distance, ribbon(tab, distance)) == (distance, expected(material).0)
+    expect (distance, ribbon(tab, distance)) == (distance, plain_color(material))
     seen.add(material)
   }
 
@@ -150,8 +150,8 @@ test "each of the four liquids has its zones at its own thresholds" {
     (0.3, :turf), (0.9, :custard), (2.6, :berry_gel), (4.1, :cornstarch), (5.85, :blue_gel),
   ]
   for (distance, material) in layers {
-    expect ribbon(tab, distance) == expected(material).0
-    for (speed, name) in expected(material).1 {
+    expect ribbon(tab, distance) == plain_color(material)
+    for (speed, name) in zones(material) {
       expect (material, speed, zone(tab, distance, speed)) == (material, speed, name)
     }
   }

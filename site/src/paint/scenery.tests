@@ -1,6 +1,6 @@
 // The scenery is read back by pixel, and compared with the ground that the ball is played on.
 import test_tabs { BrowserTab, TestColor, css, wait }
-import ../player { open_game }
+import ../player { open_game, plain_color }
 import ../rules/course { HoleNumber, hole_count }
 import ../rules/materials { Material }
 import ../rules/vector { toward }
@@ -19,8 +19,8 @@ fn looks_like(color: TestColor) -> Sight {
   if most < 60 and g <= r { return :cup }
   if b > g and b > r + 15 { return :ground(:blue_gel) }
   if b > g and r > g + 15 { return :ground(:berry_gel) }
-  if (most - least) * 100 < most * 27 { return :ground(:cornstarch) }
   if g > r + 20 { return :ground(:turf) }
+  if (most - least) * 100 < most * 27 { return :ground(:cornstarch) }
   if (g - b) * 100 > (r - b) * 62 { :ground(:custard) } else { :wood }
 }
 
@@ -145,18 +145,28 @@ test "a slope is lit at its top and dark at its foot, and its arrows point the w
   }
 }
 
-test "level turf isn't shaded as if it sloped" {
+test "level ground isn't shaded as if it sloped" {
   set_time_limit(120s)
   number = each(1..=hole_count)
   (hole, picture) = (course.hole(number), open_hole(number))
   for place in probes(hole)[..200] {
+    material = hole.ground_at(place).material
     is_open = (around(place, 0.4) + [place]).all(it => {
-      plays_like(hole, it) == :ground(:turf) and hole.ground_at(it).slope is none
+      plays_like(hole, it) == :ground(material) and hole.ground_at(it).slope is none
     })
 
-    // Plain turf comes to 312, a mown stripe to 340, and a tuft to a little less than either.
+    // A bubble or a swirl may be in the way, but there's plain ground close to it.
     if is_open and min(place.distance_to(hole.tee), place.distance_to(hole.cup)) > 0.4 {
-      expect 280 < picture.brightness(place) < 345
+      expect (
+        place,
+        ([place] + around(place, 0.12)).any(it => is_plain(picture.color(it), material)),
+      ) == (place, true)
     }
   }
+}
+
+// This allows for a mown stripe.
+fn is_plain(color: TestColor, material: Material) -> Bool {
+  (r, g, b) = plain_color(material)
+  [color.r - r, color.g - g, color.b - b].all(gap => gap.abs() <= 14)
 }
