@@ -1,6 +1,5 @@
 // The hole that's being played. Only a var's own file can change it, so these functions are all
-// that a handler can do to it. None of them waits, or puts back an earlier copy, and that must stay
-// so.
+// that a handler can do to it. None of them may wait, or put back an earlier copy.
 import ./rules/attempt { Attempt }
 import ./rules/course { HoleNumber, hole_count }
 import ./rules/shot { Aim, Shot }

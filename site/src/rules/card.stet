@@ -59,7 +59,12 @@ pub fn Card.next_after(self, number: HoleNumber) -> HoleNumber? {
   none
 }
 
-pub fn Card.is_complete(self) -> Bool { @round.size == hole_count }
+// A complete round can be cleared without a question, so the page's claim about that rests on this.
+pub fn Card.is_complete(self) -> Bool {
+  claim result == every number: HoleNumber { @round.has(number) }
+
+  @next_after(hole_count) is none
+}
 
 pub fn against_par(over: Int) -> Text {
   if over == 0 { "level par" } else if over > 0 { "{over} over par" } else { "{-over} under par" }
