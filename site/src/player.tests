@@ -54,9 +54,9 @@ pub fn shows_ball_at(tab: BrowserTab, x: F64, y: F64) -> Bool {
 pub fn is_cross(color: TestColor) -> Bool { color == TestColor { r: 255, g: 93, b: 108, a: 255 } }
 
 pub table plain_color(material: Material) -> (Int, Int, Int) {
-  :turf => (63, 157, 92)
+  :turf       => (63, 157, 92)
   :cornstarch => (244, 239, 228)
-  :custard => (248, 203, 77)
-  :blue_gel => (63, 180, 234)
-  :berry_gel => (217, 70, 143)
+  :custard    => (248, 203, 77)
+  :blue_gel   => (63, 180, 234)
+  :berry_gel  => (217, 70, 143)
 }
