@@ -26,6 +26,32 @@ test "the ball stays inside the rails, and stops by itself" (number: HoleNumber,
   }
 }
 
+// Two putts reach the far end of Custard Corner. The rest go to and fro along its curved rail, and
+// each leaves the ball a little deeper in it, until the last is struck hard.
+const worrying_the_rail: List<(Line, Strength)> = [
+  (81, 41), (179, 52), (-113, 9), (45, 9), (-111, 8), (47, 9), (-108, 8), (54, 9), (76, 8),
+  (-89, 10), (-113, 9), (43, 9), (-111, 8), (44, 9), (72, 9), (-90, 10), (61, 8), (-92, 8), (60, 8),
+  (81, 9), (99, 8), (113, 7), (-48, 9), (-71, 7), (92, 9), (-62, 8), (-79, 8), (88, 11), (-60, 7),
+  (97, 7), (-62, 8), (93, 7), (-66, 8), (90, 9), (-62, 8), (94, 8), (-64, 9), (-86, 11), (-111, 8),
+  (47, 9), (-106, 8), (54, 9), (-100, 8), (-118, 8), (43, 10), (65, 8), (85, 11), (-66, 8), (92, 9),
+  (117, 8), (-45, 9), (109, 8), (-48, 9), (105, 8), (-55, 9), (-72, 8), (-90, 10), (-115, 8),
+  (45, 9), (66, 8), (87, 10), (-70, 8), (-87, 10), (65, 8), (87, 11), (111, 8), (-47, 9), (107, 8),
+  (-54, 9), (101, 8), (-56, 8), (103, 8), (-55, 8), (-76, 8), (90, 10), (109, 8), (-43, 8),
+  (-67, 8), (96, 9), (-58, 8), (98, 7), (-62, 8), (96, 9), (119, 9), (-45, 10), (111, 7), (-47, 8),
+  (108, 8), (-49, 8), (107, 8), (-51, 9), (-75, 8), (-89, 10), (-110, 7), (53, 8), (-107, 8),
+  (54, 7), (-112, 8), (48, 8), (65, 8), (85, 11), (-68, 9), (90, 8), (102, 8), (-54, 8), (105, 8),
+  (-51, 8), (-75, 9), (89, 10), (-67, 8), (-85, 11), (68, 9), (85, 10), (108, 8), (-51, 9),
+  (-75, 8), (-89, 10), (65, 8), (85, 10), (105, 9), (-48, 7), (113, 44),
+]
+
+test "a ball can't be worked through a rail by putting along it" {
+  var play = Play(hole(4))
+  for (line, strength) in worrying_the_rail {
+    shot = play.putt(Aim { line, strength })
+    expect shot.path.all(it => play.hole.is_in_bounds(it.place))
+  }
+}
+
 test "off the slopes, no stride is longer than the one before" (number: HoleNumber, aim: Aim) {
   set_time_limit(120s)
   path = Shot(hole(number), hole(number).tee, aim).path
