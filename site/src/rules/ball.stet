@@ -74,9 +74,16 @@ pub spec fn Ball.is_climbing(self, pull: SlopePull) -> Bool {
     <= 0.0
 }
 
+// A rail may give a little, but the ball's center stays on the fairway, and at least half its
+// radius from every rail and post. That's more than a stride, so it can't step over one either.
+pub fn has_room(hole: Hole, place: Vector) -> Bool {
+  hole.is_in_bounds(place) and hole.away_from_rail(place, radius / 2.0) is none
+}
+
 // The ball one tick later.
 pub fn Ball.next(self, hole: Hole, feels_slopes: Bool = true) -> Ball {
   claim identical(result.ground, hole.ground_at(result.place))
+  claim if has_room(hole, @place) { has_room(hole, result.place) }
   claim if @place.is_within_sight() and 0.0 <= @distance <= 1000.0 { result.is_a_stride_from(self) }
   claim if 0.0 <= @distance <= 1000.0 { @distance <= result.distance <= @distance + 0.0326 }
   claim if @ground.slope is none or not feels_slopes { result.speed < @speed or result.speed == 0 }

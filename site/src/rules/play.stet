@@ -1,4 +1,5 @@
 // One attempt at a hole: where the ball lies, and the strokes that have been counted.
+import ./ball { has_room }
 import ./hole { Hole }
 import ./shot { Aim, Shot }
 import ./vector { Vector }
@@ -12,6 +13,8 @@ pub type Play {
 }
   // Nobody is ever left to putt from a place that can't hold the ball.
   claim is_firm(@hole, @lie)
+  // However many putts it takes, the ball can't be worked into a rail or through one.
+  claim has_room(@hole, @lie)
   claim 0 <= @penalties <= @putts
 
 fn is_firm(hole: Hole, place: Vector) -> Bool {
@@ -19,7 +22,7 @@ fn is_firm(hole: Hole, place: Vector) -> Bool {
 }
 
 pub fn Play.new(take hole: Hole) -> Play {
-  require is_firm(hole, hole.tee)
+  require is_firm(hole, hole.tee) and has_room(hole, hole.tee)
   claim identical(result.lie, hole.tee) and result.strokes() == 0 and not result.is_holed
 
   Play { lie: hole.tee, hole }

@@ -1,5 +1,5 @@
 // A whole shot. It's worked out as soon as the ball is struck, and the page then plays it back.
-import ./ball { Ball, ticks_a_second }
+import ./ball { Ball, has_room, ticks_a_second }
 import ./hole { Hole }
 import ./materials { Speed, top_speed }
 import ./vector { Direction, Vector, toward }
@@ -110,6 +110,11 @@ pub fn Shot.new(hole: Hole, from: Vector, aim: Aim) -> Shot {
   claim identical(result.path[0].place, from) and identical(result.path[0].heading, aim.heading())
   claim result.path[0].speed == aim.strength * 100
   claim every ball in result.path { identical(ball.ground, hole.ground_at(ball.place)) }
+
+  // The ball never leaves the fairway, or goes into a post.
+  claim if has_room(hole, from) {
+    every ball in result.path { has_room(hole, ball.place) and hole.is_in_bounds(ball.place) }
+  }
 
   // The ball drops at the first tick when it's gentle and over the cup, and at no other time.
   claim every i in 0..result.path.size - 1 { not drops(result.path[i], hole) }
