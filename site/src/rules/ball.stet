@@ -97,6 +97,10 @@ pub fn Ball.next(self, hole: Hole, feels_slopes: Bool = true) -> Ball {
   proof drag_outweighs_rounding(self, pulled, ball.speed)
 
   ball.take_stride()
+
+  // Rolling along a curved rail can leave the ball a hair deeper in it, and that adds up from putt
+  // to putt. Once the rail has no more to give, it holds the ball.
+  if not has_room(hole, ball.place) { ball = Ball { ..self, speed: 0, has_just_bounced: false } }
   ball.ground = hole.ground_at(ball.place)
   ball
 }

@@ -14,6 +14,12 @@ test "every hole fits the table, with its tee and its cup on open, level turf" {
   }
 }
 
+// A ball that a rail holds stops dead. Without a bounce, drag and a slope take under 0.03 m/s from
+// it in a tick, and leaning on a rail takes under 0.06.
+fn is_held(shot: Shot) -> Bool {
+  shot.path.size > 1 and shot.last().speed == 0 and shot.path[shot.path.size - 2].speed > 90
+}
+
 test "the ball stays inside the rails, and stops by itself" (number: HoleNumber, aims: [Aim; 4]) {
   set_time_limit(120s)
   var play = Play(hole(number))
@@ -23,6 +29,7 @@ test "the ball stays inside the rails, and stops by itself" (number: HoleNumber,
     expect shot.path.size < patience / 2
     expect shot.path.all(it => play.hole.is_in_bounds(it.place))
     expect play.hole.away_from_rail(play.lie, ball.radius / 2.0) is none
+    expect not is_held(shot)
   }
 }
 
@@ -49,6 +56,16 @@ test "a ball can't be worked through a rail by putting along it" {
   for (line, strength) in worrying_the_rail {
     shot = play.putt(Aim { line, strength })
     expect shot.path.all(it => play.hole.is_in_bounds(it.place))
+  }
+}
+
+test "a ball that's as deep in a rail as it can go is held, but can still be played out" {
+  // The far rail of Custard Corner is at x = 9.7, and begins to curve at y = 2.55.
+  lie = at(9.6624, 2.5)
+  expect is_held(Shot(hole(4), lie, Aim { line: 90, strength: 60 }))
+  for line in [-150, 0, 150, 180] {
+    shot = Shot(hole(4), lie, Aim { line, strength: 10 })
+    expect not is_held(shot) and hole(4).away_from_rail(shot.last().place, ball.radius) is none
   }
 }
 
