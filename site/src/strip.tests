@@ -86,6 +86,16 @@ test "a sunken shot ends where it sank, and can be read back with the pointer" {
   expect caption(tab) == ["Your shot", "1.8 m · 0.6 m/s · sinking on cornstarch"]
 }
 
+test "a sunken shot can be read back with the keys, until Escape or the next putt" {
+  tab = open_game()
+  putt(tab, 0, 20)
+  for _ in 0..8 { tab.press(",") }
+  expect caption(tab) == ["Your shot", "1.0 m · 1.4 m/s · firm on turf"]
+  if each(true, false) { tab.press("escape") } else { tab.press("space") }
+  wait(3s)
+  expect caption(tab) == ["Your shot", "1.8 m · 0.6 m/s · sinking on cornstarch"]
+}
+
 test "the ribbon has each ground's color, and the cup's slot is as tall as the speeds that drop" {
   tab = open_game()
   expect color(tab, 0.2, -0.5) == TestColor { r: 63, g: 157, b: 92, a: 255 }
