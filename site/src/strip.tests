@@ -96,6 +96,31 @@ test "a sunken shot can be read back with the keys, until Escape or the next put
   expect caption(tab) == ["Your shot", "1.8 m · 0.6 m/s · sinking on cornstarch"]
 }
 
+// The readout, and the ground that the legend picks out.
+fn reading(tab: BrowserTab) -> List<Text> { caption(tab) + tab.texts(css(".underfoot strong")) }
+
+test "the keys find what the pointer does, at each tenth of a meter of an aim or a shot" {
+  set_time_limit(120s)
+  (number, strength, is_struck) = each((1, 22, true), (5, 5, true), (8, 30, false))
+  tab = open_game()
+  tab.click("Hole {number}")
+  if is_struck { putt(tab, 0, strength) } else { set_aim(tab, 0, strength) }
+
+  // This runs past the end of each of these curves.
+  pointed = List.filled_by(20, tenths => {
+    (x, y) = pixel(tab, F64(tenths) / 10.0, 3.0)
+    tab.point_at(css("#strip"), x, y)
+    reading(tab)
+  })
+
+  tab.hover("Putt")
+  for _ in pointed { tab.press(",") }
+  for wanted in pointed {
+    expect reading(tab) == wanted
+    tab.press(".")
+  }
+}
+
 test "the ribbon has each ground's color, and the cup's slot is as tall as the speeds that drop" {
   tab = open_game()
   expect color(tab, 0.2, -0.5) == TestColor { r: 63, g: 157, b: 92, a: 255 }
