@@ -3,6 +3,7 @@ import browser
 import widgets/shortcuts { Command }
 import ./game
 import ./sound
+import ./strip
 
 pub type Dialog = scorecard | help
 
@@ -10,6 +11,7 @@ pub type Action =
   | turn(degrees: Int)
   | strengthen(steps: Int)
   | putt
+  | step(tenths: Int)
   | call_off
   | restart
   | toggle_sound
@@ -23,7 +25,9 @@ pub const all: List<Command<Action>> = [
   Command { id: :strengthen(1), label: "Harder", keys: "up" },
   Command { id: :strengthen(-1), label: "Softer", keys: "down" },
   Command { id: :putt, label: "Putt", keys: "space" },
-  Command { id: :call_off, label: "Call off a drag", keys: "escape" },
+  Command { id: :step(-1), label: "Step back along the strip", keys: "," },
+  Command { id: :step(1), label: "Step on along the strip", keys: "." },
+  Command { id: :call_off, label: "Call off a drag, or stop stepping", keys: "escape" },
   Command { id: :restart, label: "Restart the hole", keys: "r" },
   Command { id: :show(:scorecard), label: "Scorecard", keys: "s" },
   Command { id: :toggle_sound, label: "Sound on or off", keys: "m" },
@@ -41,7 +45,11 @@ pub fn run(action: Action) {
     :turn(degrees) => game.set_aim(game.aim.turned(degrees))
     :strengthen(steps) => game.set_aim(game.aim.strengthened(steps))
     :putt => game.putt()
-    :call_off => game.cancel_pull()
+    :step(tenths) => strip.step(tenths)
+    :call_off => {
+      game.cancel_pull()
+      strip.stop_stepping()
+    }
     :restart => game.start_hole(game.number)
     :toggle_sound => sound.toggle()
     :show(dialog) => {
@@ -55,8 +63,8 @@ pub fn press(event: KeyEvent) {
   if belongs_to_focused_control(event) { return }
   action = @listener.press(event, all) else return
 
-  // A key that's held down goes on aiming, but it mustn't go on spending strokes.
-  if not event.repeat or action is :turn(_) | :strengthen(_) { run(action) }
+  // A key that's held down goes on aiming or stepping, but it mustn't go on spending strokes.
+  if not event.repeat or action is :turn(_) | :strengthen(_) | :step(_) { run(action) }
 }
 
 fn belongs_to_focused_control(event: KeyEvent) -> Bool {

@@ -18,7 +18,8 @@ pub view Help(on.close) {
     </p>
     <p>
       "The strip plots the ball's speed against the ground that it crosses. It bogs down in the "
-      "amber, and sinks in the red. Point at the strip to find that moment on the green."
+      "amber, and sinks in the red. Point at the strip, or step along it with the keys, to find "
+      "that moment on the green."
     </p>
     <shortcuts.Sheet commands={commands.all}/>
     <footer class="row"><button class="primary end" on.click={on.close()}>"Close"</button></footer>

@@ -11,11 +11,14 @@ import ./rules/shot { Shot }
 // The distance that the pointer is over.
 var pointed_at: F64? = none
 
+// The distance that the keys have stepped to, unless the pointer has moved over the strip since.
+var stepped_to: F64? = none
+
 // The moment of the shot that the player is looking at, which the green marks too.
 pub live inspected: Ball? = if game.phase == :rolling {
   none
 } else {
-  @pointed_at.map(distance => game.profile.ball_at(distance))
+  (@stepped_to else @pointed_at).map(distance => game.profile.ball_at(distance))
 }
 
 // The moment that the strip's cursor, its readout and the legend all show.
@@ -26,6 +29,22 @@ pub live cursor: Ball = game.rolling_ball else @inspected else match game.phase 
 
 fn point(event: PointerEvent) {
   @pointed_at = Axes(event.width, event.height, game.profile.length).distance_at(event.x)
+  stop_stepping()
+}
+
+// A step is a tenth of a meter, which is as fine as the readout.
+pub fn step(tenths: Int) {
+  if game.phase == :rolling { return }
+  @stepped_to = ((@cursor.distance * 10.0).round() + F64(tenths)) / 10.0
+}
+
+pub fn stop_stepping() { @stepped_to = none }
+
+// A shot's review has to begin where it ended, wherever the keys had got to before.
+task forget_steps {
+  restart on game.phase, game.number
+
+  stop_stepping()
 }
 
 fn animate(canvas: HTMLCanvasElement) {

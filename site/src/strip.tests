@@ -89,7 +89,9 @@ test "a sunken shot ends where it sank, and can be read back with the pointer" {
 test "a sunken shot can be read back with the keys, until Escape or the next putt" {
   tab = open_game()
   putt(tab, 0, 20)
-  for _ in 0..8 { tab.press(",") }
+  tab.key_down(",")
+  for _ in 0..7 { tab.key_repeat(",") }
+  tab.key_up(",")
   expect caption(tab) == ["Your shot", "1.0 m · 1.4 m/s · firm on turf"]
   if each(true, false) { tab.press("escape") } else { tab.press("space") }
   wait(3s)
