@@ -73,6 +73,20 @@ test "a failed curve stays on the strip only while the line is the same" {
   expect color(tab, 1.0, 1.41) == color(tab, 1.0, 3.0)
 }
 
+test "a failed curve isn't drawn over ground that its ball wasn't on" {
+  tab = open_game()
+  tab.click("Hole 8")
+  putt(tab, 81, 50)
+
+  // The harder putt leaves the curved rail at another angle. Both are on custard at 3 m, but at
+  // 6.5 m it's on berry gel, where the one that sank was on cornstarch.
+  set_aim(tab, 81, 57)
+  wait(500ms)
+  expect color(tab, 3.0, 3.73).a > color(tab, 3.0, 5.0).a + 40
+  expect ribbon(tab, 6.5) == plain_color(:berry_gel)
+  expect color(tab, 6.5, 2.98) == color(tab, 6.5, 1.0)
+}
+
 test "a sunken shot ends where it sank, and can be read back with the pointer" {
   tab = open_game()
   putt(tab, 0, 20)
