@@ -66,7 +66,7 @@ fn paint(blank: Surface) {
 
   if game.phase == :aiming and game.latest is some(shot) and is_being_retried(shot) {
     pen.global_alpha = 0.3
-    chart.paint_curve(pen, axes, shot.path.filter(ball => ball.distance <= axes.length))
+    chart.paint_curve(pen, axes, game.profile.shared_part(shot.path))
     pen.global_alpha = 1
   }
 

@@ -185,6 +185,23 @@ fn cup_crossings(hole: Hole, route: [Ball]) -> List<(F64, F64)> {
 // Where the curve ends, which is where a sinking is marked.
 pub fn Profile.end(self) -> read Ball { @path[@path.size - 1] }
 
+// The start of another shot from the same lie, for as long as it can be plotted on this strip.
+// Another strength can take another route, off a curved rail or across a slope.
+pub fn Profile.shared_part(self, path: [Ball]) -> [Ball] {
+  claim result.size <= path.size and identical(result, path[..result.size])
+  claim every ball in result { @shows_ground_of(ball) }
+  claim if result.size < path.size { not @shows_ground_of(path[result.size]) }
+
+  path[..path.find_where(ball => ball.distance > @length) else path.size]
+}
+
+// Two shots find the edge of a pool at different ticks, so this allows 10 cm either way.
+fn Profile.shows_ground_of(self, ball: Ball) -> Bool {
+  ball.distance <= @length and @stretches.any(it => {
+    it.material == ball.ground.material and it.from - 0.1 <= ball.distance <= it.to + 0.1
+  })
+}
+
 // The ball as it first reached a distance, or as it ended if it never got that far.
 pub fn Profile.ball_at(self, distance: F64) -> Ball {
   claim identical(result, @path.first_where(ball => not (ball.distance < distance)) else @end())
