@@ -54,7 +54,7 @@ fn animate(canvas: HTMLCanvasElement) {
   }
 }
 
-// A failed curve stays on the strip to compare with, for as long as it's over the same ground.
+// A failed curve stays on the strip to compare with, for as long as the line is the same.
 fn is_being_retried(shot: Shot) -> Bool {
   shot.ending == :sunk and shot.path[0].heading == game.aim.heading()
 }

@@ -192,7 +192,7 @@ pub fn Profile.shared_part(self, path: [Ball]) -> [Ball] {
   claim every ball in result { @shows_ground_of(ball) }
   claim if result.size < path.size { not @shows_ground_of(path[result.size]) }
 
-  path[..path.find_where(ball => ball.distance > @length) else path.size]
+  path[..path.find_where(ball => not @shows_ground_of(ball)) else path.size]
 }
 
 // Two shots find the edge of a pool at different ticks, so this allows 10 cm either way.

@@ -1,6 +1,7 @@
 import ./course { HoleNumber }
 import ./lanes { lane, pool, ramp }
 import ./materials { speed_text }
+import ./shot { Strength }
 
 fn in_words(profile: Profile) -> List<Text> {
   profile.stretches.map(it => "{it.material.name} {it.tilt.name} to {it.to.to_fixed(1)}")
@@ -82,6 +83,24 @@ test "a slope is uphill until the ball turns round on it, and then downhill" {
   expect in_words(profile)[..3]
     == ["turf level to 1.0", "turf uphill to 2.2", "turf downhill to 3.3"]
   expect profile.stretches.size == 4 and profile.stretches[3].tilt == :level
+}
+
+test "a straight shot shares all of its curve with any other strength" (
+  first: Strength,
+  second: Strength,
+) {
+  hole = lane(patches: [pool(:cornstarch, 1.0, 2.0), pool(:blue_gel, 3.0, 5.0)])
+  path = Shot(hole, hole.tee, Aim { line: 0, strength: first }).path
+  expect of_aim(hole, hole.tee, Aim { line: 0, strength: second }).shared_part(path).size
+    == path.size
+}
+
+test "a curve is shared up to where the ground differs, or the axis ends" {
+  path = Shot(lane(), lane().tee, Aim { line: 0, strength: 50 }).path
+  for (hole, reach) in [(lane(patches: [pool(:custard, 3.0, 4.0)]), 3.1), (lane(), 10.0)] {
+    shared = of_aim(hole, hole.tee, Aim { line: 0, strength: 10 }).shared_part(path)
+    expect shared[shared.size - 1].distance.is_near(reach, 0.03)
+  }
 }
 
 test "a cup that's crossed twice has two slots" {
