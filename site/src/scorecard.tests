@@ -86,3 +86,11 @@ test "a card that can't be read is a fresh one" {
   tab.reload()
   expect heading(tab) == ["1. First Dip"] and tab.count(css(".holes .unplayed")) == 9
 }
+
+test "the scorecard opens, whatever strokes were saved" {
+  tab = open_game()
+  tab.store(:local, "card", `{"round": [[1, 9223372036854775807], [2, 5]], "bests": []}`)
+  tab.reload()
+  tab.click("Scorecard")
+  expect summary(tab) == ["9223372036854775812 strokes on 2 holes, 9223372036854775807 over par."]
+}
