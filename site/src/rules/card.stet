@@ -36,7 +36,12 @@ pub fn Card.start_round(edit self) {
   @round = Map()
 }
 
-pub fn Card.total(self) -> Int { @round.values().sum(strokes => Int(strokes)) }
+// A saved card may have been edited by hand, and can hold any number of strokes.
+pub fn Card.total(self) -> Int {
+  claim never panics
+
+  @round.values().sum(strokes => Int(strokes))
+}
 
 // Only the holes that have been played count.
 pub fn Card.over_par(self) -> Int {
