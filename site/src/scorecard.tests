@@ -82,7 +82,12 @@ test "two tabs add to the same card" {
 
 test "a card that can't be read is a fresh one" {
   tab = open_game()
-  tab.store(:local, "card", `{"round": {"12": -4}}`)
+  saved = each(
+    `{"round": {"12": -4}}`,
+    `{"round": [[1, 2], [12, 4]], "bests": []}`,
+    `{"round": [[1, 2], [2, 0]], "bests": []}`,
+  )
+  tab.store(:local, "card", saved)
   tab.reload()
   expect heading(tab) == ["1. First Dip"] and tab.count(css(".holes .unplayed")) == 9
 }

@@ -37,14 +37,14 @@ pub fn Card.start_round(edit self) {
 }
 
 // A saved card may have been edited by hand, and can hold any number of strokes.
-pub fn Card.total(self) -> Int {
+pub fn Card.total(self) -> i128 {
   claim never panics
 
-  @round.values().sum(strokes => Int(strokes))
+  @round.values().sum(strokes => i128(strokes))
 }
 
 // Only the holes that have been played count.
-pub fn Card.over_par(self) -> Int {
+pub fn Card.over_par(self) -> i128 {
   @total() - @round.keys().sum(number => course.hole(number).par)
 }
 
@@ -71,11 +71,12 @@ pub fn Card.is_complete(self) -> Bool {
   @next_after(hole_count) is none
 }
 
-pub fn against_par(over: Int) -> Text {
+pub fn against_par(over: i128) -> Text {
   if over == 0 { "level par" } else if over > 0 { "{over} over par" } else { "{-over} under par" }
 }
 
 pub fn Card.summary(self) -> Text {
   if @round.is_empty() { return "No holes played yet." }
-  "{@total().with_noun("stroke")} on {@round.size.with_noun("hole")}, {against_par(@over_par())}."
+  strokes = if @total() == 1 { "1 stroke" } else { "{@total()} strokes" }
+  "{strokes} on {@round.size.with_noun("hole")}, {against_par(@over_par())}."
 }
