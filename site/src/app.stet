@@ -29,6 +29,9 @@ claim never uses current.start except [game.start_hole]
 claim never uses Attempt.land except [game.play_back]
 claim never uses Card.record except [current.land]
 
+// Nothing else can write to the browser's storage, and so get at the saved card.
+claim never uses Storage.set except [scores.record, scores.start_round, sound.toggle]
+
 // Scores only come off the card for a new round, once the last is over or the player has agreed.
 claim before Card.start_round(_) {
   Card.is_complete returned true or dialog.confirm returned true
