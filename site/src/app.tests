@@ -65,6 +65,15 @@ test "only Restart starts the hole over, and its own number doesn't" {
   expect tally(tab) == ["2", "0", "0"]
 }
 
+test "Restart stays on the hole that's being played" {
+  tab = open_game()
+  tab.click("Hole 3")
+  putt(tab, 0, 10)
+  tab.click("Restart hole")
+  expect tab.texts(css(".hole-heading h2")) == ["3. Quick, Then Slow"]
+  expect tally(tab) == ["2", "0", "0"] and shows_ball_at(tab, 1.1, 2.5)
+}
+
 test "a putt that's played while the last ball is still sinking starts from the lie" {
   tab = open_game()
   set_aim(tab, 0, 20)

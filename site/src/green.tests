@@ -19,6 +19,17 @@ test "the forecast shows 2.5 m of the shot, and the trail shows all of it" {
   expect is_marked(tab, 7.0, 7.3) and not is_marked(tab, 9.3, 9.6)
 }
 
+test "the putter and the forecast follow the ball from the tee to its next lie" {
+  tab = open_game()
+  putt(tab, 0, 14)
+  set_aim(tab, 0, 38)
+  wait(500ms)
+
+  // The ball is at x = 2.38, and the putter is drawn 0.43 m behind it.
+  expect is_marked(tab, 1.9, 2.0) and not is_marked(tab, 0.9, 1.8)
+  expect is_marked(tab, 4.6, 4.9) and not is_marked(tab, 5.0, 5.3)
+}
+
 test "a cross marks the edge of the pool where the ball sank" {
   tab = open_game()
   putt(tab, 0, 20)

@@ -90,20 +90,23 @@ fn hatch(pen: Pen, top_left: Vector, bottom_right: Vector) {
   pen.restore()
 }
 
+fn threshold(sinking: Band) -> Int {
+  if sinking.from == 0 { sinking.below } else { sinking.from }
+}
+
+// The second is for a stretch that's too narrow for the first.
+fn threshold_labels(sinking: Band) -> List<Text> {
+  speed = speed_text(threshold(sinking))
+  ["sinks {if sinking.from == 0 { "under" } else { "from" }} {speed}", speed]
+}
+
 // The speed at which the ball sinks is written at the bottom of the red.
 fn paint_thresholds(pen: Pen, axes: Axes, stretch: Stretch) {
   band = stretch.material.bands().first_where(it => it.footing == :sinking) else return
-  (threshold, words) = if band.from == 0 {
-    (band.below, "sinks under")
-  } else {
-    (band.from, "sinks from")
-  }
-
-  (left, right, y) = (axes.x(stretch.from), axes.x(stretch.to), axes.y(threshold))
+  (left, right, y) = (axes.x(stretch.from), axes.x(stretch.to), axes.y(threshold(band)))
   line(pen, [at(left, y), at(right, y)], colors.signal(:sinking), 1.5)
   set_font(pen, 11)
-  choices = ["{words} {speed_text(threshold)}", speed_text(threshold)]
-  label_to_fit(pen, choices, left, right, axes.y(band.from) - 8.0, colors.chalk)
+  label_to_fit(pen, threshold_labels(band), left, right, axes.y(band.from) - 8.0, colors.chalk)
 }
 
 fn paint_ribbon(pen: Pen, axes: Axes, stretch: Stretch) {

@@ -41,6 +41,15 @@ expect told(lane(patches: [pool(:blue_gel, 0.2, 1.0), pool(:custard, 1.0, 3.0)])
 expect told(lane(patches: [pool(:custard, 0.5, 2.0)]), 180, 27)[1]
   .starts_with("At 2.4 m, after a bounce, it")
 
+test "the safe strengths are for the lie and the line that the sunken ball was struck on" {
+  var play = Play(lane(patches: [pool(:custard, 3.0, 9.0)]))
+  _ = play.putt(Aim { line: 0, strength: 20 })
+  shot = play.putt(Aim { line: 45, strength: 20 })
+
+  // From x = 2 the custard is √2 m along that line, which a putt reaches from 1.68 m/s.
+  expect judge(play, 45, shot).advice.starts_with("Safe at 45°: 0.3 to 1.6")
+}
+
 expect told(lane(patches: [pool(:blue_gel, 1.0, 9.0)]), 0, 28) == [
   "Safe on blue gel",
   "It rolled 4.6 m, and lies 24.4 m from the cup.",
