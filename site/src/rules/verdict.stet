@@ -14,8 +14,8 @@ pub fn judge(play: Play, line: Line, shot: Shot) -> Verdict {
   claim (result.title == "Too timid") == (shot.ending == :sunk and ground is :cornstarch | :custard)
   claim (result.title == "Too bold") == (shot.ending == :sunk and ground is :blue_gel | :berry_gel)
 
-  // The words never send a player the wrong way. On that ground, erring further would have sunk
-  // the ball too, and some speed in the other direction would have been firm.
+  // The words are about the ball's speed where it sank, and not the putt's strength. On that
+  // ground, erring further would have sunk it too, and some speed the other way would be firm.
   claim if result.title == "Too timid" {
     ground.footing(top_speed) == :firm
       and every speed in 0..=ball.speed { ground.footing(speed) == :sinking }
