@@ -38,3 +38,40 @@ test "the name of a score counts its penalties" {
   putt(tab, -3, 39)
   expect told(tab) == ["Bogey", "Holed in 3 strokes, on a par 2."]
 }
+
+// The title and the advice.
+fn pointer(tab: BrowserTab) -> List<Text> { [told(tab)[0], told(tab)[2]] }
+
+test "a putt that rebounds into the cornstarch is too bold, if only a softer one is safe" {
+  tab = open_game()
+  safe = "Safe at -3°: 0.3 to 1.8, 3.3 to 5.2 m/s."
+  putt(tab, -3, 25)
+  expect pointer(tab) == ["Too timid", safe]
+  for strength in [53, 60] {
+    putt(tab, -3, strength)
+    expect pointer(tab) == ["Too bold", "No harder putt is safe on this line. {safe}"]
+  }
+
+  expect told(tab)[1]
+    == "At 13.5 m, after a bounce, it was doing 0.9 m/s, and cornstarch swallows anything under 1.0. One penalty stroke."
+}
+
+test "the caddie only says that no harder putt is safe when the ground asked for one" {
+  tab = open_game()
+  tab.click("Hole 6")
+  putt(tab, 0, 25)
+  expect pointer(tab)
+    == ["Too bold", "No harder putt is safe on this line. Safe at 0°: 0.3 to 1.1 m/s."]
+  tab.click("Hole 3")
+  putt(tab, 0, 50)
+  expect pointer(tab) == ["Too bold", "Safe at 0°: 0.3 to 1.4, 3.2 to 3.7 m/s."]
+}
+
+test "a line on which every strength sinks is the wrong line" {
+  tab = open_game()
+  tab.click("Hole 8")
+  putt(tab, -7, 12)
+  putt(tab, 70, 15)
+  expect pointer(tab) == ["Wrong line", "No strength is safe at 70°. Try another line."]
+  expect tally(tab) == ["2", "3", "1"]
+}
