@@ -106,7 +106,7 @@ pub fn Attempt.land(edit self) -> Score? {
   claim if old @pending is some(pending) and @latest is some(shot) {
     follows_the_rules(old @play, shot, @play)
       and @phase == :reviewing
-      and identical(@verdict, some(judge(@play, pending.aim.line, shot)))
+      and identical(@verdict, some(judge(@play, pending.aim, shot)))
       and (result is not none) == (shot.ending == :holed)
   } else {
     identical(self, old self) and result is none
@@ -124,7 +124,7 @@ pub fn Attempt.land(edit self) -> Score? {
 
   Pending { aim, after } = try @pending.take()
   shot = @latest else panic("a putt is pending with no shot")
-  @verdict = judge(after, aim.line, shot)
+  @verdict = judge(after, aim, shot)
   @play = after
   @phase = :reviewing
   if @play.is_holed { Score { number: @number, strokes: @play.strokes() } } else { none }

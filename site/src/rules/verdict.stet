@@ -2,15 +2,32 @@
 import ./materials { speed_text, top_speed }
 import ./play { Play }
 import ./safe_speeds { Span, safe_spans }
-import ./shot { Ending, Line, Shot, is_over_cup, too_fast_for_cup }
+import ./shot { Aim, Ending, Line, Shot, Strength, is_over_cup, too_fast_for_cup }
 
 pub data Verdict { ending: Ending, title: Text, detail: Text, advice: Text = "" }
 
+spec fn is_safe(play: Play, line: Line, strength: Strength) -> Bool {
+  Shot(play.hole, play.lie, Aim { line, strength }).ending != :sunk
+}
+
 // `play` is as the shot left it.
-pub fn judge(play: Play, line: Line, shot: Shot) -> Verdict {
+pub fn judge(play: Play, aim: Aim, shot: Shot) -> Verdict {
+  spec harder_is_safe = any other: Strength {
+    other > aim.strength and is_safe(play, aim.line, other)
+  }
+
+  spec softer_is_safe = any other: Strength {
+    other < aim.strength and is_safe(play, aim.line, other)
+  }
+
   spec ball = shot.last()
   spec ground = ball.ground.material
   claim result.ending == shot.ending
+
+  // A player who does as the title says has a safe putt to find.
+  claim if result.title == "Too timid" { harder_is_safe }
+  claim if result.title == "Too bold" { softer_is_safe }
+
   claim (result.title == "Too timid") == (shot.ending == :sunk and ground is :cornstarch | :custard)
   claim (result.title == "Too bold") == (shot.ending == :sunk and ground is :blue_gel | :berry_gel)
 
@@ -27,7 +44,7 @@ pub fn judge(play: Play, line: Line, shot: Shot) -> Verdict {
   }
 
   match shot.ending {
-    :sunk => sinking(play, line, shot)
+    :sunk => sinking(play, aim.line, shot)
     :at_rest => resting(play, shot)
     :holed => Verdict {
       ending: :holed,

@@ -4,8 +4,9 @@ import ./shot { Aim, Strength }
 
 fn told(hole: Hole, line: Line, strength: Strength) -> List<Text> {
   var play = Play(hole)
-  shot = play.putt(Aim { line, strength })
-  verdict = judge(play, line, shot)
+  aim = Aim { line, strength }
+  shot = play.putt(aim)
+  verdict = judge(play, aim, shot)
   [verdict.title, verdict.detail, verdict.advice]
 }
 
@@ -44,10 +45,11 @@ expect told(lane(patches: [pool(:custard, 0.5, 2.0)]), 180, 27)[1]
 test "the safe strengths are for the lie and the line that the sunken ball was struck on" {
   var play = Play(lane(patches: [pool(:custard, 3.0, 9.0)]))
   _ = play.putt(Aim { line: 0, strength: 20 })
-  shot = play.putt(Aim { line: 45, strength: 20 })
+  aim = Aim { line: 45, strength: 20 }
+  shot = play.putt(aim)
 
   // From x = 2 the custard is √2 m along that line, which a putt reaches from 1.68 m/s.
-  expect judge(play, 45, shot).advice.starts_with("Safe at 45°: 0.3 to 1.6")
+  expect judge(play, aim, shot).advice.starts_with("Safe at 45°: 0.3 to 1.6")
 }
 
 expect told(lane(patches: [pool(:blue_gel, 1.0, 9.0)]), 0, 28) == [
