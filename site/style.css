@@ -257,7 +257,7 @@ aside { display: flex; flex-direction: column; gap: 0.6rem; min-height: 0; overf
 
 /* The caddie. It keeps its height, so that the controls don't move under the pointer. */
 
-.caddie { flex: none; min-height: 9.6rem; border-inline-start: 4px solid var(--tone, var(--edge)); }
+.caddie { flex: none; min-height: 10.8rem; border-inline-start: 4px solid var(--tone, var(--edge)); }
 .caddie h2 { color: var(--tone, var(--chalk)); font-size: 1.25rem; }
 .caddie p { margin: 0.3rem 0 0; color: var(--dim); line-height: 1.35; }
 .caddie .advice { color: var(--chalk); }

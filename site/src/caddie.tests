@@ -75,3 +75,10 @@ test "a line on which every strength sinks is the wrong line" {
   expect pointer(tab) == ["Wrong line", "No strength is safe at 70°. Try another line."]
   expect tally(tab) == ["2", "3", "1"]
 }
+
+test "the Putt button stays where it is when the caddie has the most to say" {
+  tab = open_game()
+  before = tab.bounding_box("Putt")
+  putt(tab, -3, 60)
+  expect tab.bounding_box("Putt") == before
+}

@@ -30,6 +30,18 @@ pub fn safe_spans(hole: Hole, lie: Vector, line: Line) -> List<Span> {
   spans
 }
 
+pub fn has_harder(spans: [Span], strength: Strength) -> Bool {
+  claim result == any other: Strength { other > strength and covers(spans, other) }
+
+  spans.any(span => span.to > strength)
+}
+
+pub fn has_softer(spans: [Span], strength: Strength) -> Bool {
+  claim result == any other: Strength { other < strength and covers(spans, other) }
+
+  spans.any(span => span.from < strength)
+}
+
 fn add(edit spans: List<Span>, strength: Strength) {
   claim every other: Int {
     covers(spans, other) == (other == strength or covers(old spans, other))

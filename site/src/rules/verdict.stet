@@ -1,7 +1,7 @@
 // What the player is told about a shot once it's over.
-import ./materials { speed_text, top_speed }
+import ./materials { Material, speed_text }
 import ./play { Play }
-import ./safe_speeds { Span, safe_spans }
+import ./safe_speeds { Span, has_harder, has_softer, safe_spans }
 import ./shot { Aim, Ending, Line, Shot, Strength, is_over_cup, too_fast_for_cup }
 
 pub data Verdict { ending: Ending, title: Text, detail: Text, advice: Text = "" }
@@ -12,6 +12,7 @@ spec fn is_safe(play: Play, line: Line, strength: Strength) -> Bool {
 
 // `play` is as the shot left it.
 pub fn judge(play: Play, aim: Aim, shot: Shot) -> Verdict {
+  proved require if shot.ending == :sunk { identical(shot, Shot(play.hole, play.lie, aim)) }
   spec harder_is_safe = any other: Strength {
     other > aim.strength and is_safe(play, aim.line, other)
   }
@@ -20,31 +21,24 @@ pub fn judge(play: Play, aim: Aim, shot: Shot) -> Verdict {
     other < aim.strength and is_safe(play, aim.line, other)
   }
 
-  spec ball = shot.last()
-  spec ground = ball.ground.material
+  spec has_sunk = shot.ending == :sunk
+  spec ground = shot.last().ground.material
   claim result.ending == shot.ending
 
   // A player who does as the title says has a safe putt to find.
   claim if result.title == "Too timid" { harder_is_safe }
   claim if result.title == "Too bold" { softer_is_safe }
 
-  claim (result.title == "Too timid") == (shot.ending == :sunk and ground is :cornstarch | :custard)
-  claim (result.title == "Too bold") == (shot.ending == :sunk and ground is :blue_gel | :berry_gel)
-
-  // The words are about the ball's speed where it sank, and not the putt's strength. On that
-  // ground, erring further would have sunk it too, and some speed the other way would be firm.
-  claim if result.title == "Too timid" {
-    ground.footing(top_speed) == :firm
-      and every speed in 0..=ball.speed { ground.footing(speed) == :sinking }
-  }
-
-  claim if result.title == "Too bold" {
-    ground.footing(0) == :firm
-      and every speed in ball.speed..=top_speed { ground.footing(speed) == :sinking }
-  }
+  // The ground chooses between the two if both would do.
+  claim (result.title == "Too timid")
+    == (has_sunk and harder_is_safe and (ground is :cornstarch | :custard or not softer_is_safe))
+  claim (result.title == "Too bold")
+    == (has_sunk and softer_is_safe and (ground is :blue_gel | :berry_gel or not harder_is_safe))
+  claim (result.title == "Wrong line")
+    == (has_sunk and every other: Strength { not is_safe(play, aim.line, other) })
 
   match shot.ending {
-    :sunk => sinking(play, aim.line, shot)
+    :sunk => sinking(play, aim, shot)
     :at_rest => resting(play, shot)
     :holed => Verdict {
       ending: :holed,
@@ -54,22 +48,38 @@ pub fn judge(play: Play, aim: Aim, shot: Shot) -> Verdict {
   }
 }
 
-fn sinking(play: Play, line: Line, shot: Shot) -> Verdict {
+fn sinking(play: Play, aim: Aim, shot: Shot) -> Verdict {
   ball = shot.last()
   ground = ball.ground.material.label.lower_ascii()
-  (title, fault) = match ball.ground.material.response {
-    :hardens(bogs_from, _) => ("Too timid", "swallows anything under {speed_text(bogs_from)}")
-    :yields(_, sinks_from) => ("Too bold", "gives way from {speed_text(sinks_from)}")
+  fault = match ball.ground.material.response {
+    :hardens(bogs_from, _) => "swallows anything under {speed_text(bogs_from)}"
+    :yields(_, sinks_from) => "gives way from {speed_text(sinks_from)}"
     :steady => panic("nothing sinks in turf")
   }
+
+  spans = safe_spans(play.hole, play.lie, aim.line)
+  (title, caveat) = way_out(
+    ball.ground.material,
+    harder_is_safe: has_harder(spans, aim.strength),
+    softer_is_safe: has_softer(spans, aim.strength),
+  )
 
   place = "{ball.distance.to_fixed(1)} m{if shot.path.any(it => it.has_just_bounced) { ", after a bounce," } else { "" }}"
   Verdict {
     ending: :sunk,
     title,
     detail: "At {place} it was doing {speed_text(ball.speed)} m/s, and {ground} {fault}. One penalty stroke.",
-    advice: safe_speeds_text(line, safe_spans(play.hole, play.lie, line)),
+    advice: caveat + safe_speeds_text(aim.line, spans),
   }
+}
+
+// The title, and why it isn't the one that the ground would suggest.
+table way_out(ground: Material, harder_is_safe: Bool, softer_is_safe: Bool) -> (Str, Str) {
+  _                       | false | false => ("Wrong line", "")
+  :cornstarch or :custard | true  | _     => ("Too timid", "")
+  :cornstarch or :custard | false | true  => ("Too bold", "No harder putt is safe on this line. ")
+  _                       | _     | true  => ("Too bold", "")
+  _                       | true  | false => ("Too timid", "No softer putt is safe on this line. ")
 }
 
 fn safe_speeds_text(line: Line, spans: [Span]) -> Text {

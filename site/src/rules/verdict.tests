@@ -1,6 +1,8 @@
-import ./hole { Hole }
-import ./lanes { lane, pool }
+import ./hole { Hole, Patch, Slope }
+import ./lanes { lane, pool, ramp }
+import ./outline { blob }
 import ./shot { Aim, Strength }
+import ./vector { at }
 
 fn told(hole: Hole, line: Line, strength: Strength) -> List<Text> {
   var play = Play(hole)
@@ -36,8 +38,31 @@ expect told(lane(patches: [pool(:blue_gel, 2.0, 3.0)]), 0, 40)[..2] == [
 expect told(lane(patches: [pool(:cornstarch, 1.0, 2.0), pool(:blue_gel, 2.0, 3.0)]), 0, 40)[0]
   == "Too bold"
 
-expect told(lane(patches: [pool(:blue_gel, 0.2, 1.0), pool(:custard, 1.0, 3.0)]), 0, 19)[0]
-  == "Too timid"
+// Here a putt that's hard enough for the custard would go through the gel.
+expect told(lane(patches: [pool(:blue_gel, 0.2, 1.0), pool(:custard, 1.0, 3.0)]), 0, 19) == [
+  "Too bold",
+  "At 1.0 m it was doing 1.4 m/s, and custard swallows anything under 2.0. One penalty stroke.",
+  "No harder putt is safe on this line. Safe at 0°: 0.3 to 1.1 m/s.",
+]
+
+// Custard takes the soft putts as they leave the tee. The slope carries the rest sideways into the
+// gel, unless they're quick enough to be past it before they have drifted that far.
+test "a putt that breaks through a gel is too timid, if only a harder one is safe" {
+  gel = Patch { material: :blue_gel, outline: blob(at(3.0, 3.2), 0.3, 0.9, wave_height: 0.0) }
+  slope = Slope { ..ramp(0.0, 3.0, 0.0), pull: at(1.0, 1.5) }
+  expect told(lane(patches: [pool(:custard, 0.001, 0.5), gel], slopes: [slope]), 0, 35) == [
+    "Too timid",
+    "At 2.9 m it was doing 3.7 m/s, and blue gel gives way from 2.5. One penalty stroke.",
+    "No softer putt is safe on this line. Safe at 0°: 4.7 to 6.0 m/s.",
+  ]
+}
+
+// The slope brings even the softest putt to the gel too fast.
+expect told(lane(patches: [pool(:blue_gel, 6.0, 7.0)], slopes: [ramp(-0.5, 6.0, 2.0)]), 0, 10) == [
+  "Wrong line",
+  "At 6.0 m it was doing 3.6 m/s, and blue gel gives way from 2.5. One penalty stroke.",
+  "No strength is safe at 0°. Try another line.",
+]
 
 expect told(lane(patches: [pool(:custard, 0.5, 2.0)]), 180, 27)[1]
   .starts_with("At 2.4 m, after a bounce, it")
