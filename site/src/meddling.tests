@@ -1,6 +1,6 @@
 // What a player can do while a shot is rolling or settling, and that none of it changes the score.
 import test_tabs { BrowserTab, becomes_true, css, wait }
-import ./player { lie, open_game, set_aim, shown_aim, shows_ball_at, tally }
+import ./player { lie, on_card, open_game, set_aim, shown_aim, shows_ball_at, tally }
 
 with test_tabs
 
@@ -41,13 +41,7 @@ fn meddle(tab: BrowserTab, meddling: Meddling) {
 }
 
 // The strokes, the sinkings, the lie, and the first hole's strokes on the card and at best.
-fn standing(tab: BrowserTab) -> List<Text> {
-  shown = tally(tab)[1..] + [lie(tab)]
-  tab.click("Scorecard")
-  row = tab.texts(css(".scorecard tbody tr:nth-child(1) > *"))
-  tab.click("Close")
-  shown + row[2..]
-}
+fn standing(tab: BrowserTab) -> List<Text> { tally(tab)[1..] + [lie(tab)] + on_card(tab, 1) }
 
 fn wait_for_landing(tab: BrowserTab) {
   expect becomes_true(7s, () => tab.count(css(".ending-none")) == 0)

@@ -60,3 +60,13 @@ pub table plain_color(material: Material) -> (Int, Int, Int) {
   :blue_gel   => (63, 180, 234)
   :berry_gel  => (217, 70, 143)
 }
+
+pub fn heading(tab: BrowserTab) -> List<Text> { tab.texts(css(".hole-heading h2")) }
+
+// A hole's strokes in this round and at best, as the scorecard shows them.
+pub fn on_card(tab: BrowserTab, number: Int) -> List<Text> {
+  tab.click("Scorecard")
+  row = tab.texts(css(".scorecard tbody tr:nth-child({number}) > *"))
+  tab.click("Close")
+  row[2..]
+}

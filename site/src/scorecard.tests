@@ -1,9 +1,8 @@
 import test_tabs { BrowserTab, css, wait }
-import ./player { open_game, putt, tally }
+import ./player { heading, open_game, putt, tally }
 
 with test_tabs
 
-fn heading(tab: BrowserTab) -> List<Text> { tab.texts(css(".hole-heading h2")) }
 fn summary(tab: BrowserTab) -> List<Text> { tab.texts(css(".summary")) }
 
 fn row(tab: BrowserTab, number: Int) -> List<Text> {
@@ -40,6 +39,9 @@ test "a whole round can be played, and the next keeps only the best scores" {
   expect tab.is_visible("Round complete")
     and summary(tab) == ["14 strokes on 9 holes, 10 under par."]
   expect tab.count(css(".holes .within-par")) == 9
+  tab.reload()
+  expect tab.is_visible("Round complete")
+    and summary(tab) == ["14 strokes on 9 holes, 10 under par."]
   tab.click("New round")
   expect heading(tab) == ["1. First Dip"] and tally(tab) == ["2", "0", "0"]
   tab.click("Scorecard")
