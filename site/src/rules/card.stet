@@ -9,6 +9,10 @@ pub type Card {
   pub readonly round: Map<HoleNumber, Strokes> = Map(),
   pub readonly bests: Map<HoleNumber, Strokes> = Map(),
 }
+  // A score in a round never changes.
+  claim every method except [start_round] {
+    every number, strokes in old @round { @round.get(number) == strokes }
+  }
 
 pub Card is Json
 
