@@ -101,6 +101,7 @@ aside { display: flex; flex-direction: column; gap: 0.6rem; min-height: 0; overf
 .hole-heading { display: flex; align-items: center; gap: 1rem; }
 .hole-heading hgroup { flex: 1; min-width: 0; }
 .hole-heading h2 { font-size: 1.3rem; }
+.hole-heading h2 small { color: var(--custard); font-style: italic; }
 .hole-heading p { margin: 0; color: var(--dim); }
 .hole-heading .advice { display: none; color: var(--chalk); font-weight: 600; }
 

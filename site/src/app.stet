@@ -116,7 +116,10 @@ view Holes() {
 view HoleHeading() {
   <div class="hole-heading">
     <hgroup>
-      <h2>"{game.number}. {game.play.hole.name}"</h2>
+      <h2>
+        "{game.number}. {game.play.hole.name}"
+        if game.is_practice { " " <small>"Practice"</small> }
+      </h2>
       <p class="tip">{game.play.hole.tip}</p>
       if game.verdict is some(verdict) and not verdict.advice.is_empty() {
         <p class="advice">{verdict.advice}</p>

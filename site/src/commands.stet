@@ -2,6 +2,7 @@
 import browser
 import widgets/shortcuts { Command }
 import ./game
+import ./scores
 import ./sound
 import ./strip
 
@@ -34,7 +35,8 @@ pub const all: List<Command<Action>> = [
   Command { id: :show(:help), label: "How to play", keys: "?" },
 ]
 
-pub var open_dialog: Dialog? = none
+// A player who comes back to a complete round is shown it, and can start the next from there.
+pub var open_dialog: Dialog? = if scores.card.is_complete() { :scorecard } else { none }
 
 var listener = shortcuts.Listener()
 

@@ -8,9 +8,11 @@ import ./scores
 pub var attempt = first_attempt()
 
 // A player who comes back carries on at the first hole that has no score.
-fn first_attempt() -> Attempt { Attempt(scores.card.next_after(hole_count) else 1) }
+fn first_attempt() -> Attempt {
+  Attempt(scores.card.next_after(hole_count) else 1, scores.card)
+}
 
-pub fn start(number: HoleNumber) { @attempt = Attempt(number) }
+pub fn start(number: HoleNumber) { @attempt = Attempt(number, scores.card) }
 pub fn take_aim() { @attempt.take_aim() }
 pub fn strike(aim: Aim) -> Shot? { @attempt.strike(aim) }
 

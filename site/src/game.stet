@@ -24,6 +24,7 @@ pub var pull: Pull? = none
 pub var seconds_since_strike = 0.0
 
 pub live number = current.attempt.number
+pub live is_practice = current.attempt.is_practice
 pub live play = current.attempt.play
 pub live phase = current.attempt.phase
 pub live latest = current.attempt.latest

@@ -141,7 +141,7 @@ test "a restart as the ball drops keeps its score, and a worse try leaves the be
     wait_for_landing(tab)
   }
 
-  expect standing(tab) == ["3", "1", "The ball is in the cup.", "3", "1"]
+  expect standing(tab) == ["3", "1", "The ball is in the cup.", "1", "1"]
 }
 
 test "a new round takes no score from a ball that was rolling, whether or not it drops first" {

@@ -1,6 +1,6 @@
 // Playing a hole that has its score for this round.
 import test_tabs { css, wait }
-import ./player { heading, lie, on_card, open_game, putt, set_aim, tally }
+import ./player { heading, on_card, open_game, putt, set_aim, tally }
 
 with test_tabs
 

@@ -62,7 +62,7 @@ pub view Scorecard(on.close) {
     </h2>
     <p class="summary">{scores.card.summary()}</p>
     <data_table.Table table={@table} label="Scores" cards={false}/>
-    <p class="muted">"Playing a hole again replaces its score in this round."</p>
+    <p class="muted">"A hole's first score in a round is final. Playing it again is practice."</p>
     <footer class="row">
       <button disabled={scores.card.round.is_empty()} on.click={copy_result()}>
         "Copy result"

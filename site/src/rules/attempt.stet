@@ -1,6 +1,6 @@
 // A hole as the page shows it. A putt is worked out when it's struck, but it mustn't move the lie
 // or cost a penalty until the player has seen it end, and they can do anything in the meantime.
-import ./card { Strokes }
+import ./card { Card, Strokes }
 import ./course { HoleNumber }
 import ./play { Play }
 import ./shot { Aim, Shot }
@@ -17,6 +17,7 @@ pub type Score { pub readonly number: HoleNumber, pub readonly strokes: Strokes 
 
 pub type Attempt {
   pub readonly number: HoleNumber,
+  pub readonly is_practice: Bool,
   pub readonly play: Play,
   pub readonly phase: Phase = :aiming,
   pub readonly latest: Shot? = none,
@@ -35,7 +36,7 @@ pub type Attempt {
   claim (@verdict is not none) == (@latest is not none and @phase != :rolling)
   claim if @verdict is some(verdict) and @latest is some(shot) { verdict.ending == shot.ending }
   // Nothing but a landing changes the lie or the score, and nothing else disturbs a rolling ball.
-  claim every method { @number == old @number }
+  claim every method { @number == old @number and @is_practice == old @is_practice }
   claim every method except [land] {
     identical(@play, old @play) and if old @phase == :rolling { identical(self, old self) }
   }
@@ -51,12 +52,13 @@ spec fn follows_the_rules(before: Play, shot: Shot, after: Play) -> Bool {
     and after.is_holed == (shot.ending == :holed)
 }
 
-pub fn Attempt.new(number: HoleNumber) -> Attempt {
+pub fn Attempt.new(number: HoleNumber, card: Card) -> Attempt {
+  claim result.is_practice == card.round.has(number)
   claim result.number == number and result.phase == :aiming and result.latest is none
   claim identical(result.play.lie, result.play.hole.tee) and result.strokes() == 0
   claim result.can_putt()
 
-  Attempt { number, play: Play(course.hole(number)) }
+  Attempt { number, is_practice: card.round.has(number), play: Play(course.hole(number)) }
 }
 
 pub fn Attempt.can_putt(self) -> Bool {

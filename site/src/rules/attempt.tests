@@ -8,7 +8,7 @@ const into_the_cup = Aim { line: -3, strength: 39 }
 pub fn scored(number: HoleNumber, strokes: Strokes) -> Score { Score { number, strokes } }
 
 test "a penalty waits for the landing, and is counted once however often the ball lands" {
-  var attempt = Attempt(1)
+  var attempt = Attempt(1, Card())
   expect attempt.strike(into_the_pool)?.ending == :sunk
   expect attempt.strokes() == 1 and attempt.play.penalties == 0 and attempt.verdict is none
   for _ in 0..2 {
@@ -22,7 +22,7 @@ test "a penalty waits for the landing, and is counted once however often the bal
 }
 
 test "a rolling ball can't be aimed or struck again" {
-  var attempt = Attempt(1)
+  var attempt = Attempt(1, Card())
   _ = attempt.strike(aside)
   attempt.take_aim()
   expect attempt.strike(into_the_cup) is none and attempt.phase == :rolling
@@ -32,7 +32,7 @@ test "a rolling ball can't be aimed or struck again" {
 }
 
 test "a holed ball gives its score once, with its penalties, and can't be played on" {
-  var attempt = Attempt(1)
+  var attempt = Attempt(1, Card())
   _ = attempt.strike(into_the_pool)
   _ = attempt.land()
   _ = attempt.strike(into_the_cup)

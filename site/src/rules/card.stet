@@ -18,11 +18,11 @@ pub Card is Json
 
 pub fn Card.new() -> Card { Card {} }
 
-// A hole that's played again has its score replaced, whether the new one is better or worse.
+// A hole's first score in a round is final, and a later one can only improve its best.
 pub fn Card.record(edit self, score: Score) {
   spec number = score.number
   spec strokes = score.strokes
-  claim @round.get(number) == strokes
+  claim @round.get(number) == ((old @round).get(number) else strokes)
   claim @bests.get(number) == min(strokes, (old @bests).get(number) else strokes)
   claim every other: HoleNumber {
     if other != number {
@@ -30,7 +30,7 @@ pub fn Card.record(edit self, score: Score) {
     }
   }
 
-  @round[score.number] = score.strokes
+  if not @round.has(score.number) { @round[score.number] = score.strokes }
   @bests[score.number] = min(score.strokes, @bests.get(score.number) else score.strokes)
 }
 

@@ -1,10 +1,12 @@
 import ./attempt { scored }
 
-test "a worse score replaces the round's, and leaves the best alone" {
+test "a later score leaves the round's alone, and only a better one changes the best" {
   var card = Card()
   card.record(scored(2, 3))
   card.record(scored(2, 5))
-  expect card.round.get(2) == 5 and card.bests.get(2) == 3
+  expect card.round.get(2) == 3 and card.bests.get(2) == 3
+  card.record(scored(2, 2))
+  expect card.round.get(2) == 3 and card.bests.get(2) == 2
 }
 
 test "the summary counts the par of just the holes that were played" {
