@@ -2,6 +2,7 @@ import icons { Icon }
 import widgets/dialog
 import widgets/toasts
 import widgets/tooltips
+import ./bookmark
 import ./caddie { Caddie }
 import ./commands
 import ./controls { Controls }
@@ -25,20 +26,35 @@ claim never uses Play.putt except [Attempt.strike]
 claim never uses Attempt.new except [current.start, current.first_attempt]
 claim never uses current.start except [game.start_hole]
 
-// A shot only lands by being played back, and that's the only way for a score to go on the card.
+// The saved card only gains a stroke from a putt that the hole's Attempt is about to show.
+claim never uses Card.count_putt except [Attempt.strike]
+claim never uses Attempt.strike except [scores.strike]
+claim never uses scores.strike except [current.strike]
+
+// A shot only lands by being played back, and that's the only way for practice to set a best.
 claim never uses Attempt.land except [game.play_back]
-claim never uses Card.record except [current.land]
+claim never uses Card.record_practice except [current.land]
 
 // Nothing else can write to the browser's storage, and so get at the saved card.
-claim never uses Storage.set except [scores.record, scores.start_round, sound.toggle]
+claim never uses Storage.set except [
+  scores.strike,
+  scores.record_practice,
+  scores.return_to_tee,
+  scores.start_round,
+  bookmark.move_to,
+  sound.toggle,
+]
 
-// Scores only come off the card for a new round, once the last is over or the player has agreed.
+// A lie is only given up once the player has agreed.
+claim before Card.return_to_tee(_, _) { dialog.confirm returned true }
+
+// Strokes only come off the card for a new round, once the last is over or the player has agreed.
 claim before Card.start_round(_) {
   Card.is_complete returned true or dialog.confirm returned true
 }
 
 live is_new_player =
-  scores.card.bests.is_empty() and game.number == 1 and game.strokes == 0 and game.pull is none
+  game.card.bests.is_empty() and game.number == 1 and game.strokes == 0 and game.pull is none
 
 view Page() {
   <div class="page dark" on.keydown={commands.press(event)}>
@@ -81,14 +97,14 @@ view Page() {
 }
 
 fn standing(number: HoleNumber) -> Literal {
-  strokes = scores.card.round.get(number) else return "unplayed"
+  strokes = game.card.round.get(number) else return "unplayed"
   if strokes <= course.hole(number).par { "within-par" } else { "over-par" }
 }
 
 view Holed() {
   <div class="holed">
     if game.verdict is some(verdict) { <strong>{verdict.title}</strong> }
-    if scores.card.next_after(game.number) is some(next) {
+    if game.card.next_after(game.number) is some(next) {
       <button class="primary" autofocus on.click={game.start_hole(next)}>"Next hole"</button>
     } else {
       <button class="primary" autofocus on.click={commands.run(:show(:scorecard))}>

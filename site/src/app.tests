@@ -56,13 +56,14 @@ test "leaving a hole while the ball rolls takes nothing to the next" {
   expect shows_ball_at(tab, 1.2, 3.5) and color_on(tab, "#scenery", 4.9, 2.5).b > 200
 }
 
-test "only Restart starts the hole over, and its own number doesn't" {
+test "a hole's own number does nothing, and nor does Restart when the ball is on the tee" {
   tab = open_game()
   putt(tab, 0, 22)
-  tab.click("Hole 1")
-  expect tally(tab) == ["2", "2", "1"]
-  tab.click("Restart hole")
-  expect tally(tab) == ["2", "0", "0"]
+  for button in ["Hole 1", "Restart hole"] {
+    tab.click(button)
+    expect tally(tab) == ["2", "2", "1"] and shown_aim(tab) == ["0°", "2.2 m/s"]
+    expect tab.count(css("dialog")) == 0 and tab.is_visible("Too timid")
+  }
 }
 
 test "Restart stays on the hole that's being played" {
@@ -70,8 +71,10 @@ test "Restart stays on the hole that's being played" {
   tab.click("Hole 3")
   putt(tab, 0, 10)
   tab.click("Restart hole")
+  tab.click("Back to the tee")
+  wait(500ms)
   expect tab.texts(css(".hole-heading h2")) == ["3. Quick, Then Slow"]
-  expect tally(tab) == ["2", "0", "0"] and shows_ball_at(tab, 1.1, 2.5)
+  expect tally(tab) == ["2", "1", "0"] and shows_ball_at(tab, 1.1, 2.5)
 }
 
 test "a putt that's played while the last ball is still sinking starts from the lie" {

@@ -19,6 +19,7 @@ test "the caddie explains a sinking, and its advice holds while the player aims 
   putt(tab, 0, 31)
   expect told(tab)[0] == "Safe on blue gel" and tally(tab) == ["3", "3", "1"]
   tab.click("Restart hole")
+  tab.click("Back to the tee")
   expect told(tab)[0] == "Your putt"
 }
 

@@ -2,7 +2,6 @@
 import browser
 import widgets/shortcuts { Command }
 import ./game
-import ./scores
 import ./sound
 import ./strip
 
@@ -36,7 +35,7 @@ pub const all: List<Command<Action>> = [
 ]
 
 // A player who comes back to a complete round is shown it, and can start the next from there.
-pub var open_dialog: Dialog? = if scores.card.is_complete() { :scorecard } else { none }
+pub var open_dialog: Dialog? = if game.card.is_complete() { :scorecard } else { none }
 
 var listener = shortcuts.Listener()
 
@@ -52,7 +51,7 @@ pub fn run(action: Action) {
       game.cancel_pull()
       strip.stop_stepping()
     }
-    :restart => game.start_hole(game.number)
+    :restart => game.restart_hole()
     :toggle_sound => sound.toggle()
     :show(dialog) => {
       game.cancel_pull()
@@ -62,11 +61,14 @@ pub fn run(action: Action) {
 }
 
 pub fn press(event: KeyEvent) {
-  if belongs_to_focused_control(event) { return }
-  action = @listener.press(event, all) else return
+  action = action_for(event) else return
 
   // A key that's held down goes on aiming or stepping, but it mustn't go on spending strokes.
   if not event.repeat or action is :turn(_) | :strengthen(_) | :step(_) { run(action) }
+}
+
+fn action_for(event: KeyEvent) -> Action? {
+  if belongs_to_focused_control(event) { none } else { @listener.press(event, all) }
 }
 
 fn belongs_to_focused_control(event: KeyEvent) -> Bool {

@@ -32,8 +32,11 @@ test "the keys still work after the Putt button was used" {
   putt(tab, 0, 20)
   tab.press("right")
   expect shown_aim(tab) == ["1°", "2.0 m/s"]
+  putt(tab, 0, 14)
   tab.press("r")
-  expect tally(tab) == ["2", "0", "0"] and shows_ball_at(tab, 1.4, 2.5)
+  tab.press_in("Back to the tee", "space")
+  wait(500ms)
+  expect tally(tab) == ["2", "3", "1"] and shows_ball_at(tab, 1.4, 2.5)
 }
 
 test "a slider keeps its arrows, and a button keeps its Space" {

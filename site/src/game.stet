@@ -1,4 +1,5 @@
 // The state of the game, and everything that the player can do to it.
+import widgets/dialog
 import ./current
 import ./paint/camera { Camera }
 import ./paint/endings { seconds_to_settle }
@@ -10,6 +11,7 @@ import ./rules/play { Play }
 import ./rules/profile { of_aim, of_shot }
 import ./rules/shot { Aim, Shot, Strength, line_along }
 import ./rules/vector { Vector }
+import ./scores
 import ./sound
 
 const strength_at_tee: Strength = 30
@@ -17,7 +19,7 @@ const strength_at_tee: Strength = 30
 // This is gentle enough for any ground that can hold a ball.
 const strength_after_a_putt: Strength = 15
 
-pub var aim = aim_at_cup(current.attempt.play, strength_at_tee)
+pub var aim = opening_aim(current.attempt.play)
 pub var pull: Pull? = none
 
 // How much of the latest shot has been played back.
@@ -29,6 +31,7 @@ pub live play = current.attempt.play
 pub live phase = current.attempt.phase
 pub live latest = current.attempt.latest
 pub live verdict = current.attempt.verdict
+pub live card = current.shown_card
 pub live can_putt = current.attempt.can_putt()
 pub live strokes = current.attempt.strokes()
 
@@ -51,14 +54,37 @@ fn aim_at_cup(play: Play, strength: Strength) -> Aim {
   Aim { line: line_along(play.hole.cup - play.lie), strength }
 }
 
+fn opening_aim(play: Play) -> Aim {
+  aim_at_cup(play, if play.lie == play.hole.tee { strength_at_tee } else { strength_after_a_putt })
+}
+
 pub fn start_hole(number: HoleNumber) {
   play_back.stop()
   current.start(number)
-  @aim = aim_at_cup(@play, strength_at_tee)
+  @aim = opening_aim(@play)
   @pull = none
 
   // Space would otherwise press the button that led here again, instead of putting.
   Window.focus("green")
+}
+
+pub action restart_hole() {
+  skip if running
+
+  // Letting go would otherwise cost a stroke that can't be taken back.
+  cancel_pull()
+  if @is_practice or @play.is_holed { return start_hole(@number) }
+  if @phase == :rolling or @play.lie == @play.hole.tee { return }
+
+  is_sure = await dialog.confirm(
+    "Put the ball back on the tee?",
+    detail: "Your strokes and penalties on this hole still count.",
+    accept: "Back to the tee",
+  )
+  if not is_sure { return }
+
+  scores.return_to_tee(@number)
+  start_hole(@number)
 }
 
 pub fn set_aim(aim: Aim) {

@@ -1,6 +1,6 @@
 // A half-played hole keeps its lie, strokes and penalties, whatever the player does next.
 import test_tabs { BrowserTab, css, wait }
-import ./player { heading, lie, on_card, open_game, putt, set_aim, tally }
+import ./player { heading, lie, on_card, open_game, putt, set_aim, shown_aim, tally }
 
 with test_tabs
 
@@ -63,6 +63,9 @@ test "a reload opens the half-played hole, and a new round clears it after a que
   putt(tab, -16, 28)
   tab.reload()
   expect shown(tab) == ["2. Easy Does It", "1", "0", "The ball is on blue gel, 2.6 m from the cup."]
+
+  // The tee's strength would go straight through the gel.
+  expect shown_aim(tab)[1] == "1.5 m/s"
   tab.click("Scorecard")
   tab.click("New round")
   tab.click("Start again")

@@ -11,6 +11,7 @@ type Meddling =
   | pull
   | called_off_pull
   | own_hole
+  | restart
   | scorecard
   | help
   | sound
@@ -28,6 +29,7 @@ fn meddle(tab: BrowserTab, meddling: Meddling) {
       tab.pointer_up()
     }
     :own_hole => tab.click("Hole 1")
+    :restart => tab.click("Restart hole")
     :scorecard | :help => {
       tab.click(if meddling == :help { "How to play" } else { "Scorecard" })
       tab.click("Close")
@@ -87,8 +89,9 @@ test "whatever is done while a ball rolls or settles, its putt counts just once"
   wait_for_landing(tab)
   expect standing(tab) == putt.outcome
 
-  // By now these two are fair putts, unless the ball is in the cup.
+  // By now Restart has work to do, and the other two are fair putts unless the ball is in the cup.
   for meddling in Meddling.all {
+    if meddling == :restart { continue }
     if putt == drops or meddling is not :space | :pull { meddle(tab, meddling) }
   }
 
@@ -108,25 +111,32 @@ test "a putt that's played as the last one settles is scored after it, from wher
   expect tally(tab) == ["2", "7", "3"] and shows_ball_at(tab, 2.38, 2.5)
 }
 
-test "a shot that's cut short by a restart or a reload has no effect on the next" {
+test "a shot that's cut short by another hole or a reload has no effect on the next" {
   set_time_limit(120s)
   tab = open_game()
-  strike(tab, each(sinks, drops))
-  if each(true, false) { tab.reload() } else { tab.press("r") }
-  expect tally(tab) == ["2", "0", "0"]
+  (putt, outcome) = each(
+    (sinks, ["3", "1", stops.outcome[2], "", ""]),
+    (drops, ["1", "0", stops.outcome[2], "1", "1"]),
+  )
+  strike(tab, putt)
+  if each(true, false) { tab.reload() } else { tab.click("Hole 2") }
+  tab.click("Hole 1")
 
   // This waits past the time when the first shot was due to land.
   strike(tab, stops)
   wait(7s)
-  expect standing(tab) == stops.outcome
+  expect standing(tab) == outcome
 }
 
 test "a shot that was cut short doesn't come back to move the aim" {
   tab = open_game()
   strike(tab, stops)
-  tab.press("r")
+  tab.click("Hole 2")
+  aim = shown_aim(tab)
   wait(7s)
-  expect shown_aim(tab) == ["-3°", "3.0 m/s"] and standing(tab) == ["0", "0", on_the_tee, "", ""]
+  expect shown_aim(tab) == aim
+  tab.click("Hole 1")
+  expect standing(tab) == stops.outcome
 }
 
 test "a restart as the ball drops keeps its score, and a worse try leaves the best alone" {
@@ -161,4 +171,15 @@ test "a new round takes no score from a ball that was rolling, whether or not it
   tab.click("Start again")
   wait(7s)
   expect standing(tab) == ["0", "0", on_the_tee, "", if has_dropped { "1" } else { "3" }]
+}
+
+test "the first putt of a round can be given up as it rolls, and its drop is still a best" {
+  tab = open_game()
+  strike(tab, drops)
+  expect tab.count(css(".holes .unplayed")) == 9
+  tab.click("Scorecard")
+  tab.click("New round")
+  tab.click("Start again")
+  wait(7s)
+  expect standing(tab) == ["0", "0", on_the_tee, "", "1"]
 }

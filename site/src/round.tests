@@ -39,18 +39,21 @@ fn Model.putt(edit self, aim: Aim) {
   }
 
   if @practice is none { @round[@number - 1] = owed } else { @practice = owed }
-  @is_rolling = true
+
+  // A hard putt from a gel is over at once.
+  @is_rolling = shot.seconds() > 0.25
 }
 
 type Step = wait | leave | reload | restart
 
-// The two holes have a strength each that sinks, one that stops, and one that drops from the tee.
+// From the tees of holes 1 and 8, the first strength sinks, the second stops and the third drops.
 fn putt(tab: BrowserTab, edit model: Model, choice: Int) {
   line = line_along(course.hole(model.number).cup - model.on_show().lie)
   aim = Aim { line, strength: [20, 8, if model.number == 1 { 39 } else { 38 }][choice] }
   set_aim(tab, aim.line, aim.strength)
   tab.click("Putt")
   model.putt(aim)
+  if not model.is_rolling { wait(1s) }
 }
 
 fn take_step(tab: BrowserTab, edit model: Model, step: Step) {
@@ -106,7 +109,7 @@ test "every stroke of a round is counted once, whatever the player does between 
     expect_to_show(tab, model)
   }
 
-  for number in [1, 8] {
+  for number in [1, 2, 8] {
     owed = model.round[number - 1]
     expect on_card(tab, number)[0] == if owed.is_holed { "{owed.strokes}" } else { "" }
   }

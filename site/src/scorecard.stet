@@ -15,15 +15,15 @@ live rows = List.filled_by(hole_count, i => {
   Row {
     hole: "{i + 1}. {hole.name}",
     par: hole.par,
-    strokes: scores.card.round.get(i + 1).map(it => Int(it)),
-    best: scores.card.bests.get(i + 1).map(it => Int(it)),
+    strokes: game.card.round.get(i + 1).map(it => Int(it)),
+    best: game.card.bests.get(i + 1).map(it => Int(it)),
   }
 })
 
 action copy_result() {
   skip if running
 
-  if await Clipboard.write("Golf on Cornstarch: {scores.card.summary()}") {
+  if await Clipboard.write("Golf on Cornstarch: {game.card.summary()}") {
     toasts.show("Copied.", kind: :success)
   } else {
     toasts.show("This browser wouldn't copy it.", kind: :error)
@@ -42,7 +42,7 @@ pub view Scorecard(on.close) {
   action start_round() {
     skip if running
 
-    if not scores.card.is_complete() {
+    if not game.card.is_complete() {
       is_sure = await dialog.confirm(
         "Give up this round?",
         detail: "Your best score on each hole is kept.",
@@ -58,16 +58,16 @@ pub view Scorecard(on.close) {
 
   <dialog.Dialog class="scorecard" aria-label="Scorecard" on.close={on.close()}>
     <h2>
-      if scores.card.is_complete() { "Round complete" } else { "Scorecard" }
+      if game.card.is_complete() { "Round complete" } else { "Scorecard" }
     </h2>
-    <p class="summary">{scores.card.summary()}</p>
+    <p class="summary">{game.card.summary()}</p>
     <data_table.Table table={@table} label="Scores" cards={false}/>
     <p class="muted">"A hole's first score in a round is final. Playing it again is practice."</p>
     <footer class="row">
-      <button disabled={scores.card.round.is_empty()} on.click={copy_result()}>
-        "Copy result"
+      <button disabled={game.card.round.is_empty()} on.click={copy_result()}>"Copy result"</button>
+      <button disabled={not scores.card.has_a_stroke()} on.click={start_round()}>
+        "New round"
       </button>
-      <button disabled={scores.card.round.is_empty()} on.click={start_round()}>"New round"</button>
       <button class="primary end" autofocus on.click={on.close()}>"Close"</button>
     </footer>
   </dialog.Dialog>

@@ -61,13 +61,13 @@ test "an unfinished round is only given up after a question" {
   expect tab.count(css(".holes .unplayed")) == 9 and tally(tab) == ["2", "0", "0"]
 }
 
-test "a putt that would have dropped scores nothing if the hole is left first" {
+test "a putt that would have dropped is scored if the hole is left first" {
   tab = open_game()
   tab.type("Strength", "39")
   tab.click("Putt")
   tab.click("Hole 4")
   wait(7s)
-  expect tab.count(css(".holes .unplayed")) == 9
+  expect tab.texts(css(".holes .within-par")) == ["1"] and tab.count(css(".holes .unplayed")) == 8
 }
 
 test "two tabs add to the same card" {

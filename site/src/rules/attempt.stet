@@ -1,5 +1,5 @@
-// A hole as the page shows it. A putt is worked out when it's struck, but it mustn't move the lie
-// or cost a penalty until the player has seen it end, and they can do anything in the meantime.
+// A hole as the page shows it. A putt is worked out and goes on the card when it's struck, but it
+// mustn't be seen to move the lie or cost a penalty until it ends.
 import ./card { Card, Strokes }
 import ./course { HoleNumber }
 import ./play { Play }
@@ -12,7 +12,7 @@ pub type Phase = aiming | rolling | reviewing
 // A putt that's still rolling, and how it will leave the hole.
 type Pending { aim: Aim, after: Play }
 
-// Only a ball that lands in the cup makes one of these.
+// Only a practice ball that lands in the cup makes one of these.
 pub type Score { pub readonly number: HoleNumber, pub readonly strokes: Strokes }
 
 pub type Attempt {
@@ -40,7 +40,9 @@ pub type Attempt {
   claim every method except [land] {
     identical(@play, old @play) and if old @phase == :rolling { identical(self, old self) }
   }
-  claim every method except [strike] { identical(@latest, old @latest) }
+  claim every method except [strike] {
+    identical(@latest, old @latest) and identical(@outcome(), (old self).outcome())
+  }
 
 // This is the brief's rule, written apart from `Play.putt`.
 spec fn follows_the_rules(before: Play, shot: Shot, after: Play) -> Bool {
@@ -55,10 +57,31 @@ spec fn follows_the_rules(before: Play, shot: Shot, after: Play) -> Bool {
 pub fn Attempt.new(number: HoleNumber, card: Card) -> Attempt {
   claim result.is_practice == card.round.has(number)
   claim result.number == number and result.phase == :aiming and result.latest is none
-  claim identical(result.play.lie, result.play.hole.tee) and result.strokes() == 0
-  claim result.can_putt()
+  claim result.can_putt() and result.agrees_with(card)
+  claim if not card.round.has(number) and card.half_played.get(number) is some(progress) {
+    identical(result.play.progress(), progress)
+  } else {
+    identical(result.play.lie, result.play.hole.tee) and result.strokes() == 0
+  }
 
-  Attempt { number, is_practice: card.round.has(number), play: Play(course.hole(number)) }
+  is_practice = card.round.has(number)
+  play = if not is_practice and card.half_played.get(number) is some(progress) {
+    Play.resume(course.hole(number), progress)
+  } else {
+    Play(course.hole(number))
+  }
+
+  Attempt { number, is_practice, play }
+}
+
+// The hole as it will be once any rolling putt has ended.
+fn Attempt.outcome(self) -> read Play {
+  if @pending is some(pending) { pending.after } else { @play }
+}
+
+// This is false once another tab has played the hole, or begun a new round.
+pub fn Attempt.agrees_with(self, card: Card) -> Bool {
+  if @is_practice { card.round.has(@number) } else { card.has_counted(@number, @outcome()) }
 }
 
 pub fn Attempt.can_putt(self) -> Bool {
@@ -81,9 +104,9 @@ pub fn Attempt.take_aim(edit self) {
   if @can_putt() { @phase = :aiming }
 }
 
-// Returns the shot to play back, or none if there's no ball to strike.
-pub fn Attempt.strike(edit self, aim: Aim) -> Shot? {
-  claim (result is not none) == (old self).can_putt()
+// Returns the shot to play back, or none if there's no ball to strike or the card has it elsewhere.
+pub fn Attempt.strike(edit self, aim: Aim, edit card: Card) -> Shot? {
+  claim (result is not none) == ((old self).can_putt() and (old self).agrees_with(old card))
   claim if result is some(shot) {
     identical(shot, Shot(@play.hole, @play.lie, aim))
       and identical(@latest, result)
@@ -93,9 +116,20 @@ pub fn Attempt.strike(edit self, aim: Aim) -> Shot? {
     identical(self, old self)
   }
 
-  if not @can_putt() { return none }
+  // The putt counts at once, as it will end, and practice never counts.
+  claim if result is some(shot) and not @is_practice {
+    card.strokes_on(@number)
+        == (old card).strokes_on(@number) + (if shot.ending == :sunk { 2 } else { 1 })
+      and card.round.has(@number) == (shot.ending == :holed)
+      and @agrees_with(card)
+  } else {
+    identical(card, old card)
+  }
+
+  if not @can_putt() or not @agrees_with(card) { return none }
   var after = copy @play
   shot = after.putt(aim)
+  if not @is_practice { card.count_putt(@number, after) }
   @pending = Pending { aim, after }
   @latest = shot
   @verdict = none
@@ -103,13 +137,14 @@ pub fn Attempt.strike(edit self, aim: Aim) -> Shot? {
   shot
 }
 
-// Scores the shot that was rolling. Returns what goes on the card, if it dropped.
+// Shows how the rolling shot ended. Returns its score if it dropped in practice, which isn't on the
+// card yet.
 pub fn Attempt.land(edit self) -> Score? {
   claim if old @pending is some(pending) and @latest is some(shot) {
     follows_the_rules(old @play, shot, @play)
       and @phase == :reviewing
       and identical(@verdict, some(judge(@play, pending.aim, shot)))
-      and (result is not none) == (shot.ending == :holed)
+      and (result is not none) == (@is_practice and shot.ending == :holed)
   } else {
     identical(self, old self) and result is none
   }
@@ -129,5 +164,9 @@ pub fn Attempt.land(edit self) -> Score? {
   @verdict = judge(after, aim, shot)
   @play = after
   @phase = :reviewing
-  if @play.is_holed { Score { number: @number, strokes: @play.strokes() } } else { none }
+  if @is_practice and @play.is_holed {
+    Score { number: @number, strokes: @play.strokes() }
+  } else {
+    none
+  }
 }

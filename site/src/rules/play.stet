@@ -1,8 +1,9 @@
 // One attempt at a hole: where the ball lies, and the strokes that have been counted.
+import json { Json }
 import ./ball { has_room }
 import ./hole { Hole }
 import ./shot { Aim, Shot }
-import ./vector { Vector }
+import ./vector { Vector, at }
 
 pub type Play {
   pub readonly hole: Hole,
@@ -26,6 +27,30 @@ pub fn Play.new(take hole: Hole) -> Play {
   claim identical(result.lie, hole.tee) and result.strokes() == 0 and not result.is_holed
 
   Play { lie: hole.tee, hole }
+}
+
+// What's saved of a hole that's half played.
+pub data Progress { x: F64, y: F64, putts: Int, penalties: Int }
+pub Progress is Json
+
+pub fn Progress.lie(self) -> Vector { at(@x, @y) }
+
+pub fn Progress.fits(self, hole: Hole) -> Bool {
+  is_firm(hole, @lie()) and has_room(hole, @lie()) and 0 <= @penalties <= @putts
+}
+
+pub fn Play.resume(take hole: Hole, progress: Progress) -> Play {
+  require progress.fits(hole)
+  claim identical(result.progress(), progress) and not result.is_holed
+
+  Play { hole, lie: progress.lie(), putts: progress.putts, penalties: progress.penalties }
+}
+
+pub fn Play.progress(self) -> Progress {
+  claim identical(result.lie(), @lie) and result.putts == @putts and result.penalties == @penalties
+  claim result.fits(@hole)
+
+  Progress { x: @lie.x, y: @lie.y, putts: @putts, penalties: @penalties }
 }
 
 pub fn Play.strokes(self) -> Int { @putts + @penalties }
