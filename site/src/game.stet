@@ -68,6 +68,13 @@ pub fn start_hole(number: HoleNumber) {
   Window.focus("green")
 }
 
+// Another tab may have played this hole, or begun a new round.
+task follow_the_card {
+  restart on scores.card
+
+  if not current.attempt.agrees_with(scores.card) { start_hole(@number) }
+}
+
 pub action restart_hole() {
   skip if running
 

@@ -73,3 +73,13 @@ test "a reload opens the half-played hole, and a new round clears it after a que
   tab.click("Hole 2")
   expect shown(tab) == ["2. Easy Does It", "0", "0", "The ball is on turf, 7.8 m from the cup."]
 }
+
+test "a browser that can't save still keeps the strokes until it's reloaded" {
+  tab = open_game()
+  tab.set_storage_full(true)
+  putt(tab, -3, 25)
+  tab.click("Hole 2")
+  tab.click("Hole 1")
+  putt(tab, -3, 39)
+  expect on_card(tab, 1) == ["3", "3"]
+}

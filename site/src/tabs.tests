@@ -1,0 +1,53 @@
+// Two tabs share one round.
+import test_tabs { wait }
+import ./player { heading, lie, on_card, open_game, putt, set_aim, tally }
+
+with test_tabs
+
+test "two tabs can take turns at a hole, and its score has the strokes of both" {
+  set_time_limit(120s)
+  (one, other) = (open_game(), open_game())
+  putt(one, -3, 25)
+  expect tally(other) == ["2", "2", "1"]
+
+  // The second is struck while the first still rolls in its own tab.
+  set_aim(one, -3, 25)
+  one.click("Putt")
+  putt(other, -3, 39)
+  expect tally(other) == ["2", "5", "2"] and lie(other) == "The ball is in the cup."
+  expect heading(one) == ["1. First Dip Practice"] and tally(one) == ["2", "0", "0"]
+  expect on_card(one, 1) == ["5", "5"]
+}
+
+test "a tab that missed a putt catches up, and doesn't play from the old lie" {
+  tab = open_game()
+  saved = `{"half_played": [[1, {"x": 7.5, "y": 2.1, "putts": 2, "penalties": 1}]]}`
+  tab.store(:local, "card", saved, is_heard: false)
+  putt(tab, -3, 39)
+  expect tally(tab) == ["2", "3", "1"] and lie(tab) == "The ball is on turf, 1.0 m from the cup."
+}
+
+test "a new round in one tab ends the other's practice, which doesn't score in it" {
+  set_time_limit(120s)
+  (one, other) = (open_game(), open_game())
+  putt(one, -3, 39)
+  set_aim(other, -3, 39)
+  other.click("Putt")
+  one.click("Scorecard")
+  one.click("New round")
+  one.click("Start again")
+  wait(7s)
+  expect heading(other) == ["1. First Dip"] and tally(other) == ["2", "0", "0"]
+  expect on_card(other, 1) == ["", "1"]
+}
+
+test "each tab reloads on its own hole, and a new one opens on the latest" {
+  one = open_game()
+  one.click("Hole 3")
+  other = open_game()
+  expect heading(other) == ["3. Quick, Then Slow"]
+  one.click("Hole 8")
+  other.reload()
+  one.reload()
+  expect heading(one) == ["8. Trifle"] and heading(other) == ["3. Quick, Then Slow"]
+}
