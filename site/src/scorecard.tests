@@ -84,14 +84,24 @@ test "two tabs add to the same card" {
 
 test "a card that can't be read is a fresh one" {
   tab = open_game()
-  saved = each(
-    `{"round": {"12": -4}}`,
-    `{"round": [[1, 2], [12, 4]], "bests": []}`,
-    `{"round": [[1, 2], [2, 0]], "bests": []}`,
-  )
-  tab.store(:local, "card", saved)
+  tab.store(:local, "card", each(`{"round": {"12": -4}}`, `{"round": [[1, 2], [2`))
   tab.reload()
   expect heading(tab) == ["1. First Dip"] and tab.count(css(".holes .unplayed")) == 9
+}
+
+test "a damaged hole starts afresh, and the others keep their scores" {
+  tab = open_game()
+  saved = each(
+    `{"round": [[1, 2], [12, 4]], "bests": []}`,
+    `{"round": [[1, 2], [2, 0]], "bests": []}`,
+    `{"round": [[1, 2]], "half_played": [[2, {"x": 0, "y": 0, "putts": 2, "penalties": 1}]]}`,
+    `{"round": [[1, 2]], "half_played": 7}`,
+  )
+  tab.store(:local, "card", saved)
+  tab.store(:session, "hole", "12")
+  tab.reload()
+  expect heading(tab) == ["2. Easy Does It"] and tally(tab) == ["3", "0", "0"]
+  expect tab.texts(css(".holes .within-par")) == ["1"] and tab.count(css(".holes .unplayed")) == 8
 }
 
 test "the scorecard opens, whatever strokes were saved" {

@@ -5,7 +5,7 @@ import ./rules/card { Card }
 import ./rules/course { HoleNumber }
 import ./rules/shot { Aim, Shot }
 
-live saved = storage.slot("card", Card())
+live saved = storage.slot("card", Card(), from_text: Card.from_saved)
 
 pub live card = @saved.value
 

@@ -2,7 +2,9 @@
 import json { Json }
 import ./attempt { Score }
 import ./course { HoleNumber, hole_count }
+import ./hole { Hole }
 import ./play { Play, Progress }
+import ./shot { cup_radius }
 
 pub type Strokes = Int where it >= 1
 
@@ -29,6 +31,43 @@ pub type Card {
 pub Card is Json
 
 pub fn Card.new() -> Card { Card {} }
+
+// A hole that's damaged is left out, and doesn't take the rest with it.
+pub fn Card.from_saved(text: Str) -> Card? {
+  claim if result is some(card) {
+    every number, progress in card.half_played { progress.fits(course.hole(number)) }
+  }
+
+  var card = json.decode_saved<Card>(text) catch _ { try salvage(text) }
+  card.half_played.retain((number, progress) => could_be_played(course.hole(number), progress))
+  card
+}
+
+fn salvage(text: Str) -> Card? {
+  saved = json.parse(text) catch _ { return none }
+  Card {
+    round: readable_holes<Strokes>(saved.at("round")),
+    bests: readable_holes<Strokes>(saved.at("bests")),
+    half_played: readable_holes<Progress>(saved.at("half_played")),
+  }
+}
+
+fn readable_holes<T: Json + Owned>(saved: json.Node) -> Map<HoleNumber, T> {
+  var holes = Map<HoleNumber, T>()
+  for entry in saved.as_list() else json.no_items {
+    (number, value) = entry.decode<(HoleNumber, T)>() catch _ { continue }
+    holes[number] = value
+  }
+
+  holes
+}
+
+// No ball rests over the cup, and nobody takes so many putts that adding to them could overflow.
+fn could_be_played(hole: Hole, progress: Progress) -> Bool {
+  progress.fits(hole)
+    and progress.lie().distance_to(hole.cup) >= cup_radius
+    and 1 <= progress.putts <= Int.max_value() / 4
+}
 
 pub spec fn Card.penalties_on(self, number: HoleNumber) -> Int {
   @half_played.get(number)?.penalties else 0

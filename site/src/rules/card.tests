@@ -1,4 +1,5 @@
-import ./attempt { scored }
+import ./attempt { Attempt, scored }
+import ./shot { Aim }
 
 fn give(edit card: Card, number: HoleNumber, strokes: Strokes) { card.round[number] = strokes }
 
@@ -30,4 +31,39 @@ test "the next hole skips those with a score, and goes back for any that were mi
   expect not card.is_complete()
   give(edit card, 5, 2)
   expect card.next_after(5) is none and card.is_complete()
+}
+
+type Putts = List<(HoleNumber, Aim)> where it.size <= 8
+
+test "a card reads back as it was saved, whatever has been played" (putts: Putts) {
+  var card = Card()
+  for (number, aim) in putts {
+    var attempt = Attempt(number, card)
+    _ = attempt.strike(aim, edit card)
+    expect Card.from_saved(json.encode(card)) == card
+  }
+}
+
+test "a half-played hole that's damaged starts afresh, and the rest is kept" {
+  damaged = each(
+    `null`,
+    `[1]`,
+    `[1, "lost"]`,
+    `[1, {"x": 2.0, "y": 2.5, "putts": 2}]`,
+    `[12, {"x": 2.0, "y": 2.5, "putts": 2, "penalties": 1}]`,
+    // These lie in the cornstarch, off the table, in a rail and over the cup.
+    `[1, {"x": 4.5, "y": 2.5, "putts": 2, "penalties": 1}]`,
+    `[1, {"x": 1e308, "y": -1e999, "putts": 2, "penalties": 1}]`,
+    `[1, {"x": 9.69, "y": 2.5, "putts": 2, "penalties": 1}]`,
+    `[1, {"x": 8.5, "y": 2.1, "putts": 2, "penalties": 1}]`,
+    // These have counts that no play could reach.
+    `[1, {"x": 2.0, "y": 2.5, "putts": 0, "penalties": 0}]`,
+    `[1, {"x": 2.0, "y": 2.5, "putts": 2, "penalties": 3}]`,
+    `[1, {"x": 2.0, "y": 2.5, "putts": 2, "penalties": -1}]`,
+    `[1, {"x": 2.0, "y": 2.5, "putts": 9223372036854775807, "penalties": 1}]`,
+  )
+  scores = `"round": [[3, 4]], "bests": [[3, 2]]`
+  sound = `[2, {"x": 2.0, "y": 2.5, "putts": 2, "penalties": 1}]`
+  expect Card.from_saved("\{{scores}, \"half_played\": [{damaged}, {sound}]}")
+    == json.decode<Card>("\{{scores}, \"half_played\": [{sound}]}")
 }
