@@ -19,3 +19,32 @@ test "on a phone that's held sideways, the whole green and the whole strip are i
   putt(tab, 0, 50)
   expect is_in_view(tab, "#green", 800, 390) and is_in_view(tab, ".strip", 800, 390)
 }
+
+// Phones, tablets and laptops, and windows on either side of where the layout changes.
+const screens = [
+  (320, 568), (360, 640), (390, 800), (430, 932), (768, 1024), (600, 545), (736, 545), (737, 545),
+  (896, 544), (896, 545), (897, 545), (1280, 544), (1280, 600), (1280, 800),
+]
+
+test "either way up, any screen has the green and the strip in view, and large enough to use" {
+  set_time_limit(120s)
+  tab = open_game()
+
+  // Hole 3 has the longest name and tip, and this putt on hole 1 gets the longest advice.
+  if each(true, false) { tab.click("Hole 3") } else { putt(tab, -3, 60) }
+  for (across, down) in screens {
+    for (width, height) in [(across, down), (down, across)] {
+      tab.resize(width, height)
+      tab.scroll_by(css("html"), 0.0, -2000.0)
+      for part in ["header", ".hole-heading", "#green", ".strip"] {
+        expect (width, height, part, is_in_view(tab, part, width, height))
+          == (width, height, part, true)
+      }
+
+      (green, strip) = (tab.bounding_box(css("#green")), tab.bounding_box(css("#strip")))
+      expect (width, height, min(green.width, green.height) >= 140.0 and strip.height >= 100.0)
+        == (width, height, true)
+      expect not green.overlaps(strip) and not tab.overflows_horizontally(css("html"))
+    }
+  }
+}
