@@ -38,7 +38,7 @@ body { background: var(--ink); }
   grid-template: auto minmax(0, 1fr) / minmax(0, 1fr);
   gap: 0.75rem;
   height: 100dvh;
-  min-height: 38rem;
+  min-height: 34rem;
   padding: 0.75rem 1.25rem 1rem;
   background: radial-gradient(ellipse at 38% 40%, #2f2440, var(--ink) 70%);
   color: var(--chalk);
@@ -277,12 +277,12 @@ aside { display: flex; flex-direction: column; gap: 0.6rem; min-height: 0; overf
 .help h2 { outline: none; }
 .help .shortcuts { display: block; columns: 15rem; column-gap: 2rem; }
 
-/* On a narrow screen the green and the strip fill the window, and the panels follow below them. */
+/* On a small screen the green and the strip fill the window, and the panels follow below them. */
 
-@media (max-width: 56rem) {
+@media (max-width: 56rem), (max-height: 34rem) {
   .page { height: auto; min-height: 100dvh; padding: 0.5rem 0.6rem 1rem; }
   main { grid-template-columns: minmax(0, 1fr); gap: 0.6rem; }
-  .course { grid-template-rows: auto minmax(15rem, 1fr) auto; min-height: calc(100svh - 4.25rem); }
+  .course { grid-template-rows: auto minmax(9rem, 1fr) auto; min-height: calc(100svh - 4.25rem); }
   aside { display: grid; grid-template-columns: repeat(auto-fit, minmax(min(18rem, 100%), 1fr)); }
   .legend { grid-column: 1 / -1; }
 
@@ -291,7 +291,7 @@ aside { display: flex; flex-direction: column; gap: 0.6rem; min-height: 0; overf
   .hole-heading .tip:has(+ .advice) { display: none; }
 }
 
-@media (max-width: 46rem) {
+@media (max-width: 46rem), (max-height: 34rem) {
   .page { gap: 0.4rem; }
   .page > header { flex-wrap: wrap; gap: 0.15rem 0.5rem; }
   h1 { font-size: 1.3rem; }
@@ -307,4 +307,32 @@ aside { display: flex; flex-direction: column; gap: 0.6rem; min-height: 0; overf
   .tally dd { font-size: 1.05rem; }
   .strip figcaption { font-size: 0.72rem; }
   .strip canvas { height: 8rem; }
+}
+
+/* A phone that's held sideways has no height to spare, so the hole's heading goes to the side. */
+
+@media (max-height: 34rem) and (orientation: landscape) {
+  .page { gap: 0.25rem; padding-top: 0.25rem; }
+  .page > header { flex-wrap: nowrap; }
+  h1 { font-size: clamp(0.9rem, 2.6vw, 1.3rem); }
+  .holes { order: 0; flex: 0 1 21rem; min-width: 0; }
+
+  .course {
+    grid-template: minmax(7rem, 1fr) auto / minmax(0, 1fr) clamp(9.5rem, 25vw, 16rem);
+    column-gap: 0.75rem;
+    min-height: calc(100svh - 2.75rem);
+  }
+
+  .hole-heading {
+    grid-area: 1 / 2 / 3;
+    grid-template-columns: minmax(0, 1fr) auto;
+    align-content: start;
+    row-gap: 0.5rem;
+  }
+
+  .hole-heading h2 { grid-column: 1 / -1; }
+  .hole-heading p { grid-row: 3 / 4; }
+  .strip { padding-block: 0.25rem 0; }
+  .strip figcaption { padding-bottom: 0; }
+  .strip canvas { height: clamp(6.5rem, 32svh, 9rem); }
 }
