@@ -247,3 +247,48 @@ test "a slope's wedge is high at the end that's uphill" {
   expect color(tab, 1.0, -0.3).r > 100 and color(tab, 2.9, -0.3).r < 100
   expect color(tab, 0.8, -0.3).r < 100
 }
+
+fn is_writing(color: TestColor) -> Bool { min(color.r, min(color.g, color.b)) > 170 }
+
+// How many pixels of writing there are in the row where a threshold is labeled, between two pixels
+// across. The row is at the bottom of the red, which begins at `speed`.
+fn writing(tab: BrowserTab, speed: F64, left: F64, right: F64) -> Int {
+  row = (pixel(tab, 0.0, speed).1 - 8.0).round()
+  var count = 0
+  for across in 0..(right - left).to_int_clamped(0, 100) {
+    for down in -6..=4 {
+      found = tab.color_at(css("#strip"), left.round() + F64(across), row + F64(down))
+      if is_writing(found) { count += 1 }
+    }
+  }
+
+  count
+}
+
+test "on a phone, the tag leaves all of the threshold that was broken" {
+  set_time_limit(120s)
+  tab = open_game(width: 390, height: 800)
+  tab.click("Hole 3")
+  set_aim(tab, 0, 50)
+  wait(500ms)
+
+  // The blue gel runs from 4.5 m to 6.2 m, and has its 2.5 in the middle.
+  middle = pixel(tab, 5.35, 0.0).0
+  before = writing(tab, 2.5, middle - 13.0, middle + 13.0)
+  putt(tab, 0, 50)
+  expect before > 30 and writing(tab, 2.5, middle - 13.0, middle + 13.0) >= before * 9 / 10
+}
+
+test "the threshold is written beside the cross, where a rebound sinks at the strip's end" {
+  set_time_limit(120s)
+  (width, height) = each((1280, 800), (390, 800))
+  tab = open_game(width: width, height: height)
+  putt(tab, -3, 60)
+
+  // It sinks 13.5 m along an axis of 14, and the 1.0 has 60 pixels or so.
+  cross = pixel(tab, 13.5 / 1.4, 0.0).0
+  right = writing(tab, 0.0, cross + 10.0, min(cross + 40.0, pixel(tab, 10.0, 0.0).0 + 15.0))
+  expect max(right, writing(tab, 0.0, cross - 40.0, cross - 10.0)) > 50
+  expect writing(tab, 0.0, cross - 9.0, cross - 1.0) + writing(tab, 0.0, cross + 2.0, cross + 9.0)
+    == 0
+}
