@@ -6,6 +6,7 @@ import ../rules/materials { Footing }
 import ../rules/vector { Vector, at }
 import ./camera { Camera }
 import ./colors
+import ./marks { Area, tag_area }
 import ./surface {
   Pen, Surface, disc, fill, label, line, ring, set_font, trace_circle, trace_shape,
 }
@@ -39,19 +40,21 @@ pub fn paint_cross(pen: Pen, center: Vector) {
   }
 }
 
-// A cross where the ball sank, with a tag that stays on the canvas. The tag is to the right, where
-// it doesn't hide the curve that led there.
-pub fn paint_fault(surface: Surface, place: Vector, text: Str) {
+// A cross where the ball sank, and a tag with the shot's title.
+pub fn paint_fault(surface: Surface, place: Vector, text: Str, figure: Area? = none) {
   pen = surface.pen
   set_font(pen, 13, weight: 700)
-  width = pen.measure_text(text).width + 18.0
-  x = min(place.x + 6.0 + width / 2.0, surface.width - width / 2.0)
-  y = place.y + if place.y < 40.0 { 23.0 } else { -23.0 }
-  pen.begin_path()
-  pen.round_rect(x - width / 2.0, y - 12.0, width, 24, 12)
-  fill(pen, colors.signal(:sinking))
-  label(pen, text, at(x, y + 0.5), colors.ink)
+  tag = tag_area(place, pen.measure_text(text).width + 18.0, surface.width, figure)
+  paint_tag(pen, tag, text, colors.signal(:sinking), colors.ink)
   paint_cross(pen, place)
+}
+
+pub fn paint_tag(pen: Pen, area: Area, text: Str, color: Str, text_color: Str) {
+  height = area.bottom - area.top
+  pen.begin_path()
+  pen.round_rect(area.left, area.top, area.right - area.left, height, height / 2.0)
+  fill(pen, color)
+  label(pen, text, area.center() + at(0.0, 0.5), text_color)
 }
 
 pub fn path_color(footing: Footing) -> Literal {
