@@ -2,10 +2,10 @@
 import browser
 import ./game
 import ./paint/chart { Axes }
-import ./paint/pieces
 import ./paint/surface { Surface }
 import ./rules/ball { Ball }
 import ./rules/materials { speed_text }
+import ./rules/profile { Stretch }
 import ./rules/shot { Shot }
 
 // The distance that the pointer is over.
@@ -62,7 +62,9 @@ fn is_being_retried(shot: Shot) -> Bool {
 fn paint(blank: Surface) {
   pen = blank.pen
   axes = Axes(blank.width, blank.height, game.profile.length)
-  chart.paint_ground(pen, axes, game.profile)
+  has_sunk = game.phase == :reviewing and game.verdict?.ending == :sunk
+  fault: Stretch? = if has_sunk { game.profile.last_stretch() } else { none }
+  chart.paint_ground(pen, axes, game.profile, fault)
 
   if game.phase == :aiming and game.latest is some(shot) and is_being_retried(shot) {
     pen.global_alpha = 0.3
@@ -77,8 +79,8 @@ fn paint(blank: Surface) {
   }
 
   chart.paint_cursor(pen, axes, @cursor)
-  if game.phase == :reviewing and game.verdict is some(verdict) and verdict.ending == :sunk {
-    pieces.paint_fault(blank, axes.point(game.profile.end()), verdict.title)
+  if fault is some(stretch) and game.verdict is some(verdict) {
+    chart.paint_fault(blank, axes, stretch, game.profile.end(), verdict.title)
   }
 }
 

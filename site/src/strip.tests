@@ -248,7 +248,10 @@ test "a slope's wedge is high at the end that's uphill" {
   expect color(tab, 0.8, -0.3).r < 100
 }
 
-fn is_writing(color: TestColor) -> Bool { min(color.r, min(color.g, color.b)) > 170 }
+// This allows for opacity, so that the edge of a letter counts the same on any background.
+fn is_writing(color: TestColor) -> Bool {
+  min(color.r, min(color.g, color.b)) * color.a / 255 > 130
+}
 
 // How many pixels of writing there are in the row where a threshold is labeled, between two pixels
 // across. The row is at the bottom of the red, which begins at `speed`.

@@ -7,8 +7,9 @@ import ../rules/profile { Profile, Stretch }
 import ../rules/shot { too_fast_for_cup }
 import ../rules/vector { Vector, at }
 import ./colors
+import ./marks { Area, area_around, cross_area, figure_area }
 import ./pieces
-import ./surface { Pen, fill, label, line, set_font, stroke, trace_shape }
+import ./surface { Pen, Surface, fill, label, line, set_font, stroke, trace_shape }
 
 const ribbon_height = 17.0
 const faint = "#b9aec8"
@@ -26,11 +27,12 @@ fn Axes.y(self, speed: Int) -> F64 { @bottom + (@top - @bottom) * F64(speed) / F
 pub fn Axes.point(self, ball: Ball) -> Vector { at(@x(ball.distance), @y(ball.speed)) }
 pub fn Axes.distance_at(self, x: F64) -> F64 { (x - @left) / (@right - @left) * @length }
 
-pub fn paint_ground(pen: Pen, axes: Axes, profile: Profile) {
+// `fault` is the stretch that `paint_fault` will label, if there is one.
+pub fn paint_ground(pen: Pen, axes: Axes, profile: Profile, fault: Stretch?) {
   paint_grid(pen, axes)
   for stretch in profile.stretches {
     for band in stretch.material.bands() { paint_band(pen, axes, stretch, band) }
-    paint_thresholds(pen, axes, stretch)
+    paint_thresholds(pen, axes, stretch, is_labeled: stretch != fault)
     paint_ribbon(pen, axes, stretch)
   }
 
@@ -100,13 +102,48 @@ fn threshold_labels(sinking: Band) -> List<Text> {
   ["sinks {if sinking.from == 0 { "under" } else { "from" }} {speed}", speed]
 }
 
+fn sinking_band(stretch: Stretch) -> Band? {
+  stretch.material.bands().first_where(it => it.footing == :sinking)
+}
+
 // The speed at which the ball sinks is written at the bottom of the red.
-fn paint_thresholds(pen: Pen, axes: Axes, stretch: Stretch) {
-  band = stretch.material.bands().first_where(it => it.footing == :sinking) else return
+fn Axes.label_row(self, sinking: Band) -> F64 { @y(sinking.from) - 8.0 }
+
+fn paint_thresholds(pen: Pen, axes: Axes, stretch: Stretch, is_labeled: Bool) {
+  band = sinking_band(stretch) else return
   (left, right, y) = (axes.x(stretch.from), axes.x(stretch.to), axes.y(threshold(band)))
   line(pen, [at(left, y), at(right, y)], colors.signal(:sinking), 1.5)
+  if not is_labeled { return }
   set_font(pen, 11)
-  label_to_fit(pen, threshold_labels(band), left, right, axes.y(band.from) - 8.0, colors.chalk)
+  label_to_fit(pen, threshold_labels(band), left, right, axes.label_row(band), colors.chalk)
+}
+
+// The threshold that was broken is written however narrow its stretch is, and over all else.
+pub fn paint_fault(surface: Surface, axes: Axes, stretch: Stretch, ball: Ball, title: Str) {
+  (pen, place) = (surface.pen, axes.point(ball))
+  set_font(pen, 11)
+  (text, figure) =
+    broken_threshold(axes, stretch, place, surface.width, it => pen.measure_text(it).width)
+  pieces.paint_fault(surface, place, title, figure: figure)
+  set_font(pen, 11)
+  pieces.paint_tag(pen, figure, text, colors.ink, colors.chalk)
+}
+
+// The label's text and its area. It only has its words if they fit, and are clear of the cross.
+fn broken_threshold(
+  axes: Axes,
+  stretch: Stretch,
+  place: Vector,
+  canvas_width: F64,
+  width_of: fn(Str) -> F64,
+) -> (Text, Area) {
+  band = sinking_band(stretch) else panic("nothing sinks in turf")
+  [words, figure] = threshold_labels(band) else panic("a threshold has two labels")
+  (left, right) = (axes.x(stretch.from), axes.x(stretch.to))
+  middle = at((left + right) / 2.0, axes.label_row(band))
+  whole = area_around(middle, width_of(words) + 8.0, 14.0)
+  if left <= whole.left and not whole.overlaps(cross_area(place)) { return (words, whole) }
+  (figure, figure_area(area_around(middle, width_of(figure) + 8.0, 14.0), place, canvas_width))
 }
 
 fn paint_ribbon(pen: Pen, axes: Axes, stretch: Stretch) {

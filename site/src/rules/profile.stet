@@ -185,6 +185,15 @@ fn cup_crossings(hole: Hole, route: [Ball]) -> List<(F64, F64)> {
 // Where the curve ends, which is where a sinking is marked.
 pub fn Profile.end(self) -> read Ball { @path[@path.size - 1] }
 
+// The stretch that the curve ends on. One that ends at an edge is on the ground past that edge.
+pub fn Profile.last_stretch(self) -> Stretch {
+  claim result.material == @end().ground.material and result.from <= @end().distance <= result.to
+
+  end = @end()
+  @stretches.last_where(it => it.material == end.ground.material and it.from <= end.distance <= it.to)
+    else panic("the stretches map the whole curve")
+}
+
 // The start of another shot from the same lie, for as long as it can be plotted on this strip.
 // Another strength can take another route, off a curved rail or across a slope.
 pub fn Profile.shared_part(self, path: [Ball]) -> [Ball] {
