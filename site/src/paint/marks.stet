@@ -42,7 +42,8 @@ pub fn tag_area(place: Vector, width: F64, canvas_width: F64, figure: Area?) -> 
   claim if figure is some(it) { not result.overlaps(it) }
 
   x = min(place.x + 6.0 + width / 2.0, canvas_width - width / 2.0)
-  wanted = area_around(at(x, place.y + if place.y < 40.0 { 23.0 } else { -23.0 }), width, tag_height)
+  wanted =
+    area_around(at(x, place.y + if place.y < 40.0 { 23.0 } else { -23.0 }), width, tag_height)
   avoided = figure else return wanted
   if not wanted.overlaps(avoided) { return wanted }
 

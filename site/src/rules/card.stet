@@ -90,6 +90,10 @@ spec fn Card.differs_only_on(self, before: Card, number: HoleNumber) -> Bool {
 // Whether the card has a hole just as this play has left it.
 pub fn Card.has_counted(self, number: HoleNumber, play: Play) -> Bool {
   claim if result { @strokes_on(number) == play.putts + play.penalties }
+  claim if result { @round.has(number) == play.is_holed }
+  claim if result and play.putts > 0 and not play.is_holed {
+    @half_played.get(number) == play.progress()
+  }
 
   if @round.get(number) is some(score) { return play.is_holed and score == play.strokes() }
   progress = @half_played.get(number) else return play.putts == 0 and not play.is_holed

@@ -190,8 +190,9 @@ pub fn Profile.last_stretch(self) -> Stretch {
   claim result.material == @end().ground.material and result.from <= @end().distance <= result.to
 
   end = @end()
-  @stretches.last_where(it => it.material == end.ground.material and it.from <= end.distance <= it.to)
-    else panic("the stretches map the whole curve")
+  @stretches.last_where(
+    it => it.material == end.ground.material and it.from <= end.distance <= it.to
+  ) else panic("the stretches map the whole curve")
 }
 
 // The start of another shot from the same lie, for as long as it can be plotted on this strip.
