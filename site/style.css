@@ -272,6 +272,14 @@ aside { display: flex; flex-direction: column; gap: 0.6rem; min-height: 0; overf
 .scorecard :is(td, th) { height: auto; padding-block: 0.4rem; }
 .scorecard .summary { color: var(--custard); font-size: 1.1rem; font-weight: 600; }
 
+/* Close has the focus, so it has to be in view, or the browser would scroll down to it. */
+.scorecard footer {
+  position: sticky;
+  bottom: 0;
+  background: var(--panel);
+  box-shadow: 0 1rem 0 1.5rem var(--panel);
+}
+
 .help { width: min(40rem, 100vw - 2rem); max-width: none; }
 .help p { color: var(--chalk); }
 .help h2 { outline: none; }

@@ -1,5 +1,5 @@
 // What's in view on a small screen.
-import test_tabs { BrowserTab, css }
+import test_tabs { BrowserTab, css, wait }
 import ./player { open_game, putt }
 
 with test_tabs
@@ -47,4 +47,24 @@ test "either way up, any screen has the green and the strip in view, and large e
       expect not green.overlaps(strip) and not tab.overflows_horizontally(css("html"))
     }
   }
+}
+
+test "on a sideways phone the scorecard opens with its title and total in view, and Close at hand" {
+  (width, height) = each((800, 390), (568, 320))
+  tab = open_game(width: width, height: height)
+  if each(true, false) {
+    tab.click("Scorecard")
+  } else {
+    round = List.filled_by(9, i => "[{i + 1}, 3]").join(", ")
+    tab.store(:local, "card", "\{\"round\": [{round}]}")
+    tab.reload()
+  }
+
+  wait(500ms)
+  for part in [".scorecard h2", ".scorecard .summary", ".scorecard .primary"] {
+    expect (part, is_in_view(tab, part, width, height)) == (part, true)
+  }
+
+  expect tab.bounding_box(css(".scorecard h2")).y > tab.bounding_box(css(".scorecard")).y
+  expect tab.is_focused("Close")
 }
