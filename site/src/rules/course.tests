@@ -1,5 +1,6 @@
 import ./ball
 import ./hole { table_length, table_width }
+import ./lanes { fingerprint }
 import ./play { Play }
 import ./shot { Aim, Line, Shot, Strength, cup_radius, patience }
 
@@ -106,4 +107,12 @@ test "every hole can be played in par or better, with no penalty" {
     expect (number, play.is_holed, play.penalties) == (number, true, 0)
     expect play.strokes() <= play.hole.par
   }
+}
+
+// A saved lie, a made hole's par and a link all rest on the shapes being the same to the last bit.
+test "the nine holes are shaped as they always were" {
+  expect List.filled_by(hole_count, i => fingerprint(hole(i + 1))) == [
+    814817339, 1642683357, 1369417281, 1868787044, 3525764006, 429863554, 64280903, 1245963250,
+    2054743732,
+  ]
 }

@@ -1,4 +1,5 @@
 // Plain holes for tests, on which an answer can be worked out by hand.
+import crc
 import ./hole { Hole, Patch, Slope }
 import ./materials { Material }
 import ./outline { Outline }
@@ -29,4 +30,14 @@ pub fn lane(patches: List<Patch> = [], slopes: List<Slope> = [], cup_at: F64 = 2
     patches,
     slopes,
   }
+}
+
+// A checksum of every bit that the ball can feel of a hole.
+pub fn fingerprint(hole: Hole) -> u32 {
+  places = [hole.tee, hole.cup]
+    + hole.fairway.points
+    + hole.patches.flat_map(it => it.outline.points + [at(F64(Int(it.material)), 0.0)])
+    + hole.slopes.flat_map(it => it.outline.points + [it.pull])
+    + hole.blocks.flat_map(it => it.points)
+  crc.crc32(0, places.map(it => "{it.x},{it.y}").join(" "))
 }
