@@ -98,7 +98,7 @@ view Page() {
 
 fn standing(number: HoleNumber) -> Literal {
   strokes = game.card.round.get(number) else return "unplayed"
-  if strokes <= course.hole(number).par { "within-par" } else { "over-par" }
+  if strokes <= course.plan(number).par { "within-par" } else { "over-par" }
 }
 
 view Holed() {
@@ -130,19 +130,21 @@ view Holes() {
 }
 
 view HoleHeading() {
+  live plan = course.plan(game.number)
+
   <div class="hole-heading">
     <hgroup>
       <h2>
-        "{game.number}. {game.play.hole.name}"
+        "{game.number}. {@plan.name}"
         if game.is_practice { " " <small>"Practice"</small> }
       </h2>
-      <p class="tip">{game.play.hole.tip}</p>
+      <p class="tip">{@plan.tip}</p>
       if game.verdict is some(verdict) and not verdict.advice.is_empty() {
         <p class="advice">{verdict.advice}</p>
       }
     </hgroup>
     <dl class="tally">
-      <div><dt>"Par"</dt><dd>"{game.play.hole.par}"</dd></div>
+      <div><dt>"Par"</dt><dd>"{@plan.par}"</dd></div>
       <div><dt>"Strokes"</dt><dd>"{game.strokes}"</dd></div>
       <div><dt>"Sunk"</dt><dd>"{game.play.penalties}"</dd></div>
     </dl>

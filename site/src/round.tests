@@ -87,8 +87,9 @@ fn take_step(tab: BrowserTab, edit model: Model, step: Step) {
 
 fn expect_to_show(tab: BrowserTab, model: Model) {
   (hole, owed) = (course.hole(model.number), model.on_show())
+  name = course.plan(model.number).name
   expect heading(tab)
-    == ["{model.number}. {hole.name}{if model.practice is none { "" } else { " Practice" }}"]
+    == ["{model.number}. {name}{if model.practice is none { "" } else { " Practice" }}"]
   expect tally(tab)[1..] == ["{owed.strokes}", "{owed.sunk}"] and tab.count(css("dialog")) == 0
   expect lie(tab).ends_with(
     if owed.is_holed {

@@ -11,7 +11,7 @@ data Row { hole: Text, par: Int, strokes: Int?, best: Int? }
 Row is fields.Fields
 
 live rows = List.filled_by(hole_count, i => {
-  hole = course.hole(i + 1)
+  hole = course.plan(i + 1)
   Row {
     hole: "{i + 1}. {hole.name}",
     par: hole.par,

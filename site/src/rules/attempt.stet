@@ -18,6 +18,7 @@ pub type Score { pub readonly number: HoleNumber, pub readonly strokes: Strokes 
 pub type Attempt {
   pub readonly number: HoleNumber,
   pub readonly is_practice: Bool,
+  pub readonly par: Int,
   pub readonly play: Play,
   pub readonly phase: Phase = :aiming,
   pub readonly latest: Shot? = none,
@@ -71,7 +72,7 @@ pub fn Attempt.new(number: HoleNumber, card: Card) -> Attempt {
     Play(course.hole(number))
   }
 
-  Attempt { number, is_practice, play }
+  Attempt { number, is_practice, par: course.plan(number).par, play }
 }
 
 // The hole as it will be once any rolling putt has ended.
@@ -143,7 +144,7 @@ pub fn Attempt.land(edit self) -> Score? {
   claim if old @pending is some(pending) and @latest is some(shot) {
     follows_the_rules(old @play, shot, @play)
       and @phase == :reviewing
-      and identical(@verdict, some(judge(@play, pending.aim, shot)))
+      and identical(@verdict, some(judge(@play, pending.aim, shot, @par)))
       and (result is not none) == (@is_practice and shot.ending == :holed)
   } else {
     identical(self, old self) and result is none
@@ -161,7 +162,7 @@ pub fn Attempt.land(edit self) -> Score? {
 
   Pending { aim, after } = try @pending.take()
   shot = @latest else panic("a putt is pending with no shot")
-  @verdict = judge(after, aim, shot)
+  @verdict = judge(after, aim, shot, @par)
   @play = after
   @phase = :reviewing
   if @is_practice and @play.is_holed {

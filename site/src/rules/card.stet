@@ -170,7 +170,7 @@ pub fn Card.total(self) -> i128 {
 
 // Only the holes that have been played count.
 pub fn Card.over_par(self) -> i128 {
-  @total() - @round.keys().sum(number => course.hole(number).par)
+  @total() - @round.keys().sum(number => course.plan(number).par)
 }
 
 // The next hole with no score, going round to the first again. It's none when the round is over.

@@ -3,6 +3,7 @@ import ./hole { table_length, table_width }
 import ./lanes { fingerprint }
 import ./play { Play }
 import ./shot { Aim, Line, Shot, Strength, cup_radius, patience }
+import ./vector { at }
 
 test "every hole fits the table, with its tee and its cup on open, level turf" {
   for number in 1..=hole_count {
@@ -105,7 +106,7 @@ test "every hole can be played in par or better, with no penalty" {
     var play = Play(hole(number))
     for (line, strength) in routes[number - 1] { _ = play.putt(Aim { line, strength }) }
     expect (number, play.is_holed, play.penalties) == (number, true, 0)
-    expect play.strokes() <= play.hole.par
+    expect play.strokes() <= plan(number).par
   }
 }
 

@@ -16,9 +16,6 @@ pub type SlopePull = Vector where it.x.abs() <= 9.8 and it.y.abs() <= 9.8
 pub data Slope { outline: Outline, pull: SlopePull }
 
 pub data Hole {
-  name: Text,
-  tip: Text,
-  par: Int,
   tee: Vector,
   cup: Vector,
   fairway: Outline,

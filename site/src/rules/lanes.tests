@@ -20,16 +20,7 @@ pub fn ramp(from: F64, to: F64, pull: F64) -> Slope {
 
 // The tee is at x = 0, with a rail 1 m behind it and 2 m to each side.
 pub fn lane(patches: List<Patch> = [], slopes: List<Slope> = [], cup_at: F64 = 29.0) -> Hole {
-  Hole {
-    name: "Lane",
-    tip: "",
-    par: 2,
-    tee: at(0.0, 2.0),
-    cup: at(cup_at, 2.0),
-    fairway: between(-1.0, 30.0),
-    patches,
-    slopes,
-  }
+  Hole { tee: at(0.0, 2.0), cup: at(cup_at, 2.0), fairway: between(-1.0, 30.0), patches, slopes }
 }
 
 // A checksum of every bit that the ball can feel of a hole.

@@ -24,10 +24,12 @@ const headings: List<Direction> = List.filled_by(361, i => heading_at(i - 180))
 
 fn heading_at(degrees: Int) -> Direction { toward(F64(degrees).to_radians()) }
 
+pub fn heading_of(line: Line) -> Direction { headings[line + 180] }
+
 pub data Aim { line: Line, strength: Strength }
 
 pub fn Aim.speed(self) -> Speed { @strength * 100 }
-pub fn Aim.heading(self) -> Direction { headings[@line + 180] }
+pub fn Aim.heading(self) -> Direction { heading_of(@line) }
 
 pub fn Aim.turned(self, degrees: Int) -> Aim {
   Aim { ..self, line: (@line + degrees + 179).floor_mod(360) - 179 }

@@ -11,7 +11,7 @@ spec fn is_safe(play: Play, line: Line, strength: Strength) -> Bool {
 }
 
 // `play` is as the shot left it.
-pub fn judge(play: Play, aim: Aim, shot: Shot) -> Verdict {
+pub fn judge(play: Play, aim: Aim, shot: Shot, par: Int) -> Verdict {
   proved require if shot.ending == :sunk { identical(shot, Shot(play.hole, play.lie, aim)) }
   spec harder_is_safe = any other: Strength {
     other > aim.strength and is_safe(play, aim.line, other)
@@ -42,8 +42,8 @@ pub fn judge(play: Play, aim: Aim, shot: Shot) -> Verdict {
     :at_rest => resting(play, shot)
     :holed => Verdict {
       ending: :holed,
-      title: score_name(play.strokes(), play.hole.par),
-      detail: "Holed in {play.strokes().with_noun("stroke")}, on a par {play.hole.par}.",
+      title: score_name(play.strokes(), par),
+      detail: "Holed in {play.strokes().with_noun("stroke")}, on a par {par}.",
     }
   }
 }

@@ -8,7 +8,7 @@ fn told(hole: Hole, line: Line, strength: Strength) -> List<Text> {
   var play = Play(hole)
   aim = Aim { line, strength }
   shot = play.putt(aim)
-  verdict = judge(play, aim, shot)
+  verdict = judge(play, aim, shot, 2)
   [verdict.title, verdict.detail, verdict.advice]
 }
 
@@ -74,7 +74,7 @@ test "the safe strengths are for the lie and the line that the sunken ball was s
   shot = play.putt(aim)
 
   // From x = 2 the custard is √2 m along that line, which a putt reaches from 1.68 m/s.
-  expect judge(play, aim, shot).advice.starts_with("Safe at 45°: 0.3 to 1.6")
+  expect judge(play, aim, shot, 2).advice.starts_with("Safe at 45°: 0.3 to 1.6")
 }
 
 expect told(lane(patches: [pool(:blue_gel, 1.0, 9.0)]), 0, 28) == [
