@@ -11,6 +11,8 @@ pub const max_pieces = 16
 pub data Layout { rails: HoleNumber, tee: Spot, cup: Spot, pieces: List<Piece> = [] }
   where pieces.size <= max_pieces
 
+pub const blank = Layout { rails: 6, tee: Spot { x: 20, y: 50 }, cup: Spot { x: 180, y: 50 } }
+
 pub fn Layout.hole(self) -> Hole {
   var hole = Hole { tee: @tee.place(), cup: @cup.place(), fairway: course.plan(@rails).fairway }
   for piece in @pieces {
