@@ -154,6 +154,8 @@ aside { display: flex; flex-direction: column; gap: 0.6rem; min-height: 0; overf
   translate: -50% -50%;
 }
 
+.holed p { margin: 0; }
+
 .holed strong {
   color: var(--custard);
   font: italic 700 2rem var(--font-heading);
@@ -279,6 +281,14 @@ aside { display: flex; flex-direction: column; gap: 0.6rem; min-height: 0; overf
   background: var(--panel);
   box-shadow: 0 1rem 0 1.5rem var(--panel);
 }
+
+.my-holes { width: min(34rem, 100vw - 2rem); max-width: none; }
+.my-holes h2 { outline: none; }
+.my-holes h2 small { color: var(--dim); font-weight: 400; }
+.my-holes form { display: flex; align-items: end; gap: 0.5rem; }
+.my-holes form label { flex: 1; min-width: 0; }
+.my-holes td { height: auto; padding-block: 0.3rem; overflow-wrap: anywhere; white-space: normal; }
+.my-holes .actions { display: flex; justify-content: end; }
 
 .help { width: min(40rem, 100vw - 2rem); max-width: none; }
 .help p { color: var(--chalk); }

@@ -10,25 +10,30 @@ import ./current
 import ./game
 import ./green { Green }
 import ./help { Help }
+import ./hole_list { HoleList }
 import ./legend { Legend }
+import ./my_holes
 import ./rules/attempt { Attempt }
 import ./rules/card { Card }
 import ./rules/course { HoleNumber, hole_count }
+import ./rules/made { highest_par, par_text }
 import ./rules/play { Play }
+import ./rules/shelf { Shelf }
 import ./scorecard { Scorecard }
 import ./scores
 import ./sound
 import ./strip { Strip }
 
 // Whatever the player does, and whenever, a ball is only putted by way of the hole's Attempt, and
-// only starting a hole replaces that.
-claim never uses Play.putt except [Attempt.strike]
-claim never uses Attempt.new except [current.start, current.first_attempt]
-claim never uses current.start except [game.start_hole]
+// only starting a hole replaces that. Checking a par plays a ball of its own, which nobody sees.
+claim never uses Play.putt except [Attempt.strike, made.strokes_to_hole]
+claim never uses Attempt.new except [current.attempt_at]
+claim never uses Attempt.at_made except [current.attempt_at]
+claim never uses current.start except [game.go_to]
 
 // The saved card only gains a stroke from a putt that the hole's Attempt is about to show.
 claim never uses Card.count_putt except [Attempt.strike]
-claim never uses Attempt.strike except [scores.strike]
+claim never uses Attempt.strike except [scores.strike, Attempt.strike_off_the_card]
 claim never uses scores.strike except [current.strike]
 
 // A shot only lands by being played back, and that's the only way for practice to set a best.
@@ -41,7 +46,11 @@ claim never uses Storage.set except [
   scores.record_practice,
   scores.return_to_tee,
   scores.start_round,
+  my_holes.add,
+  my_holes.apply,
+  my_holes.remove,
   bookmark.move_to,
+  bookmark.move_to_made,
   sound.toggle,
 ]
 
@@ -53,6 +62,9 @@ claim before Card.start_round(_) {
   Card.is_complete returned true or dialog.confirm returned true
 }
 
+// A made hole is only deleted once the player has agreed.
+claim before Shelf.remove(_, _) { dialog.confirm returned true }
+
 live is_new_player =
   game.card.bests.is_empty() and game.number == 1 and game.strokes == 0 and game.pull is none
 
@@ -62,6 +74,7 @@ view Page() {
       <h1>"Golf on " <em>"Cornstarch"</em></h1>
       <Holes/>
       <div class="tools">
+        <Tool label="My holes" command={:show(:my_holes)}><Icon name={icons.pencil_ruler}/></Tool>
         <Tool label="Scorecard" command={:show(:scorecard)}>
           <Icon name={icons.clipboard_list}/>
         </Tool>
@@ -89,6 +102,7 @@ view Page() {
       </aside>
     </main>
     if commands.open_dialog == :scorecard { <Scorecard on.close={commands.close_dialog()}/> }
+    if commands.open_dialog == :my_holes { <HoleList on.close={commands.close_dialog()}/> }
     if commands.open_dialog == :help { <Help on.close={commands.close_dialog()}/> }
     <dialog.ConfirmDialog/>
     <toasts.ToastList/>
@@ -104,7 +118,13 @@ fn standing(number: HoleNumber) -> Literal {
 view Holed() {
   <div class="holed">
     if game.verdict is some(verdict) { <strong>{verdict.title}</strong> }
-    if game.card.next_after(game.number) is some(next) {
+    if current.made is some(hole) {
+      if hole.par is none { <p>"It takes {highest_par} strokes or fewer to earn a par."</p> }
+      if hole.par is some(par) and par.strokes != current.attempt.par {
+        <p>"The par is now {par.strokes}."</p>
+      }
+      <button class="primary" autofocus on.click={game.restart_hole()}>"Play again"</button>
+    } else if game.number is some(number) and game.card.next_after(number) is some(next) {
       <button class="primary" autofocus on.click={game.start_hole(next)}>"Next hole"</button>
     } else {
       <button class="primary" autofocus on.click={commands.run(:show(:scorecard))}>
@@ -129,22 +149,36 @@ view Holes() {
   </nav>
 }
 
-view HoleHeading() {
-  live plan = course.plan(game.number)
+data Billing { title: Text, tip: Text, par: Int? }
 
+live billing: Billing = if game.number is some(number) {
+  plan = course.plan(number)
+  Billing { title: "{number}. {plan.name}", tip: plan.tip, par: plan.par }
+} else {
+  par = current.made?.par?.strokes
+  tip = if par is none {
+    "Hole out in {highest_par} strokes or fewer to earn a par, and a link to share."
+  } else {
+    "Beat the par to lower it, or copy the link and challenge a friend."
+  }
+
+  Billing { title: current.made?.name else "", tip, par }
+}
+
+view HoleHeading() {
   <div class="hole-heading">
     <hgroup>
       <h2>
-        "{game.number}. {@plan.name}"
-        if game.is_practice { " " <small>"Practice"</small> }
+        {@billing.title}
+        if game.is_practice and game.number is not none { " " <small>"Practice"</small> }
       </h2>
-      <p class="tip">{@plan.tip}</p>
+      <p class="tip">{@billing.tip}</p>
       if game.verdict is some(verdict) and not verdict.advice.is_empty() {
         <p class="advice">{verdict.advice}</p>
       }
     </hgroup>
     <dl class="tally">
-      <div><dt>"Par"</dt><dd>"{@plan.par}"</dd></div>
+      <div><dt>"Par"</dt><dd>{par_text(@billing.par)}</dd></div>
       <div><dt>"Strokes"</dt><dd>"{game.strokes}"</dd></div>
       <div><dt>"Sunk"</dt><dd>"{game.play.penalties}"</dd></div>
     </dl>

@@ -5,7 +5,7 @@ import ./game
 import ./sound
 import ./strip
 
-pub type Dialog = scorecard | help
+pub type Dialog = scorecard | my_holes | help
 
 pub type Action =
   | turn(degrees: Int)
@@ -35,7 +35,8 @@ pub const all: List<Command<Action>> = [
 ]
 
 // A player who comes back to a complete round is shown it, and can start the next from there.
-pub var open_dialog: Dialog? = if game.card.is_complete() { :scorecard } else { none }
+pub var open_dialog: Dialog? =
+  if game.card.is_complete() and game.number is not none { :scorecard } else { none }
 
 var listener = shortcuts.Listener()
 

@@ -1,13 +1,32 @@
 // The hole that's being played. Only a var's own file can change it, so these functions are all
 // that a handler can do to it. None of them may wait, or put back an earlier copy.
 import ./bookmark
+import ./my_holes
 import ./rules/attempt { Attempt }
 import ./rules/card { Card }
 import ./rules/course { HoleNumber }
+import ./rules/made { MadeHole }
+import ./rules/obstacle { obstacle_to }
+import ./rules/shelf { HoleId }
 import ./rules/shot { Aim, Shot }
 import ./scores
 
-pub var attempt = first_attempt()
+pub type Place = course(HoleNumber) | playing(HoleId)
+
+pub var place = first_place()
+pub var attempt = attempt_at(@place)
+
+// The hole that's open, unless it's one of the nine.
+pub live made: MadeHole? = match @place {
+  :course(_) => none
+  :playing(id) => my_holes.shelf.get(id)
+}
+
+// Another tab has played this hole, begun a new round, or changed or deleted the made hole.
+pub live is_overtaken = match @place {
+  :course(_) => not @attempt.agrees_with(scores.card)
+  :playing(_) => @made?.layout != @attempt.layout
+}
 
 var card_before_putt = Card()
 
@@ -18,20 +37,45 @@ pub live shown_card = if @attempt.phase == :rolling and not @attempt.is_practice
   scores.card
 }
 
-fn first_attempt() -> Attempt {
-  Attempt(scores.card.hole_to_open(bookmark.number), scores.card)
+fn place_on_the_course() -> Place { :course(scores.card.hole_to_open(bookmark.number)) }
+
+fn first_place() -> Place {
+  marked = bookmark.made else return place_on_the_course()
+  nearest_to(:playing(marked.id))
+}
+
+// A made hole may have been deleted, or be unfit to play.
+fn nearest_to(wanted: Place) -> Place {
+  :playing(id) = wanted else return wanted
+  hole = my_holes.shelf.get(id) else return place_on_the_course()
+  if obstacle_to(hole.layout) is none { wanted } else { place_on_the_course() }
+}
+
+fn attempt_at(open: Place) -> Attempt {
+  match open {
+    :course(number) => Attempt(number, scores.card)
+    :playing(id) => Attempt.at_made(my_holes.shelf.get(id) else panic("it was just found"))
+  }
 }
 
 task keep_bookmark {
-  restart on @attempt.number
+  restart on @place
 
-  bookmark.move_to(@attempt.number)
+  match @place {
+    :course(number) => bookmark.move_to(number)
+    :playing(id) => bookmark.move_to_made(bookmark.Made { id, is_editing: false })
+  }
 }
 
-pub fn start(number: HoleNumber) { @attempt = Attempt(number, scores.card) }
+pub fn start(wanted: Place) {
+  @place = nearest_to(wanted)
+  @attempt = attempt_at(@place)
+}
+
 pub fn take_aim() { @attempt.take_aim() }
 
 pub fn strike(aim: Aim) -> Shot? {
+  if @place is not :course(_) { return @attempt.strike_off_the_card(aim) }
   @card_before_putt = @shown_card
   (struck, shot) = scores.strike(@attempt, aim)
   @attempt = struck
@@ -40,4 +84,7 @@ pub fn strike(aim: Aim) -> Shot? {
 
 pub fn land() {
   if @attempt.land() is some(score) { scores.record_practice(score) }
+  if @place is :playing(id) and @attempt.play.is_holed {
+    my_holes.apply(id, :hole_out(@attempt.layout, @attempt.aims))
+  }
 }

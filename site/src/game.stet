@@ -1,6 +1,6 @@
 // The state of the game, and everything that the player can do to it.
 import widgets/dialog
-import ./current
+import ./current { Place }
 import ./paint/camera { Camera }
 import ./paint/endings { seconds_to_settle }
 import ./pull { Pull }
@@ -26,6 +26,7 @@ pub var pull: Pull? = none
 pub var seconds_since_strike = 0.0
 
 pub live number = current.attempt.number
+pub live layout = current.attempt.layout
 pub live is_practice = current.attempt.is_practice
 pub live play = current.attempt.play
 pub live phase = current.attempt.phase
@@ -58,9 +59,11 @@ fn opening_aim(play: Play) -> Aim {
   aim_at_cup(play, if play.lie == play.hole.tee { strength_at_tee } else { strength_after_a_putt })
 }
 
-pub fn start_hole(number: HoleNumber) {
+pub fn start_hole(number: HoleNumber) { go_to(:course(number)) }
+
+pub fn go_to(place: Place) {
   play_back.stop()
-  current.start(number)
+  current.start(place)
   @aim = opening_aim(@play)
   @pull = none
 
@@ -68,11 +71,10 @@ pub fn start_hole(number: HoleNumber) {
   Window.focus("green")
 }
 
-// Another tab may have played this hole, or begun a new round.
-task follow_the_card {
-  restart on scores.card
+task follow_other_tabs {
+  restart on scores.card, current.made
 
-  if not current.attempt.agrees_with(scores.card) { start_hole(@number) }
+  if current.is_overtaken { go_to(current.place) }
 }
 
 pub action restart_hole() {
@@ -80,7 +82,7 @@ pub action restart_hole() {
 
   // Letting go would otherwise cost a stroke that can't be taken back.
   cancel_pull()
-  if @is_practice or @play.is_holed { return start_hole(@number) }
+  if @is_practice or @play.is_holed { return go_to(current.place) }
   if @phase == :rolling or @play.lie == @play.hole.tee { return }
 
   is_sure = await dialog.confirm(
@@ -90,8 +92,9 @@ pub action restart_hole() {
   )
   if not is_sure { return }
 
-  scores.return_to_tee(@number)
-  start_hole(@number)
+  hole_number = @number else return
+  scores.return_to_tee(hole_number)
+  start_hole(hole_number)
 }
 
 pub fn set_aim(aim: Aim) {

@@ -9,6 +9,7 @@ import ./paint/liquids
 import ./paint/pieces
 import ./paint/scenery
 import ./paint/surface { Pen, Surface }
+import ./rules/layout { Layout }
 import ./rules/shot { Shot }
 import ./rules/vector { at }
 import ./strip
@@ -23,9 +24,9 @@ live description = if game.play.is_holed {
 
 // The scenery is costly, so it's only painted again for another hole or another size.
 fn keep_scenery(canvas: HTMLCanvasElement) {
-  var painted: (Int, (F64, F64, F64))? = none
+  var painted: (Layout, (F64, F64, F64))? = none
   loop {
-    wanted = (Int(game.number), surface.size_of(canvas))
+    wanted = (game.layout, surface.size_of(canvas))
     if painted != wanted and surface.blank(canvas) is some(blank) {
       scenery.paint(blank, game.play.hole)
       painted = wanted

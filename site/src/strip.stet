@@ -1,5 +1,6 @@
 // The strip beneath the green, which plots the ball's speed against the ground that it crosses.
 import browser
+import ./current
 import ./game
 import ./paint/chart { Axes }
 import ./paint/surface { Surface }
@@ -42,7 +43,7 @@ pub fn stop_stepping() { @stepped_to = none }
 
 // A shot's review has to begin where it ended, wherever the keys had got to before.
 task forget_steps {
-  restart on game.phase, game.number
+  restart on game.phase, current.place
 
   stop_stepping()
 }

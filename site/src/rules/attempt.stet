@@ -2,6 +2,8 @@
 // mustn't be seen to move the lie or cost a penalty until it ends.
 import ./card { Card, Strokes }
 import ./course { HoleNumber }
+import ./layout { Layout }
+import ./made { MadeHole }
 import ./play { Play }
 import ./shot { Aim, Shot }
 import ./verdict { Verdict, judge }
@@ -15,17 +17,25 @@ type Pending { aim: Aim, after: Play }
 // Only a practice ball that lands in the cup makes one of these.
 pub type Score { pub readonly number: HoleNumber, pub readonly strokes: Strokes }
 
+// A made hole has no number, and may have no par. `aims` has the putts of this attempt.
 pub type Attempt {
-  pub readonly number: HoleNumber,
+  pub readonly number: HoleNumber?,
+  pub readonly layout: Layout,
   pub readonly is_practice: Bool,
-  pub readonly par: Int,
+  pub readonly par: Int?,
   pub readonly play: Play,
   pub readonly phase: Phase = :aiming,
   pub readonly latest: Shot? = none,
   pub readonly verdict: Verdict? = none,
+  pub readonly aims: List<Aim> = [],
   pending: Pending? = none,
 }
-  claim identical(@play.hole, course.hole(@number))
+  claim identical(@play.hole, @layout.hole())
+  claim if @number is some(number) {
+    identical(@layout, course.layout(number))
+  } else {
+    @is_practice
+  }
   claim (@phase == :rolling) == (@pending is not none)
   // The shot that's being played back was struck from the lie, and is the one that will be scored.
   claim if @pending is some(pending) {
@@ -37,11 +47,13 @@ pub type Attempt {
   claim (@verdict is not none) == (@latest is not none and @phase != :rolling)
   claim if @verdict is some(verdict) and @latest is some(shot) { verdict.ending == shot.ending }
   // Nothing but a landing changes the lie or the score, and nothing else disturbs a rolling ball.
-  claim every method { @number == old @number and @is_practice == old @is_practice }
+  claim every method {
+    @number == old @number and @is_practice == old @is_practice and @layout == old @layout
+  }
   claim every method except [land] {
     identical(@play, old @play) and if old @phase == :rolling { identical(self, old self) }
   }
-  claim every method except [strike] {
+  claim every method except [strike, strike_off_the_card] {
     identical(@latest, old @latest) and identical(@outcome(), (old self).outcome())
   }
 
@@ -72,7 +84,20 @@ pub fn Attempt.new(number: HoleNumber, card: Card) -> Attempt {
     Play(course.hole(number))
   }
 
-  Attempt { number, is_practice, par: course.plan(number).par, play }
+  Attempt { number, layout: course.layout(number), is_practice, par: course.plan(number).par, play }
+}
+
+pub fn Attempt.at_made(hole: MadeHole) -> Attempt {
+  claim result.number is none and result.layout == hole.layout and result.par == hole.par?.strokes
+  claim identical(result.play.lie, result.play.hole.tee) and result.strokes() == 0
+
+  Attempt {
+    number: none,
+    layout: hole.layout,
+    is_practice: true,
+    par: hole.par?.strokes,
+    play: Play(hole.layout.hole()),
+  }
 }
 
 // The hole as it will be once any rolling putt has ended.
@@ -82,7 +107,8 @@ fn Attempt.outcome(self) -> read Play {
 
 // This is false once another tab has played the hole, or begun a new round.
 pub fn Attempt.agrees_with(self, card: Card) -> Bool {
-  if @is_practice { card.round.has(@number) } else { card.has_counted(@number, @outcome()) }
+  number = @number else return true
+  if @is_practice { card.round.has(number) } else { card.has_counted(number, @outcome()) }
 }
 
 pub fn Attempt.can_putt(self) -> Bool {
@@ -113,15 +139,16 @@ pub fn Attempt.strike(edit self, aim: Aim, edit card: Card) -> Shot? {
       and identical(@latest, result)
       and @phase == :rolling
       and @strokes() == (old self).strokes() + 1
+      and @aims == old @aims + [aim]
   } else {
     identical(self, old self)
   }
 
-  // The putt counts at once, as it will end, and practice never counts.
-  claim if result is some(shot) and not @is_practice {
-    card.strokes_on(@number)
-        == (old card).strokes_on(@number) + (if shot.ending == :sunk { 2 } else { 1 })
-      and card.round.has(@number) == (shot.ending == :holed)
+  // The putt counts at once, as it will end, and neither practice nor a made hole ever counts.
+  claim if result is some(shot) and not @is_practice and @number is some(number) {
+    card.strokes_on(number)
+        == (old card).strokes_on(number) + (if shot.ending == :sunk { 2 } else { 1 })
+      and card.round.has(number) == (shot.ending == :holed)
       and @agrees_with(card)
   } else {
     identical(card, old card)
@@ -130,7 +157,8 @@ pub fn Attempt.strike(edit self, aim: Aim, edit card: Card) -> Shot? {
   if not @can_putt() or not @agrees_with(card) { return none }
   var after = copy @play
   shot = after.putt(aim)
-  if not @is_practice { card.count_putt(@number, after) }
+  if not @is_practice and @number is some(number) { card.count_putt(number, after) }
+  @aims.push(aim)
   @pending = Pending { aim, after }
   @latest = shot
   @verdict = none
@@ -138,14 +166,28 @@ pub fn Attempt.strike(edit self, aim: Aim, edit card: Card) -> Shot? {
   shot
 }
 
-// Shows how the rolling shot ended. Returns its score if it dropped in practice, which isn't on the
-// card yet.
+// A made hole has no need of the saved card, and a hole of the course can't be struck this way.
+pub fn Attempt.strike_off_the_card(edit self, aim: Aim) -> Shot? {
+  claim (result is not none) == (@number is none and (old self).can_putt())
+  claim if result is some(shot) {
+    identical(shot, Shot(@play.hole, @play.lie, aim)) and identical(@latest, result)
+  } else {
+    identical(self, old self)
+  }
+
+  if @number is not none { return none }
+  var no_card = Card()
+  @strike(aim, edit no_card)
+}
+
+// Shows how the rolling shot ended. Returns its score if it dropped in practice on the course,
+// which isn't on the card yet.
 pub fn Attempt.land(edit self) -> Score? {
   claim if old @pending is some(pending) and @latest is some(shot) {
     follows_the_rules(old @play, shot, @play)
       and @phase == :reviewing
       and identical(@verdict, some(judge(@play, pending.aim, shot, @par)))
-      and (result is not none) == (@is_practice and shot.ending == :holed)
+      and (result is not none) == (@is_practice and @number is not none and shot.ending == :holed)
   } else {
     identical(self, old self) and result is none
   }
@@ -165,8 +207,8 @@ pub fn Attempt.land(edit self) -> Score? {
   @verdict = judge(after, aim, shot, @par)
   @play = after
   @phase = :reviewing
-  if @is_practice and @play.is_holed {
-    Score { number: @number, strokes: @play.strokes() }
+  if @is_practice and @play.is_holed and @number is some(number) {
+    Score { number, strokes: @play.strokes() }
   } else {
     none
   }

@@ -1,3 +1,4 @@
+import ./layout { blank }
 import ./vector { at }
 
 const into_the_pool = Aim { line: 0, strength: 20 }
@@ -54,4 +55,19 @@ test "an attempt that another has overtaken can't be played on" {
   _ = one.strike(each(into_the_pool, aside, into_the_cup), edit card)
   counted = copy card
   expect other.strike(into_the_cup, edit card) is none and card == counted
+}
+
+test "a made hole keeps its putts, and has no score for the card" {
+  var card = Card(), attempt = Attempt.at_made(MadeHole("Mine", blank))
+  putts = [Aim { line: 0, strength: 30 }, Aim { line: 0, strength: 27 }]
+  _ = attempt.strike(putts[0], edit card)
+  expect attempt.land() is none
+  _ = attempt.strike_off_the_card(putts[1])
+  expect attempt.land() is none and attempt.aims == putts and card == Card()
+  expect attempt.verdict?.title == "Holed!" and attempt.verdict?.detail == "Holed in 2 strokes."
+}
+
+test "a hole of the course can't be played off the card" {
+  var attempt = Attempt(1, Card())
+  expect attempt.strike_off_the_card(into_the_cup) is none and attempt.strokes() == 0
 }

@@ -19,6 +19,8 @@ pub const highest_par = 9
 pub data Par { strokes: Int, putts: List<Aim> }
   where 1 <= strokes <= highest_par and putts.size <= highest_par
 
+pub fn par_text(strokes: Int?) -> Text { strokes.map(it => "{it}") else "–" }
+
 // A hole as it's saved or sent. Anyone could have written its par.
 pub data SavedHole { name: Name, layout: Layout, par: Par? = none }
 
@@ -57,7 +59,7 @@ pub spec fn holes_out(layout: Layout, putts: [Aim], strokes: Int) -> Bool {
 }
 
 // The strokes that these putts take from the tee, or none unless they end as the ball drops.
-fn strokes_to_hole(layout: Layout, putts: [Aim]) -> Int? {
+pub fn strokes_to_hole(layout: Layout, putts: [Aim]) -> Int? {
   claim every strokes: Int { holes_out(layout, putts, strokes) == (result == strokes) }
 
   if obstacle_to(layout) is not none { return none }

@@ -11,7 +11,7 @@ spec fn is_safe(play: Play, line: Line, strength: Strength) -> Bool {
 }
 
 // `play` is as the shot left it.
-pub fn judge(play: Play, aim: Aim, shot: Shot, par: Int) -> Verdict {
+pub fn judge(play: Play, aim: Aim, shot: Shot, par: Int?) -> Verdict {
   proved require if shot.ending == :sunk { identical(shot, Shot(play.hole, play.lie, aim)) }
   spec harder_is_safe = any other: Strength {
     other > aim.strength and is_safe(play, aim.line, other)
@@ -43,7 +43,7 @@ pub fn judge(play: Play, aim: Aim, shot: Shot, par: Int) -> Verdict {
     :holed => Verdict {
       ending: :holed,
       title: score_name(play.strokes(), par),
-      detail: "Holed in {play.strokes().with_noun("stroke")}, on a par {par}.",
+      detail: "Holed in {play.strokes().with_noun("stroke")}{par.map(it => ", on a par {it}") else ""}.",
     }
   }
 }
@@ -110,8 +110,9 @@ fn close_call(play: Play, shot: Shot) -> Text {
   "It bogged down in {bogged.ground.material.label.lower_ascii()} at {bogged.distance.to_fixed(1)} m."
 }
 
-fn score_name(strokes: Int, par: Int) -> Text {
+fn score_name(strokes: Int, any_par: Int?) -> Text {
   if strokes == 1 { return "Hole in one!" }
+  par = any_par else return "Holed!"
   match strokes - par {
     -2 => "Eagle!"
     -1 => "Birdie!"
