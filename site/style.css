@@ -105,6 +105,11 @@ aside { display: flex; flex-direction: column; gap: 0.6rem; min-height: 0; overf
 .hole-heading p { margin: 0; color: var(--dim); }
 .hole-heading .advice { display: none; color: var(--chalk); font-weight: 600; }
 
+.hole-heading .tip.danger { color: var(--sinking); font-weight: 600; }
+.hole-heading h2 { overflow-wrap: anywhere; }
+
+.made-actions { display: flex; flex-wrap: wrap; gap: 0.4rem; }
+
 .tally { display: flex; gap: 1.1rem; margin: 0; text-align: center; }
 .tally div { display: block; }
 
@@ -269,6 +274,16 @@ aside { display: flex; flex-direction: column; gap: 0.6rem; min-height: 0; overf
 .ending-at_rest { --tone: var(--firm); }
 .ending-holed { --tone: var(--custard); }
 
+/* The editor. */
+
+.pieces { display: flex; flex-wrap: wrap; align-items: center; gap: 0.4rem; padding: 0.5rem 0.6rem; }
+.pieces > span { margin-inline-end: 0.2rem; color: var(--dim); }
+
+.inspector { display: grid; grid-template-columns: repeat(2, minmax(0, 1fr)); gap: 0.6rem; }
+.inspector :is(.whole, p) { grid-column: 1 / -1; margin: 0; }
+.inspector label { color: var(--dim); }
+.inspector :is(input, select) { width: 100%; color: var(--chalk); }
+
 /* The dialogs. */
 
 .scorecard :is(td, th) { height: auto; padding-block: 0.4rem; }
@@ -320,6 +335,7 @@ aside { display: flex; flex-direction: column; gap: 0.6rem; min-height: 0; overf
   .hole-heading hgroup { display: contents; }
   .hole-heading h2 { font-size: 1.05rem; }
   .hole-heading p { grid-area: 2 / 1 / 3 / -1; min-height: 2lh; font-size: 0.8rem; line-height: 1.25; }
+  .made-actions { grid-column: 1 / -1; }
   .tally { gap: 0.6rem; }
   .tally dt { font-size: 0.6rem; }
   .tally dd { font-size: 1.05rem; }

@@ -7,12 +7,16 @@ import ./caddie { Caddie }
 import ./commands
 import ./controls { Controls }
 import ./current
+import ./editor
 import ./game
 import ./green { Green }
 import ./help { Help }
 import ./hole_list { HoleList }
+import ./inspector { Inspector, Palette }
 import ./legend { Legend }
+import ./made_actions { MadeActions }
 import ./my_holes
+import ./plot { Plot }
 import ./rules/attempt { Attempt }
 import ./rules/card { Card }
 import ./rules/course { HoleNumber, hole_count }
@@ -89,16 +93,25 @@ view Page() {
     <main>
       <div class="course">
         <HoleHeading/>
-        <Green>
-          if @is_new_player { <p class="first-hint">"Drag back anywhere, and let go"</p> }
-          if game.play.is_holed { <Holed/> }
-        </Green>
-        <Strip/>
+        if current.is_editing {
+          <Plot/>
+          <Palette/>
+        } else {
+          <Green>
+            if @is_new_player { <p class="first-hint">"Drag back anywhere, and let go"</p> }
+            if game.play.is_holed { <Holed/> }
+          </Green>
+          <Strip/>
+        }
       </div>
       <aside>
-        <Caddie/>
-        <Controls/>
-        <Legend/>
+        if current.is_editing {
+          <Inspector/>
+        } else {
+          <Caddie/>
+          <Controls/>
+          <Legend/>
+        }
       </aside>
     </main>
     if commands.open_dialog == :scorecard { <Scorecard on.close={commands.close_dialog()}/> }
@@ -156,7 +169,11 @@ live billing: Billing = if game.number is some(number) {
   Billing { title: "{number}. {plan.name}", tip: plan.tip, par: plan.par }
 } else {
   par = current.made?.par?.strokes
-  tip = if par is none {
+  tip = if editor.obstacle is some(obstacle) {
+    obstacle.reason()
+  } else if current.is_editing {
+    "Drag things about, or type where they go. Any change clears the par."
+  } else if par is none {
     "Hole out in {highest_par} strokes or fewer to earn a par, and a link to share."
   } else {
     "Beat the par to lower it, or copy the link and challenge a friend."
@@ -172,17 +189,24 @@ view HoleHeading() {
         {@billing.title}
         if game.is_practice and game.number is not none { " " <small>"Practice"</small> }
       </h2>
-      <p class="tip">{@billing.tip}</p>
+      <p class="tip" class.danger={editor.obstacle is not none}>{@billing.tip}</p>
       if game.verdict is some(verdict) and not verdict.advice.is_empty() {
         <p class="advice">{verdict.advice}</p>
       }
     </hgroup>
     <dl class="tally">
       <div><dt>"Par"</dt><dd>{par_text(@billing.par)}</dd></div>
-      <div><dt>"Strokes"</dt><dd>"{game.strokes}"</dd></div>
-      <div><dt>"Sunk"</dt><dd>"{game.play.penalties}"</dd></div>
+      if not current.is_editing {
+        <div><dt>"Strokes"</dt><dd>"{game.strokes}"</dd></div>
+        <div><dt>"Sunk"</dt><dd>"{game.play.penalties}"</dd></div>
+      }
     </dl>
-    <Tool label="Restart hole" command={:restart}><Icon name={icons.rotate_ccw}/></Tool>
+    if current.is_editing {
+      <Tool label="Undo" command={:undo} disabled={not editor.can_undo}><Icon name={icons.undo_2}/></Tool>
+    } else {
+      <Tool label="Restart hole" command={:restart}><Icon name={icons.rotate_ccw}/></Tool>
+    }
+    if current.made is not none { <MadeActions/> }
   </div>
 }
 

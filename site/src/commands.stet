@@ -1,6 +1,8 @@
 // What the keys and the toolbar do, and which dialog they have opened.
 import browser
 import widgets/shortcuts { Command }
+import ./current
+import ./editor
 import ./game
 import ./sound
 import ./strip
@@ -14,6 +16,8 @@ pub type Action =
   | step(tenths: Int)
   | call_off
   | restart
+  | switch_mode
+  | undo
   | toggle_sound
   | show(Dialog)
 
@@ -29,10 +33,14 @@ pub const all: List<Command<Action>> = [
   Command { id: :step(1), label: "Step on along the strip", keys: "." },
   Command { id: :call_off, label: "Call off a drag, or stop stepping", keys: "escape" },
   Command { id: :restart, label: "Restart the hole", keys: "r" },
+  Command { id: :switch_mode, label: "Edit or play your hole", keys: "e" },
+  Command { id: :undo, label: "Undo an edit", keys: "mod+z" },
   Command { id: :show(:scorecard), label: "Scorecard", keys: "s" },
   Command { id: :toggle_sound, label: "Sound on or off", keys: "m" },
   Command { id: :show(:help), label: "How to play", keys: "?" },
 ]
+
+const while_editing = all.filter(it => it.id is :call_off | :switch_mode | :undo | :toggle_sound | :show(_))
 
 // A player who comes back to a complete round is shown it, and can start the next from there.
 pub var open_dialog: Dialog? =
@@ -53,6 +61,8 @@ pub fn run(action: Action) {
       strip.stop_stepping()
     }
     :restart => game.restart_hole()
+    :switch_mode => editor.switch_mode()
+    :undo => editor.undo()
     :toggle_sound => sound.toggle()
     :show(dialog) => {
       game.cancel_pull()
@@ -69,7 +79,8 @@ pub fn press(event: KeyEvent) {
 }
 
 fn action_for(event: KeyEvent) -> Action? {
-  if belongs_to_focused_control(event) { none } else { @listener.press(event, all) }
+  if belongs_to_focused_control(event) { return none }
+  @listener.press(event, if current.is_editing { while_editing } else { all })
 }
 
 fn belongs_to_focused_control(event: KeyEvent) -> Bool {

@@ -5,26 +5,33 @@ import ./my_holes
 import ./rules/attempt { Attempt }
 import ./rules/card { Card }
 import ./rules/course { HoleNumber }
+import ./rules/layout { blank }
 import ./rules/made { MadeHole }
 import ./rules/obstacle { obstacle_to }
 import ./rules/shelf { HoleId }
 import ./rules/shot { Aim, Shot }
 import ./scores
 
-pub type Place = course(HoleNumber) | playing(HoleId)
+pub type Place = course(HoleNumber) | editing(HoleId) | playing(HoleId)
 
 pub var place = first_place()
 pub var attempt = attempt_at(@place)
 
+pub live is_editing = @place is :editing(_)
+
+// Which of My holes is open, if any is.
+pub live made_id: HoleId? = if @place is :editing(id) | :playing(id) { id } else { none }
+
 // The hole that's open, unless it's one of the nine.
 pub live made: MadeHole? = match @place {
   :course(_) => none
-  :playing(id) => my_holes.shelf.get(id)
+  :editing(id) | :playing(id) => my_holes.shelf.get(id)
 }
 
 // Another tab has played this hole, begun a new round, or changed or deleted the made hole.
 pub live is_overtaken = match @place {
   :course(_) => not @attempt.agrees_with(scores.card)
+  :editing(_) => @made is none
   :playing(_) => @made?.layout != @attempt.layout
 }
 
@@ -41,19 +48,21 @@ fn place_on_the_course() -> Place { :course(scores.card.hole_to_open(bookmark.nu
 
 fn first_place() -> Place {
   marked = bookmark.made else return place_on_the_course()
-  nearest_to(:playing(marked.id))
+  nearest_to(if marked.is_editing { :editing(marked.id) } else { :playing(marked.id) })
 }
 
 // A made hole may have been deleted, or be unfit to play.
 fn nearest_to(wanted: Place) -> Place {
-  :playing(id) = wanted else return wanted
+  :editing(id) | :playing(id) = wanted else return wanted
   hole = my_holes.shelf.get(id) else return place_on_the_course()
-  if obstacle_to(hole.layout) is none { wanted } else { place_on_the_course() }
+  if obstacle_to(hole.layout) is none { wanted } else { :editing(id) }
 }
 
 fn attempt_at(open: Place) -> Attempt {
   match open {
     :course(number) => Attempt(number, scores.card)
+    // A hole that's being edited may have nowhere to put a ball, so a blank one stands in, unseen.
+    :editing(_) => Attempt.at_made(MadeHole("Blank", blank))
     :playing(id) => Attempt.at_made(my_holes.shelf.get(id) else panic("it was just found"))
   }
 }
@@ -63,7 +72,7 @@ task keep_bookmark {
 
   match @place {
     :course(number) => bookmark.move_to(number)
-    :playing(id) => bookmark.move_to_made(bookmark.Made { id, is_editing: false })
+    :editing(id) | :playing(id) => bookmark.move_to_made(bookmark.Made { id, is_editing: @is_editing })
   }
 }
 

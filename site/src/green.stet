@@ -1,6 +1,8 @@
 // The green, as the player sees it from above. One canvas has the scenery, and another above it has
 // everything that moves.
 import browser
+import ./current
+import ./editor
 import ./game
 import ./paint/camera { Camera }
 import ./paint/endings
@@ -22,13 +24,15 @@ live description = if game.play.is_holed {
   "The ball is on {material.label.lower_ascii()}, {distance.to_fixed(1)} m from the cup."
 }
 
-// The scenery is costly, so it's only painted again for another hole or another size.
+live layout_on_show = if current.is_editing { editor.layout } else { game.layout }
+
+// The scenery is costly, so it's only painted again for another layout or another size.
 fn keep_scenery(canvas: HTMLCanvasElement) {
   var painted: (Layout, (F64, F64, F64))? = none
   loop {
-    wanted = (game.layout, surface.size_of(canvas))
+    wanted = (@layout_on_show, surface.size_of(canvas))
     if painted != wanted and surface.blank(canvas) is some(blank) {
-      scenery.paint(blank, game.play.hole)
+      scenery.paint(blank, @layout_on_show.hole())
       painted = wanted
     }
 
@@ -110,9 +114,13 @@ task drop_pull {
   }
 }
 
+pub view Scenery() {
+  <canvas id="scenery" aria-hidden="true" on.mount={await keep_scenery(element)}></canvas>
+}
+
 pub view Green(children: view()) {
   <div class="green">
-    <canvas id="scenery" aria-hidden="true" on.mount={await keep_scenery(element)}></canvas>
+    <Scenery/>
     <canvas
       id="green"
       role="img"

@@ -3,6 +3,7 @@ import fields
 import icons { Icon }
 import extra/data_table
 import widgets/dialog
+import ./current { Place }
 import ./game
 import ./my_holes
 import ./rules/course { HoleNumber, hole_count }
@@ -49,14 +50,14 @@ pub view HoleList(on.close) {
   ]
   live table = data_table.table(@rows, row => row.id, @columns, query: data_table.Query { page_size: max_holes })
 
-  fn open(id: Str) {
-    game.go_to(:playing(id))
+  fn open(place: Place) {
+    game.go_to(place)
     on.close()
   }
 
   <dialog.Dialog class="my-holes" aria-label="My holes" on.close={on.close()}>
     <h2 tabindex="-1" autofocus>"My holes " <small>"{@rows.size} of {max_holes}"</small></h2>
-    <form on.submit={if my_holes.add(new_hole(@original)) is some(id) { open(id) }}>
+    <form on.submit={if my_holes.add(new_hole(@original)) is some(id) { open(:editing(id)) }}>
       <label>
         "Start from"
         <select value={edit @original}>
@@ -74,7 +75,8 @@ pub view HoleList(on.close) {
           "name" => "{row.name}"
           "par" => "{par_text(row.par)}"
           else => <div class="actions">
-            <button class="ghost small" aria-label="Play {row.name}" on.click={open(row.id)}>"Play"</button>
+            <button class="ghost small" aria-label="Play {row.name}" on.click={open(:playing(row.id))}>"Play"</button>
+            <button class="ghost small" aria-label="Edit {row.name}" on.click={open(:editing(row.id))}>"Edit"</button>
             <button class="ghost small icon" aria-label="Delete {row.name}" on.click={delete(row)}>
               <Icon name={icons.trash_2}/>
             </button>

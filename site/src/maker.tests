@@ -3,13 +3,47 @@ import test_tabs { BrowserTab, css, wait }
 import ./rules/made { SavedHole }
 import ./rules/shelf { Shelf }
 
-// This leaves the new hole ready to play.
-pub fn new_hole(tab: BrowserTab, start_from: Str = "A blank hole") {
+pub fn edit_new_hole(tab: BrowserTab, start_from: Str = "A blank hole") {
   tab.click("My holes")
   tab.type("Start from", start_from)
   tab.click("New hole")
   wait(500ms)
 }
+
+// This leaves the new hole ready to play.
+pub fn new_hole(tab: BrowserTab, start_from: Str = "A blank hole") {
+  edit_new_hole(tab, start_from: start_from)
+  tab.click("Play")
+  wait(500ms)
+}
+
+pub fn enter(tab: BrowserTab, field: Str, text: Str) {
+  tab.type(field, text)
+  tab.press_in(field, "enter")
+}
+
+const measures = ["Across (m)", "Down (m)", "Width (m)", "Height (m)", "Pulls toward (°)", "Pull (m/s²)"]
+
+// Types the selected part's center, and then any size and pull.
+pub fn measure_out(tab: BrowserTab, numbers: [F64]) {
+  for i, number in numbers { enter(tab, measures[i], "{number}") }
+}
+
+pub fn add(tab: BrowserTab, piece: Str, numbers: [F64]) {
+  tab.click("Add {piece}")
+  measure_out(tab, numbers)
+}
+
+// The numbers that are shown for the selected part.
+pub fn measured(tab: BrowserTab) -> List<Text> {
+  List.filled_by(tab.count(css(".inspector [type=number]")), i => {
+    tab.value(measures[i])
+  })
+}
+
+pub fn parts(tab: BrowserTab) -> List<Text> { tab.texts(css(".inspector option")) }
+
+pub fn par(tab: BrowserTab) -> Text { tab.texts(css(".tally dd"))[0] }
 
 pub fn play_hole(tab: BrowserTab, name: Str) {
   tab.click("My holes")

@@ -1,11 +1,9 @@
 // What can keep a layout from being played.
 import ./hole { Hole }
-import ./layout { Layout }
+import ./layout { Layout, Marker }
 import ./materials { Material }
 import ./piece { steps_a_meter }
 import ./vector { Vector }
-
-pub type Marker = tee | cup
 
 pub type Obstacle = off_fairway(Marker) | crowded(Marker) | soft_tee(Material) | too_close
 

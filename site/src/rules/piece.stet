@@ -38,6 +38,31 @@ pub type Form =
   | slope(extent: Extent, direction: Line, steepness: Steepness)
   | post
 
+pub fn Form.label(self) -> Str {
+  match self {
+    :patch(:turf, _) => "Turf island"
+    :patch(material, _) => material.label
+    :slope(_, _, _) => "Slope"
+    :post => "Post"
+  }
+}
+
+// A post has one size.
+pub fn Form.extent(self) -> Extent? {
+  match self {
+    :patch(_, extent) | :slope(extent, _, _) => extent
+    :post => none
+  }
+}
+
+pub fn Form.resized(self, extent: Extent) -> Form {
+  match self {
+    :patch(material, _) => :patch(material, extent)
+    :slope(_, direction, steepness) => :slope(extent, direction, steepness)
+    :post => :post
+  }
+}
+
 pub data Piece { center: Spot, form: Form }
 
 const post_radius = 0.24
