@@ -58,6 +58,7 @@ pub fn run(action: Action) {
     :step(tenths) => strip.step(tenths)
     :call_off => {
       game.cancel_pull()
+      editor.cancel_drag()
       strip.stop_stepping()
     }
     :restart => game.restart_hole()
@@ -66,6 +67,7 @@ pub fn run(action: Action) {
     :toggle_sound => sound.toggle()
     :show(dialog) => {
       game.cancel_pull()
+      editor.cancel_drag()
       @open_dialog = dialog
     }
   }

@@ -2,22 +2,27 @@
 import extra/undo { History }
 import widgets/toasts
 import ./current
+import ./drag { Drag, grab }
 import ./game
 import ./my_holes
+import ./paint/camera { Camera }
 import ./rules/layout { Layout, Part, blank, max_pieces }
 import ./rules/made { Change, MadeHole, Name }
 import ./rules/obstacle { Obstacle, obstacle_to }
 import ./rules/piece { Form, Piece, Spot }
 import ./rules/shelf { HoleId }
+import ./rules/vector { Vector }
 
 var history = History<MadeHole>.new(max_steps: Int(u32.max_value()))
 var chosen: Part = :marker(:tee)
+var dragging: Drag? = none
 
 // The open hole, apart from its par, and the same as it was after the last edit in this tab.
 live version: (HoleId?, Name?, Layout?) = (current.made_id, current.made?.name, current.made?.layout)
 var version_edited: (HoleId?, Name?, Layout?)? = none
 
-pub live layout: Layout = current.made?.layout else blank
+// A drag shows as it goes, and is saved as one edit when it's let go.
+pub live layout: Layout = @dragging?.layout() else current.made?.layout else blank
 pub live obstacle: Obstacle? = obstacle_to(current.made?.layout else blank)
 pub live can_undo = current.is_editing and @history.can_undo()
 
@@ -31,12 +36,14 @@ task forget_edits {
 
   if @version_edited != @version {
     @history.clear()
+    cancel_drag()
     @chosen = :marker(:tee)
   }
 }
 
 pub fn switch_mode() {
   id = current.made_id else return
+  cancel_drag()
   if not current.is_editing { return game.go_to(:editing(id)) }
   if @obstacle is some(in_the_way) {
     return toasts.show("This hole can't be played yet. {in_the_way.reason()}", kind: :error)
@@ -46,6 +53,7 @@ pub fn switch_mode() {
 }
 
 fn save(change: Change) {
+  cancel_drag()
   :editing(id) = current.place else return
   my_holes.apply(id, change)
   @version_edited = @version
@@ -87,3 +95,19 @@ pub fn bring_to_front(index: Size) {
   take_step(:lay_out(@layout.brought_to_front(index)))
   select(:piece(@layout.pieces.size - 1))
 }
+
+pub fn start_drag(pointer: Int, pixel: Vector, camera: Camera) {
+  if @dragging is not none { return }
+  @dragging = grab(@layout, @selected, pointer, camera, pixel)
+  select(@dragging?.held.part else :marker(:tee))
+}
+
+pub fn move_drag(pointer: Int, pixel: Vector) {
+  if edit @dragging is some(held) and held.pointer == pointer { held.move_to(pixel) }
+}
+
+pub fn release_drag(pointer: Int) {
+  if @dragging?.pointer == pointer { take_step(:lay_out(copy @layout)) }
+}
+
+pub fn cancel_drag() { @dragging = none }

@@ -70,3 +70,11 @@ pub fn on_card(tab: BrowserTab, number: Int) -> List<Text> {
   tab.click("Close")
   row[2..]
 }
+
+pub fn is_in_view(tab: BrowserTab, part: Str, width: Int, height: Int) -> Bool {
+  box = tab.bounding_box(css(part))
+  box.x >= 0.0
+    and box.y >= 0.0
+    and box.x + box.width <= F64(width)
+    and box.y + box.height <= F64(height)
+}
