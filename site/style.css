@@ -300,7 +300,8 @@ aside { display: flex; flex-direction: column; gap: 0.6rem; min-height: 0; overf
 .my-holes { width: min(34rem, 100vw - 2rem); max-width: none; }
 .my-holes h2 { outline: none; }
 .my-holes h2 small { color: var(--dim); font-weight: 400; }
-.my-holes form { display: flex; align-items: end; gap: 0.5rem; }
+.my-holes form { display: flex; gap: 0.5rem; }
+.my-holes form button { align-self: end; }
 .my-holes form label { flex: 1; min-width: 0; }
 .my-holes td { height: auto; padding-block: 0.3rem; overflow-wrap: anywhere; white-space: normal; }
 .my-holes .actions { display: flex; justify-content: end; }
@@ -318,6 +319,8 @@ aside { display: flex; flex-direction: column; gap: 0.6rem; min-height: 0; overf
   .course { grid-template-rows: auto minmax(9rem, 1fr) auto; min-height: calc(100svh - 4.25rem); }
   aside { display: grid; grid-template-columns: repeat(auto-fit, minmax(min(18rem, 100%), 1fr)); }
   .legend { grid-column: 1 / -1; }
+  .tools button:has(span) { aspect-ratio: 1; padding: 0; }
+  .tools span { display: none; }
 
   /* The caddie is out of sight, so its advice takes the place of the hole's tip. */
   .hole-heading .advice { display: block; }
@@ -335,7 +338,7 @@ aside { display: flex; flex-direction: column; gap: 0.6rem; min-height: 0; overf
   .hole-heading hgroup { display: contents; }
   .hole-heading h2 { font-size: 1.05rem; }
   .hole-heading p { grid-area: 2 / 1 / 3 / -1; min-height: 2lh; font-size: 0.8rem; line-height: 1.25; }
-  .made-actions { grid-column: 1 / -1; }
+  .made-actions { grid-column: 1 / -1; padding-top: 0.15rem; }
   .tally { gap: 0.6rem; }
   .tally dt { font-size: 0.6rem; }
   .tally dd { font-size: 1.05rem; }

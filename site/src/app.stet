@@ -78,7 +78,10 @@ view Page() {
       <h1>"Golf on " <em>"Cornstarch"</em></h1>
       <Holes/>
       <div class="tools">
-        <Tool label="My holes" command={:show(:my_holes)}><Icon name={icons.pencil_ruler}/></Tool>
+        <button class="ghost" aria-label="My holes" on.click={commands.run(:show(:my_holes))}>
+          <Icon name={icons.pencil_ruler}/>
+          <span>"My holes"</span>
+        </button>
         <Tool label="Scorecard" command={:show(:scorecard)}>
           <Icon name={icons.clipboard_list}/>
         </Tool>

@@ -132,7 +132,7 @@ test "on a phone, a pool can be added and dragged with the whole green in view" 
 test "a number that's typed and not entered goes to its own piece when another is touched" {
   tab = open_phone()
   add(tab, "post", [3.0, 1.0])
-  tab.type("Down (m)", "4")
+  tab.type("Y (m)", "4")
   tab.scroll_by(css("html"), 0.0, -2000.0)
   touch(tab, (9.0, 2.5), (9.0, 2.5))
   tab.finger_up()

@@ -68,13 +68,13 @@ pub view Inspector() {
         for i, part in @parts key i { <option value="{i}">{part.1}</option> }
       </select>
     </label>
-    <Measure label="Across (m)" steps={@spot.x} least={0} most={last_x} on.set={editor.move(Spot { ..@spot, x: value })}/>
-    <Measure label="Down (m)" steps={@spot.y} least={0} most={last_y} on.set={editor.move(Spot { ..@spot, y: value })}/>
+    <Measure label="X (m)" steps={@spot.x} least={0} most={last_x} on.set={editor.move(Spot { ..@spot, x: value })}/>
+    <Measure label="Y (m)" steps={@spot.y} least={0} most={last_y} on.set={editor.move(Spot { ..@spot, y: value })}/>
     if editor.selected is :piece(index) and editor.layout.pieces.get(index) is some(piece) {
       <PieceFields index={index} form={piece.form}/>
     }
     <p class="muted">
-      "Places are from the table's top left, in steps of 5 cm. "
+      "X runs along the table and Y across it, in steps of 5 cm. "
       "{editor.layout.pieces.size} of {max_pieces} pieces."
     </p>
   </section>

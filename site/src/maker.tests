@@ -22,7 +22,7 @@ pub fn enter(tab: BrowserTab, field: Str, text: Str) {
   tab.press_in(field, "enter")
 }
 
-const measures = ["Across (m)", "Down (m)", "Width (m)", "Height (m)", "Pulls toward (°)", "Pull (m/s²)"]
+const measures = ["X (m)", "Y (m)", "Width (m)", "Height (m)", "Pulls toward (°)", "Pull (m/s²)"]
 
 // Types the selected part's center, and then any size and pull.
 pub fn measure_out(tab: BrowserTab, numbers: [F64]) {
