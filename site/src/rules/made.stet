@@ -1,5 +1,6 @@
 // A hole that a player has made. Its par is never taken on trust: whether the putts come from the
 // green, from storage or from a link, they're played again before they count.
+import bytes { Bytes }
 import unicode
 import ./hole { Hole }
 import ./layout { Layout }
@@ -23,6 +24,7 @@ pub fn par_text(strokes: Int?) -> Text { strokes.map(it => "{it}") else "–" }
 
 // A hole as it's saved or sent. Anyone could have written its par.
 pub data SavedHole { name: Name, layout: Layout, par: Par? = none }
+pub SavedHole is Bytes
 
 pub type MadeHole {
   pub readonly name: Name,
