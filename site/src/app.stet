@@ -176,6 +176,8 @@ live billing: Billing = if game.number is some(number) {
     obstacle.reason()
   } else if current.is_editing {
     "Drag things about, or type where they go. Any change clears the par."
+  } else if current.place is :visiting(_) {
+    "Its maker holed this in par. Can you? Drag back on the green, and let go."
   } else if par is none {
     "Hole out in {highest_par} strokes or fewer to earn a par, and a link to share."
   } else {
@@ -209,7 +211,7 @@ view HoleHeading() {
     } else {
       <Tool label="Restart hole" command={:restart}><Icon name={icons.rotate_ccw}/></Tool>
     }
-    if current.made is not none { <MadeActions/> }
+    if current.made is some(hole) { <MadeActions hole={hole}/> }
   </div>
 }
 

@@ -1,18 +1,23 @@
 // The hole that's being played. Only a var's own file can change it, so these functions are all
 // that a handler can do to it. None of them may wait, or put back an earlier copy.
+import ./address
 import ./bookmark
 import ./my_holes
 import ./rules/attempt { Attempt }
 import ./rules/card { Card }
 import ./rules/course { HoleNumber }
 import ./rules/layout { blank }
+import ./rules/link
 import ./rules/made { MadeHole }
 import ./rules/obstacle { obstacle_to }
 import ./rules/shelf { HoleId }
 import ./rules/shot { Aim, Shot }
 import ./scores
 
-pub type Place = course(HoleNumber) | editing(HoleId) | playing(HoleId)
+// A hole from a link is only visited, and is saved nowhere.
+pub type Place = course(HoleNumber) | editing(HoleId) | playing(HoleId) | visiting(MadeHole)
+
+pub live linked: MadeHole? = if address.code is some(code) { link.hole_in(code) } else { none }
 
 pub var place = first_place()
 pub var attempt = attempt_at(@place)
@@ -26,6 +31,7 @@ pub live made_id: HoleId? = if @place is :editing(id) | :playing(id) { id } else
 pub live made: MadeHole? = match @place {
   :course(_) => none
   :editing(id) | :playing(id) => my_holes.shelf.get(id)
+  :visiting(hole) => hole
 }
 
 // Another tab has played this hole, begun a new round, or changed or deleted the made hole.
@@ -33,6 +39,7 @@ pub live is_overtaken = match @place {
   :course(_) => not @attempt.agrees_with(scores.card)
   :editing(_) => @made is none
   :playing(_) => @made?.layout != @attempt.layout
+  :visiting(_) => false
 }
 
 var card_before_putt = Card()
@@ -44,9 +51,14 @@ pub live shown_card = if @attempt.phase == :rolling and not @attempt.is_practice
   scores.card
 }
 
-fn place_on_the_course() -> Place { :course(scores.card.hole_to_open(bookmark.number)) }
+pub fn place_on_the_course() -> Place { :course(scores.card.hole_to_open(bookmark.number)) }
 
 fn first_place() -> Place {
+  if @linked is some(hole) { return :visiting(hole) }
+  if address.code is none { bookmarked_place() } else { place_on_the_course() }
+}
+
+pub fn bookmarked_place() -> Place {
   marked = bookmark.made else return place_on_the_course()
   nearest_to(if marked.is_editing { :editing(marked.id) } else { :playing(marked.id) })
 }
@@ -64,6 +76,7 @@ fn attempt_at(open: Place) -> Attempt {
     // A hole that's being edited may have nowhere to put a ball, so a blank one stands in, unseen.
     :editing(_) => Attempt.at_made(MadeHole("Blank", blank))
     :playing(id) => Attempt.at_made(my_holes.shelf.get(id) else panic("it was just found"))
+    :visiting(hole) => Attempt.at_made(hole)
   }
 }
 
@@ -73,12 +86,14 @@ task keep_bookmark {
   match @place {
     :course(number) => bookmark.move_to(number)
     :editing(id) | :playing(id) => bookmark.move_to_made(bookmark.Made { id, is_editing: @is_editing })
+    :visiting(_) => {}
   }
 }
 
 pub fn start(wanted: Place) {
   @place = nearest_to(wanted)
   @attempt = attempt_at(@place)
+  if @place is not :visiting(_) { address.drop_link(can_go_back: true) }
 }
 
 pub fn take_aim() { @attempt.take_aim() }

@@ -15,9 +15,11 @@ test "an edit clears the par, Undo brings it back, and the front pool is the one
   add(tab, "blue gel", [5.0, 2.5, 2.0, 6.0])
   wait(500ms)
   expect par(tab) == "–" and color_on(tab, "#scenery", 5.0, 2.5).b > 200
+  expect not tab.is_visible("Copy link")
   tab.click("Undo")
   wait(500ms)
   expect par(tab) == "1" and color_on(tab, "#scenery", 5.0, 2.5).b < 130
+  expect tab.is_visible("Copy link")
 
   add(tab, "blue gel", [5.0, 2.5, 2.0, 6.0])
   tab.click("Play")

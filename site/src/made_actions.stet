@@ -1,11 +1,63 @@
-// The buttons in a made hole's heading.
+// The buttons in a made hole's heading, and the links that they give out.
+import widgets/dialog
+import widgets/toasts
+import ./address
+import ./commands
 import ./current
 import ./editor
+import ./game
+import ./my_holes
+import ./rules/link
+import ./rules/made { MadeHole }
 
-pub view MadeActions() {
+// A link can also be pasted into a page that's already open, or be left by going Back.
+task follow_link {
+  restart on address.code
+
+  if address.code is none {
+    if current.place is :visiting(_) { game.go_to(current.bookmarked_place()) }
+  } else if current.linked is some(hole) {
+    commands.close_dialog()
+    if current.place != :visiting(hole) { game.go_to(:visiting(hole)) }
+  } else {
+    toasts.show("That link isn't a playable hole", kind: :error, duration: 0s)
+    address.drop_link(can_go_back: false)
+    game.go_to(current.place_on_the_course())
+  }
+}
+
+fn keep_a_copy(hole: MadeHole) {
+  id = my_holes.add(hole) else return
+  game.go_to(:playing(id))
+  toasts.show("It's in My holes now.", kind: :success)
+}
+
+pub view MadeActions(hole: MadeHole) {
+  var uncopied: Text? = none
+
+  action copy_link() {
+    skip if running
+
+    text = address.link_to(link.code_for(hole) else return)
+    if await Clipboard.write(text) { toasts.show("Copied.", kind: :success) } else { @uncopied = text }
+  }
+
   <div class="made-actions">
-    <button class="small" class.primary={current.is_editing} on.click={editor.switch_mode()}>
-      if current.is_editing { "Play" } else { "Edit" }
-    </button>
+    if current.place is :visiting(_) {
+      <button class="small" on.click={keep_a_copy(hole)}>"Keep a copy"</button>
+    } else {
+      <button class="small" class.primary={current.is_editing} on.click={editor.switch_mode()}>
+        if current.is_editing { "Play" } else { "Edit" }
+      </button>
+    }
+    if hole.par is not none {
+      <button class="small" on.click={copy_link()}>"Copy link"</button>
+    }
   </div>
+  if @uncopied is some(text) {
+    <dialog.Dialog aria-label="Link" on.close={@uncopied = none}>
+      <label>"This browser wouldn't copy the link, so here it is." <input readonly value={text}/></label>
+      <footer class="row"><button class="primary end" on.click={@uncopied = none}>"Close"</button></footer>
+    </dialog.Dialog>
+  }
 }

@@ -1,5 +1,6 @@
 // What the page tests do with made holes, in a player's terms.
 import test_tabs { BrowserTab, css, wait }
+import ./rules/link { forged }
 import ./rules/made { SavedHole }
 import ./rules/shelf { Shelf }
 
@@ -64,4 +65,14 @@ pub fn store_holes(tab: BrowserTab, holes: [SavedHole]) {
   var shelf = Shelf()
   for i, hole in holes { expect shelf.add("{i}", hole.checked()) }
   tab.store(:local, "my holes", shelf.to_saved())
+}
+
+pub fn link_to(hole: SavedHole) -> Text { "/#hole={forged(hole)}" }
+
+// The link that Copy link gives, from its path on.
+pub fn copy_link(tab: BrowserTab) -> Text {
+  tab.click("Copy link")
+  copied = tab.copied() else panic("nothing was copied")
+  expect copied.starts_with("http") and copied.size < 2000
+  "/#{copied.cut_text("/#").1 else panic("it has no fragment")}"
 }

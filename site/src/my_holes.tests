@@ -12,10 +12,12 @@ test "a blank hole's par is the fewest strokes that it has taken, and outlasts a
   tab = open_game()
   new_hole(tab)
   expect heading(tab) == ["My hole 1"] and tally(tab) == ["–", "0", "0"]
+  expect not tab.is_visible("Copy link")
   putt(tab, 0, 30)
   expect lie(tab) == "The ball is on turf, 3.5 m from the cup."
   putt(tab, 0, 27)
   expect tally(tab) == ["2", "2", "0"] and tab.is_visible("The par is now 2.")
+  expect tab.is_visible("Copy link")
   tab.click("Restart hole")
   putt(tab, 0, 41)
   expect tally(tab) == ["1", "1", "0"] and tab.is_visible("The par is now 1.")
