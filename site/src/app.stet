@@ -32,7 +32,7 @@ import ./strip { Strip }
 // only starting a hole replaces that. Checking a par plays a ball of its own, which nobody sees.
 claim never uses Play.putt except [Attempt.strike, made.strokes_to_hole]
 claim never uses Attempt.new except [current.attempt_at]
-claim never uses Attempt.at_made except [current.attempt_at]
+claim never uses Attempt.at_made except [current.attempt_at, current.start_replay]
 claim never uses current.start except [game.go_to]
 
 // The saved card only gains a stroke from a putt that the hole's Attempt is about to show.
@@ -41,7 +41,7 @@ claim never uses Attempt.strike except [scores.strike, Attempt.strike_off_the_ca
 claim never uses scores.strike except [current.strike]
 
 // A shot only lands by being played back, and that's the only way for practice to set a best.
-claim never uses Attempt.land except [game.play_back]
+claim never uses Attempt.land except [game.roll_out]
 claim never uses Card.record_practice except [current.land]
 
 // Nothing else can write to the browser's storage, and so get at the saved card.
@@ -102,7 +102,7 @@ view Page() {
         } else {
           <Green>
             if @is_new_player { <p class="first-hint">"Drag back anywhere, and let go"</p> }
-            if game.play.is_holed { <Holed/> }
+            if game.play.is_holed and not current.is_replaying { <Holed/> }
           </Green>
           <Strip/>
         }
@@ -176,6 +176,8 @@ live billing: Billing = if game.number is some(number) {
     obstacle.reason()
   } else if current.is_editing {
     "Drag things about, or type where they go. Any change clears the par."
+  } else if current.is_replaying {
+    "These are the putts that made the par. They don't count for you."
   } else if current.place is :visiting(_) {
     "Its maker holed this in par. Can you? Drag back on the green, and let go."
   } else if par is none {
@@ -203,7 +205,7 @@ view HoleHeading() {
       <div><dt>"Par"</dt><dd>{par_text(@billing.par)}</dd></div>
       if not current.is_editing {
         <div><dt>"Strokes"</dt><dd>"{game.strokes}"</dd></div>
-        <div><dt>"Sunk"</dt><dd>"{game.play.penalties}"</dd></div>
+        <div><dt>"Sunk"</dt><dd>"{game.penalties}"</dd></div>
       }
     </dl>
     if current.is_editing {

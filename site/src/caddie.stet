@@ -1,4 +1,5 @@
 // The caddie says how to begin, and then how each shot went.
+import ./current
 import ./game
 import ./rules/materials { Footing, Material }
 
@@ -18,6 +19,8 @@ pub view Caddie() {
       if not verdict.advice.is_empty() { <p class="advice">{verdict.advice}</p> }
     } else if game.rolling_ball is some(ball) {
       <h2>{commentary(ball.ground.material, ball.footing())}</h2>
+    } else if current.is_replaying {
+      <h2>"How the par was made"</h2>
     } else {
       <h2>"Your putt"</h2>
       <p>

@@ -20,7 +20,13 @@ pub type Place = course(HoleNumber) | editing(HoleId) | playing(HoleId) | visiti
 pub live linked: MadeHole? = if address.code is some(code) { link.hole_in(code) } else { none }
 
 pub var place = first_place()
-pub var attempt = attempt_at(@place)
+
+// The player's attempt, and the one that's on show in its place while a par's putts are played.
+pub var own = attempt_at(@place)
+var replay: Attempt? = none
+
+pub live attempt = @replay else @own
+pub live is_replaying = @replay is not none
 
 pub live is_editing = @place is :editing(_)
 
@@ -36,16 +42,16 @@ pub live made: MadeHole? = match @place {
 
 // Another tab has played this hole, begun a new round, or changed or deleted the made hole.
 pub live is_overtaken = match @place {
-  :course(_) => not @attempt.agrees_with(scores.card)
+  :course(_) => not @own.agrees_with(scores.card)
   :editing(_) => @made is none
-  :playing(_) => @made?.layout != @attempt.layout
+  :playing(_) => @made?.layout != @own.layout
   :visiting(_) => false
 }
 
 var card_before_putt = Card()
 
 // The card to show. The saved one would give away how a rolling putt ends.
-pub live shown_card = if @attempt.phase == :rolling and not @attempt.is_practice {
+pub live shown_card = if @own.phase == :rolling and not @own.is_practice {
   @card_before_putt
 } else {
   scores.card
@@ -92,23 +98,35 @@ task keep_bookmark {
 
 pub fn start(wanted: Place) {
   @place = nearest_to(wanted)
-  @attempt = attempt_at(@place)
+  @own = attempt_at(@place)
+  end_replay()
   if @place is not :visiting(_) { address.drop_link(can_go_back: true) }
 }
 
-pub fn take_aim() { @attempt.take_aim() }
+pub fn take_aim() {
+  if edit @replay is some(shown) { shown.take_aim() } else { @own.take_aim() }
+}
 
 pub fn strike(aim: Aim) -> Shot? {
-  if @place is not :course(_) { return @attempt.strike_off_the_card(aim) }
+  if edit @replay is some(shown) { return shown.strike_off_the_card(aim) }
+  if @place is not :course(_) { return @own.strike_off_the_card(aim) }
   @card_before_putt = @shown_card
-  (struck, shot) = scores.strike(@attempt, aim)
-  @attempt = struck
+  (struck, shot) = scores.strike(@own, aim)
+  @own = struck
   shot
 }
 
 pub fn land() {
-  if @attempt.land() is some(score) { scores.record_practice(score) }
-  if @place is :playing(id) and @attempt.play.is_holed {
-    my_holes.apply(id, :hole_out(@attempt.layout, @attempt.aims))
+  if edit @replay is some(shown) {
+    _ = shown.land()
+    return
+  }
+
+  if @own.land() is some(score) { scores.record_practice(score) }
+  if @place is :playing(id) and @own.play.is_holed {
+    my_holes.apply(id, :hole_out(@own.layout, @own.aims))
   }
 }
+
+pub fn start_replay(hole: MadeHole) { @replay = Attempt.at_made(hole) }
+pub fn end_replay() { @replay = none }

@@ -7,6 +7,7 @@ import ./pull { Pull }
 import ./rules/ball { Ball }
 import ./rules/course { HoleNumber }
 import ./rules/cues { cue_at }
+import ./rules/made { MadeHole }
 import ./rules/play { Play }
 import ./rules/profile { of_aim, of_shot }
 import ./rules/shot { Aim, Shot, Strength, line_along }
@@ -18,6 +19,9 @@ const strength_at_tee: Strength = 30
 
 // This is gentle enough for any ground that can hold a ball.
 const strength_after_a_putt: Strength = 15
+
+// A replay shows each putt's line and forecast for this long before it's struck.
+const pause_to_aim = 700ms
 
 pub var aim = opening_aim(current.attempt.play)
 pub var pull: Pull? = none
@@ -33,8 +37,11 @@ pub live phase = current.attempt.phase
 pub live latest = current.attempt.latest
 pub live verdict = current.attempt.verdict
 pub live card = current.shown_card
-pub live can_putt = current.attempt.can_putt()
-pub live strokes = current.attempt.strokes()
+pub live can_putt = current.attempt.can_putt() and not current.is_replaying
+
+// A replay counts nothing, so these are always the player's own.
+pub live strokes = current.own.strokes()
+pub live penalties = current.own.play.penalties
 
 pub live rolling_ball: Ball? = if @phase == :rolling and @latest is some(shot) {
   shot.path_by(@seconds_since_strike).last()
@@ -49,7 +56,10 @@ pub live profile = if @phase != :aiming and @latest is some(shot) {
 }
 
 // A ball that's rolling is on its way to a landing, and no pull is left over to strike it again.
-tested claim if @phase == :rolling { play_back.running and @pull is none }
+tested claim if current.own.phase == :rolling { play_back.running and @pull is none }
+
+// A replay is always on its way to an end, and the player's own ball is still meanwhile.
+tested claim if current.is_replaying { replay.running and not play_back.running and @pull is none }
 
 fn aim_at_cup(play: Play, strength: Strength) -> Aim {
   Aim { line: line_along(play.hole.cup - play.lie), strength }
@@ -63,6 +73,7 @@ pub fn start_hole(number: HoleNumber) { go_to(:course(number)) }
 
 pub fn go_to(place: Place) {
   play_back.stop()
+  replay.stop()
   current.start(place)
   @aim = opening_aim(@play)
   @pull = none
@@ -127,6 +138,7 @@ pub fn cancel_pull() {
 }
 
 pub fn putt() {
+  if current.is_replaying { return }
   shot = current.strike(@aim) else return
   @pull = none
   play_back(shot)
@@ -135,6 +147,10 @@ pub fn putt() {
 action play_back(shot: Shot) {
   restart if running
 
+  await roll_out(shot)
+}
+
+fn roll_out(shot: Shot) {
   @seconds_since_strike = 0.0
   play_sounds(shot, 0, 1)
   await run_clock_to(shot.seconds(), shot)
@@ -144,6 +160,47 @@ action play_back(shot: Shot) {
   // After a sinking the aim is left alone, so that the player can adjust it and try again.
   if shot.ending == :at_rest { @aim = aim_at_cup(@play, strength_after_a_putt) }
   await run_clock_to(shot.seconds() + seconds_to_settle, shot)
+}
+
+pub live can_show_par = current.made?.par is not none and current.own.phase != :rolling
+
+var aim_before_replay: Aim? = none
+
+pub fn show_par() {
+  if not @can_show_par or current.is_replaying { return }
+  if current.place is :editing(id) { go_to(:playing(id)) }
+  hole = current.made else return
+  cancel_pull()
+  play_back.stop()
+  @aim_before_replay = @aim
+  replay(hole)
+}
+
+action replay(hole: MadeHole) {
+  restart if running
+
+  current.start_replay(hole)
+  for par_putt in hole.par?.putts else [] {
+    @aim = par_putt
+    current.take_aim()
+    await sleep(pause_to_aim)
+    await roll_out(current.strike(par_putt) else panic("only a par's last putt drops"))
+  }
+
+  return_from_replay()
+}
+
+pub fn stop_replay() {
+  replay.stop()
+  if current.is_replaying { return_from_replay() }
+}
+
+fn return_from_replay() {
+  current.end_replay()
+  if @aim_before_replay.take() is some(before) { @aim = before }
+
+  // The player's last shot is long over, wherever the replay's had got to.
+  if @latest is some(shot) { @seconds_since_strike = shot.seconds() + seconds_to_settle }
 }
 
 fn run_clock_to(seconds: F64, shot: Shot) {

@@ -51,6 +51,13 @@ pub view MadeActions(hole: MadeHole) {
       </button>
     }
     if hole.par is not none {
+      <button
+        class="small"
+        disabled={not game.can_show_par}
+        on.click={if current.is_replaying { game.stop_replay() } else { game.show_par() }}
+      >
+        if current.is_replaying { "Stop" } else { "Show me" }
+      </button>
       <button class="small" on.click={copy_link()}>"Copy link"</button>
     }
   </div>
