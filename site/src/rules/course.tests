@@ -18,7 +18,7 @@ test "every hole fits the table, with its tee and its cup on open, level turf" {
 
 // A ball that a rail holds stops dead. Without a bounce, drag and a slope take under 0.03 m/s from
 // it in a tick, and leaning on a rail takes under 0.06.
-fn is_held(shot: Shot) -> Bool {
+pub fn is_held(shot: Shot) -> Bool {
   shot.path.size > 1 and shot.last().speed == 0 and shot.path[shot.path.size - 2].speed > 90
 }
 

@@ -59,11 +59,11 @@ pub fn Hole.is_in_bounds(self, point: Vector) -> Bool {
   @fairway.contains(point) and not @blocks.any(block => block.contains(point))
 }
 
-// If a rail or a block is within reach, this is the direction that leads straight away from it.
+// If a rail or a block is within reach, this leads straight away from the nearest.
 pub fn Hole.away_from_rail(self, point: Vector, reach: F64) -> Vector? {
   var edge = @fairway.edge_near(point, reach)
   for block in @blocks {
-    if edge is none { edge = block.edge_near(point, reach) }
+    edge = block.edge_near(point, edge?.distance_to(point) else reach) else edge
   }
 
   (point - try edge).direction()

@@ -81,6 +81,7 @@ pub fn Layout.brought_to_front(self, index: Size) -> Layout {
 // Only pools and islands can cover one another, and only slopes can cover slopes.
 pub fn Layout.is_at_front(self, index: Size) -> Bool {
   not @pieces[index + 1..].any(later => {
-    (@pieces[index].form, later.form) is (:patch(_, _), :patch(_, _)) | (:slope(_, _, _), :slope(_, _, _))
+    (@pieces[index].form, later.form) is (:patch(_, _), :patch(_, _))
+      | (:slope(_, _, _), :slope(_, _, _))
   })
 }
