@@ -31,7 +31,7 @@ pub fn paint(surface: Surface, hole: Hole) {
   clip_to(pen, hole.fairway)
   paint_turf(pen)
   for patch in hole.patches { paint_patch(pen, patch) }
-  for slope in hole.slopes { paint_slope(pen, slope) }
+  for i, slope in hole.slopes { paint_slope(pen, slope, hole.slopes[i + 1..]) }
   shade_edge(pen, hole.fairway, "#06210f", 0.2, 0.07)
   for block in hole.blocks { paint_block(pen, block) }
   ring(pen, hole.tee, 0.2, "#ffffff55", 0.025)
@@ -122,12 +122,20 @@ fn paint_gloss(pen: Pen, outline: Outline) {
   stroke(pen, "#ffffff66", 0.045)
 }
 
-fn paint_slope(pen: Pen, slope: Slope) {
+fn clip_out(pen: Pen, outline: Outline) {
+  trace_shape(pen, outline.points)
+  pen.rect(0, 0, table_length, table_width)
+  pen.clip(:evenodd)
+}
+
+// A slope only shows where it pulls, which isn't under one that's in front of it.
+fn paint_slope(pen: Pen, slope: Slope, in_front: [Slope]) {
   downhill = slope.pull.direction() else return
   center = middle(slope.outline)
   half_run = (slope.outline.bottom_right - center).dot(at(downhill.x.abs(), downhill.y.abs()))
   pen.save()
   clip_to(pen, slope.outline)
+  for other in in_front { clip_out(pen, other.outline) }
   pen.translate(center.x, center.y)
   pen.rotate(downhill.angle())
 
@@ -136,9 +144,12 @@ fn paint_slope(pen: Pen, slope: Slope) {
   light.add_color_stop(1, "#03200f70")
   pen.fill_style = light
   pen.fill_rect(-half_run, -table_length, 2.0 * half_run, 2.0 * table_length)
-  for row in -6..=6 {
-    for column in -1..=1 {
-      tip = at(F64(column) * half_run * 0.6 + 0.06, F64(row) * 0.6)
+
+  // The arrows reach the corners of the largest slope, and a long one has more of them.
+  columns = (half_run / 0.8).to_int_clamped(1, 9)
+  for row in -12..=12 {
+    for column in -columns..=columns {
+      tip = at(F64(column) * half_run / (F64(columns) + 2.0 / 3.0) + 0.06, F64(row) * 0.6)
       line(pen, [tip - at(0.12, 0.13), tip, tip - at(0.12, -0.13)], "#ffffff70", 0.04)
     }
   }

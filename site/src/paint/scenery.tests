@@ -1,8 +1,12 @@
 // The scenery is read back by pixel, and compared with the ground that the ball is played on.
 import test_tabs { BrowserTab, TestColor, css, wait }
+import ../maker { play_hole, store_holes }
 import ../player { open_game, plain_color }
 import ../rules/course { HoleNumber, hole_count }
+import ../rules/made { SavedHole }
 import ../rules/materials { Material }
+import ../rules/piece { Piece }
+import ../rules/sketches { blank_with }
 import ../rules/vector { toward }
 
 with test_tabs
@@ -68,6 +72,14 @@ fn open_hole(number: HoleNumber) -> Picture {
   Picture { tab, width: box.width, height: box.height }
 }
 
+fn open_made(pieces: [Piece]) -> Picture {
+  tab = open_game()
+  store_holes(tab, [SavedHole { name: "Mine", layout: blank_with(pieces) }])
+  play_hole(tab, "Mine")
+  box = tab.bounding_box(css("#scenery"))
+  Picture { tab, width: box.width, height: box.height }
+}
+
 fn Picture.color(self, place: Vector) -> TestColor {
   scale = min(@width / 10.0, @height / 5.0)
   @tab.color_at(
@@ -80,7 +92,24 @@ fn Picture.color(self, place: Vector) -> TestColor {
 test "every pool, island, post, rail and cup is drawn where it's played" {
   set_time_limit(120s)
   number = each(1..=hole_count)
-  (hole, picture) = (course.hole(number), open_hole(number))
+  expect_to_be_drawn(course.hole(number), open_hole(number))
+}
+
+test "so is every piece of a made hole, where they cover one another" {
+  set_time_limit(120s)
+  pieces = [
+    sketches.post(4.0, 1.5),
+    sketches.patch(:turf, 3.0, 2.5, 1.0, 1.0),
+    sketches.patch(:custard, 3.5, 2.5, 3.0, 6.0),
+    sketches.patch(:blue_gel, 5.0, 3.0, 3.0, 2.0),
+    sketches.patch(:turf, 5.0, 3.5, 1.5, 1.5),
+    sketches.patch(:berry_gel, 7.5, 0.5, 2.0, 2.5),
+    sketches.patch(:cornstarch, 7.5, 3.5, 0.75, 1.25),
+  ]
+  expect_to_be_drawn(blank_with(pieces).hole(), open_made(pieces))
+}
+
+fn expect_to_be_drawn(hole: Hole, picture: Picture) {
   var seen = List<Sight>()
   for place in probes(hole) {
     sight = plays_like(hole, place) else continue
@@ -143,6 +172,23 @@ test "a slope is lit at its top and dark at its foot, and its arrows point the w
       expect tip > picture.arrow_along(center + across * side, downhill) + 0.04
     }
   }
+}
+
+test "where slopes overlap, only the front one is drawn" {
+  set_time_limit(120s)
+  (back, front) =
+    (sketches.slope(4.0, 2.5, 3.0, 3.0, 90, 20), sketches.slope(5.0, 2.5, 2.0, 2.0, 180, 20))
+  places = List.filled_by(30, i => at(4.1 + 0.06 * F64(i), 1.6 + 0.06 * F64(i)))
+  both = open_made([back, front])
+  (seen, beside) = (places.map(it => both.color(it)), both.color(at(3.0, 3.9)))
+  alone = open_made([front])
+  expect places.map(it => alone.color(it)) == seen and alone.color(at(3.0, 3.9)) != beside
+}
+
+test "a slope that's as long as the table has arrows at its far end" {
+  picture = open_made([sketches.slope(5.0, 2.5, 10.0, 5.0, 90, 20)])
+  tip = picture.arrow_along(at(9.2, 1.9), at(0.0, 1.0))
+  expect picture.brightness(at(9.2, 1.9 + tip)) > picture.brightness(at(9.45, 1.9 + tip)) + 100
 }
 
 test "level ground isn't shaded as if it sloped" {
