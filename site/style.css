@@ -98,7 +98,7 @@ aside { display: flex; flex-direction: column; gap: 0.6rem; min-height: 0; overf
   color: var(--ink);
 }
 
-.hole-heading { display: flex; align-items: center; gap: 1rem; }
+.hole-heading { display: flex; flex-wrap: wrap; align-items: center; gap: 0.3rem 1rem; }
 .hole-heading hgroup { flex: 1; min-width: 0; }
 .hole-heading h2 { font-size: 1.3rem; }
 .hole-heading h2 small { color: var(--custard); font-style: italic; }
@@ -109,6 +109,11 @@ aside { display: flex; flex-direction: column; gap: 0.6rem; min-height: 0; overf
 .hole-heading h2 { overflow-wrap: anywhere; }
 
 .made-actions { display: flex; flex-wrap: wrap; gap: 0.4rem; }
+.made-actions button { min-width: 5rem; }
+
+@media (max-width: 75rem) {
+  .made-actions { flex-basis: 100%; }
+}
 
 .tally { display: flex; gap: 1.1rem; margin: 0; text-align: center; }
 .tally div { display: block; }

@@ -1,7 +1,10 @@
 // Editing by the fields and the keys.
 import test_tabs { BrowserTab, css, wait }
-import ./maker { add, edit_new_hole, enter, listed, measure_out, measured, new_hole, par, parts }
+import ./maker {
+  add, edit_new_hole, enter, link_to, listed, measure_out, measured, new_hole, par, parts,
+}
 import ./player { color_on, heading, lie, open_game, putt, set_aim, shows_ball_at, tally }
+import ./rules/link { creme }
 
 with test_tabs
 
@@ -193,4 +196,15 @@ test "an edit in another tab ends a try at the old layout, and can't be undone f
   // Work on some other hole is no reason to forget.
   edit_new_hole(one)
   expect other.is_enabled("Undo")
+}
+
+test "no run of clicks and keys breaks the editor, or a hole from a link" {
+  set_time_limit(120s)
+  tab = open_game(address: link_to(creme))
+  if each(true, false) {
+    tab.click("Keep a copy")
+    tab.click("Edit")
+  }
+
+  tab.run_random_steps(60)
 }

@@ -21,6 +21,10 @@ pub view Help(on.close) {
       "amber, and sinks in the red. Point at the strip, or step along it with the keys, to find "
       "that moment on the green."
     </p>
+    <p>
+      "Make holes of your own under My holes. Hole one out to earn its par, and you can send a "
+      "friend its link. None of that counts toward your round."
+    </p>
     <shortcuts.Sheet commands={commands.all}/>
     <footer class="row"><button class="primary end" on.click={on.close()}>"Close"</button></footer>
   </dialog.Dialog>

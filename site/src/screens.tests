@@ -1,6 +1,9 @@
 // What's in view on a small screen.
-import test_tabs { css, wait }
+import test_tabs { BrowserTab, css, wait }
+import ./maker { link_to }
 import ./player { is_in_view, open_game, putt }
+import ./rules/link { creme }
+import ./rules/made { SavedHole }
 
 with test_tabs
 
@@ -24,18 +27,35 @@ test "either way up, any screen has the green and the strip in view, and large e
 
   // Hole 3 has the longest name and tip, and this putt on hole 1 gets the longest advice.
   if each(true, false) { tab.click("Hole 3") } else { putt(tab, -3, 60) }
+  expect_to_fit_every_screen(tab, "#strip")
+}
+
+test "so does a made hole with a long name and all of its buttons, played or edited" {
+  set_time_limit(120s)
+  tab = open_game(address: link_to(SavedHole { ..creme, name: "Crème Brûlée with Extra Wobble" }))
+  if each(true, false) {
+    putt(tab, 0, 25)
+    expect_to_fit_every_screen(tab, "#strip")
+  } else {
+    tab.click("Keep a copy")
+    tab.click("Edit")
+    expect_to_fit_every_screen(tab, ".pieces")
+  }
+}
+
+fn expect_to_fit_every_screen(tab: BrowserTab, below: Str) {
   for (across, down) in screens {
     for (width, height) in [(across, down), (down, across)] {
       tab.resize(width, height)
       tab.scroll_by(css("html"), 0.0, -2000.0)
-      for part in ["header", ".hole-heading", "#green", ".strip"] {
+      for part in ["header", ".hole-heading", "#green", ".course > .panel"] {
         expect (width, height, part, is_in_view(tab, part, width, height))
           == (width, height, part, true)
       }
 
-      (green, strip) = (tab.bounding_box(css("#green")), tab.bounding_box(css("#strip")))
-      expect (width, height, min(green.width, green.height) >= 140.0 and strip.height >= 100.0)
-        == (width, height, true)
+      (green, strip) = (tab.bounding_box(css("#green")), tab.bounding_box(css(below)))
+      expect (width, height, min(green.width, green.height) >= 140.0) == (width, height, true)
+      expect (width, height, below != "#strip" or strip.height >= 100.0) == (width, height, true)
       expect not green.overlaps(strip) and not tab.overflows_horizontally(css("html"))
     }
   }
