@@ -135,7 +135,9 @@ view Holed() {
   <div class="holed">
     if game.verdict is some(verdict) { <strong>{verdict.title}</strong> }
     if current.made is some(hole) {
-      if hole.par is none { <p>"It takes {highest_par} strokes or fewer to earn a par."</p> }
+      if hole.par is none {
+        <p>"It takes {highest_par} strokes or fewer to earn a par."</p>
+      }
       if hole.par is some(par) and par.strokes != current.attempt.par {
         <p>"The par is now {par.strokes}."</p>
       }
@@ -209,7 +211,9 @@ view HoleHeading() {
       }
     </dl>
     if current.is_editing {
-      <Tool label="Undo" command={:undo} disabled={not editor.can_undo}><Icon name={icons.undo_2}/></Tool>
+      <Tool label="Undo" command={:undo} disabled={not editor.can_undo}>
+        <Icon name={icons.undo_2}/>
+      </Tool>
     } else {
       <Tool label="Restart hole" command={:restart}><Icon name={icons.rotate_ccw}/></Tool>
     }

@@ -16,8 +16,8 @@ pub Made is Json
 live made_in_this_tab = storage.slot<Made?>("made hole", none, area: :session, shows_notice: false)
 live made_in_any_tab = storage.slot<Made?>("made hole", none, shows_notice: false)
 
-pub live made: Made? =
-  @made_in_this_tab.value else if @in_this_tab.value is none { @made_in_any_tab.value } else { none }
+pub live made: Made? = @made_in_this_tab.value
+  else if @in_this_tab.value is none { @made_in_any_tab.value } else { none }
 
 pub fn move_to(number: HoleNumber) {
   @in_this_tab.set(number)

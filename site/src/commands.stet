@@ -40,11 +40,15 @@ pub const all: List<Command<Action>> = [
   Command { id: :show(:help), label: "How to play", keys: "?" },
 ]
 
-const while_editing = all.filter(it => it.id is :call_off | :switch_mode | :undo | :toggle_sound | :show(_))
+const while_editing =
+  all.filter(it => it.id is :call_off | :switch_mode | :undo | :toggle_sound | :show(_))
 
 // A player who comes back to a complete round is shown it, and can start the next from there.
-pub var open_dialog: Dialog? =
-  if game.card.is_complete() and game.number is not none { :scorecard } else { none }
+pub var open_dialog: Dialog? = if game.card.is_complete() and game.number is not none {
+  :scorecard
+} else {
+  none
+}
 
 var listener = shortcuts.Listener()
 

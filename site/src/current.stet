@@ -91,7 +91,8 @@ task keep_bookmark {
 
   match @place {
     :course(number) => bookmark.move_to(number)
-    :editing(id) | :playing(id) => bookmark.move_to_made(bookmark.Made { id, is_editing: @is_editing })
+    :editing(id) | :playing(id) =>
+      bookmark.move_to_made(bookmark.Made { id, is_editing: @is_editing })
     :visiting(_) => {}
   }
 }

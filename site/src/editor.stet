@@ -18,7 +18,9 @@ var chosen: Part = :marker(:tee)
 var dragging: Drag? = none
 
 // The open hole, apart from its par, and the same as it was after the last edit in this tab.
-live version: (HoleId?, Name?, Layout?) = (current.made_id, current.made?.name, current.made?.layout)
+live version: (HoleId?, Name?, Layout?) =
+  (current.made_id, current.made?.name, current.made?.layout)
+
 var version_edited: (HoleId?, Name?, Layout?)? = none
 
 // A drag shows as it goes, and is saved as one edit when it's let go.
@@ -27,8 +29,11 @@ pub live obstacle: Obstacle? = obstacle_to(current.made?.layout else blank)
 pub live can_undo = current.is_editing and @history.can_undo()
 
 // Undo can take away the piece that was chosen.
-pub live selected: Part =
-  if @chosen is :piece(index) and index >= @layout.pieces.size { :marker(:tee) } else { @chosen }
+pub live selected: Part = if @chosen is :piece(index) and index >= @layout.pieces.size {
+  :marker(:tee)
+} else {
+  @chosen
+}
 
 // Undo mustn't reach into another hole, or erase what another tab has done to this one.
 task forget_edits {
@@ -76,9 +81,8 @@ pub fn rename(name: Name) { take_step(:rename(name)) }
 pub fn move(to: Spot) { take_step(:lay_out(@layout.moved(@selected, to))) }
 
 pub fn add(form: Form) {
-  added = @layout.adding(Piece { center: Spot { x: 100, y: 50 }, form }) else {
-    return toasts.show("A hole can't have more than {max_pieces} pieces.", kind: :error)
-  }
+  added = @layout.adding(Piece { center: Spot { x: 100, y: 50 }, form })
+    else return toasts.show("A hole can't have more than {max_pieces} pieces.", kind: :error)
 
   take_step(:lay_out(added))
   select(:piece(added.pieces.size - 1))

@@ -43,12 +43,15 @@ pub view HoleList(on.close) {
   live rows = my_holes.shelf.holes.map((id, hole) => {
     Row { id, name: hole.name, par: hole.checked().par?.strokes }
   })
+
   live columns = [
     data_table.column("name", "Hole", sortable: false),
     data_table.column("par", "Par", sortable: false, numeric: true),
     data_table.actions_column("Actions", width: 150),
   ]
-  live table = data_table.table(@rows, row => row.id, @columns, query: data_table.Query { page_size: max_holes })
+  live table = data_table.table(@rows, row => row.id, @columns, query: data_table.Query {
+    page_size: max_holes,
+  })
 
   fn open(place: Place) {
     game.go_to(place)
@@ -75,8 +78,20 @@ pub view HoleList(on.close) {
           "name" => "{row.name}"
           "par" => "{par_text(row.par)}"
           else => <div class="actions">
-            <button class="ghost small" aria-label="Play {row.name}" on.click={open(:playing(row.id))}>"Play"</button>
-            <button class="ghost small" aria-label="Edit {row.name}" on.click={open(:editing(row.id))}>"Edit"</button>
+            <button
+              class="ghost small"
+              aria-label="Play {row.name}"
+              on.click={open(:playing(row.id))}
+            >
+              "Play"
+            </button>
+            <button
+              class="ghost small"
+              aria-label="Edit {row.name}"
+              on.click={open(:editing(row.id))}
+            >
+              "Edit"
+            </button>
             <button class="ghost small icon" aria-label="Delete {row.name}" on.click={delete(row)}>
               <Icon name={icons.trash_2}/>
             </button>

@@ -7,12 +7,14 @@ import ./paint/colors
 import ./rules/layout { Part, max_pieces }
 import ./rules/made { longest_name, name_from }
 import ./rules/piece {
-  Extent, Form, Spot, gentlest, last_x, last_y, longest_side, shortest_side, steepest, steps_a_meter,
+  Extent, Form, Spot, gentlest, last_x, last_y, longest_side, shortest_side, steepest,
+  steps_a_meter,
 }
 import ./rules/shot { Line }
 
 // A new pool or slope lies right across the fairway, as most of the course's do.
 const new_pool = Extent { width: 40, height: 120 }
+
 const new_forms: List<Form> = [
   :patch(:cornstarch, new_pool),
   :patch(:custard, new_pool),
@@ -27,9 +29,16 @@ pub view Palette() {
   <section class="panel pieces" aria-label="Pieces to add">
     <span>"Add"</span>
     for i, form in new_forms key i {
-      <button class="small" aria-label="Add {form.label().lower_ascii()}" on.click={editor.add(form)}>
+      <button
+        class="small"
+        aria-label="Add {form.label().lower_ascii()}"
+        on.click={editor.add(form)}
+      >
         match form {
-          :patch(material, _) => <span class="swatch" style.background-color={colors.body(material)}></span>
+          :patch(material, _) => <span
+            class="swatch"
+            style.background-color={colors.body(material)}
+          ></span>
           :slope(_, _, _) => <Icon name={icons.chevrons_right}/>
           :post => <Icon name={icons.circle_dot}/>
         }
@@ -46,9 +55,8 @@ live parts: List<(Part, Text)> = [(:marker(:tee), "Tee"), (:marker(:cup), "Cup")
   })
 
 fn rename(typed: Str) {
-  name = name_from(typed) else {
-    return toasts.show("A name has 1 to {longest_name} characters.", kind: :error)
-  }
+  name = name_from(typed)
+    else return toasts.show("A name has 1 to {longest_name} characters.", kind: :error)
 
   editor.rename(name)
 }
@@ -68,8 +76,20 @@ pub view Inspector() {
         for i, part in @parts key i { <option value="{i}">{part.1}</option> }
       </select>
     </label>
-    <Measure label="X (m)" steps={@spot.x} least={0} most={last_x} on.set={editor.move(Spot { ..@spot, x: value })}/>
-    <Measure label="Y (m)" steps={@spot.y} least={0} most={last_y} on.set={editor.move(Spot { ..@spot, y: value })}/>
+    <Measure
+      label="X (m)"
+      steps={@spot.x}
+      least={0}
+      most={last_x}
+      on.set={editor.move(Spot { ..@spot, x: value })}
+    />
+    <Measure
+      label="Y (m)"
+      steps={@spot.y}
+      least={0}
+      most={last_y}
+      on.set={editor.move(Spot { ..@spot, y: value })}
+    />
     if editor.selected is :piece(index) and editor.layout.pieces.get(index) is some(piece) {
       <PieceFields index={index} form={piece.form}/>
     }
@@ -85,27 +105,74 @@ fn line_at(degrees: Int) -> Line { (degrees + 179).floor_mod(360) - 179 }
 
 view PieceFields(index: Size, form: Form) {
   if form.extent() is some(extent) {
-    <Measure label="Width (m)" steps={extent.width} least={shortest_side} most={longest_side} on.set={editor.reshape(index, form.resized(Extent { ..extent, width: value }))}/>
-    <Measure label="Height (m)" steps={extent.height} least={shortest_side} most={longest_side} on.set={editor.reshape(index, form.resized(Extent { ..extent, height: value }))}/>
+    <Measure
+      label="Width (m)"
+      steps={extent.width}
+      least={shortest_side}
+      most={longest_side}
+      on.set={editor.reshape(index, form.resized(Extent { ..extent, width: value }))}
+    />
+    <Measure
+      label="Height (m)"
+      steps={extent.height}
+      least={shortest_side}
+      most={longest_side}
+      on.set={editor.reshape(index, form.resized(Extent { ..extent, height: value }))}
+    />
   }
   if form is :slope(extent, direction, steepness) {
-    <Measure label="Pulls toward (°)" steps={direction} steps_a_unit={1} least={-360} most={360} on.set={editor.reshape(index, :slope(extent, line_at(value), steepness))}/>
-    <Measure label="Pull (m/s²)" steps={steepness} steps_a_unit={10} least={gentlest} most={steepest} on.set={editor.reshape(index, :slope(extent, direction, value))}/>
+    <Measure
+      label="Pulls toward (°)"
+      steps={direction}
+      steps_a_unit={1}
+      least={-360}
+      most={360}
+      on.set={editor.reshape(index, :slope(extent, line_at(value), steepness))}
+    />
+    <Measure
+      label="Pull (m/s²)"
+      steps={steepness}
+      steps_a_unit={10}
+      least={gentlest}
+      most={steepest}
+      on.set={editor.reshape(index, :slope(extent, direction, value))}
+    />
   }
   if form != :post {
-    <button disabled={editor.layout.is_at_front(index)} on.click={editor.bring_to_front(index); Window.focus("selected")}>
+    <button
+      disabled={editor.layout.is_at_front(index)}
+      on.click={
+        editor.bring_to_front(index)
+        Window.focus("selected")
+      }
+    >
       "Bring to front"
     </button>
   }
-  <button on.click={editor.remove(index); Window.focus("selected")}>"Remove"</button>
+  <button
+    on.click={
+      editor.remove(index)
+      Window.focus("selected")
+    }
+  >
+    "Remove"
+  </button>
 }
 
 // A number that goes in whole steps. One that's typed between two goes to the nearer.
-view Measure(label: Str, steps: Int, least: Int, most: Int, on.set: Int, steps_a_unit: Int = steps_a_meter) {
+view Measure(
+  label: Str,
+  steps: Int,
+  least: Int,
+  most: Int,
+  on.set: Int,
+  steps_a_unit: Int = steps_a_meter,
+) {
   fn in_units(count: Int) -> F64 { F64(count) / F64(steps_a_unit) }
 
   fn enter(typed: F64) {
-    if in_units(least) <= typed <= in_units(most) and (typed * F64(steps_a_unit)).round().to_int() is some(nearest) {
+    if in_units(least) <= typed <= in_units(most)
+        and (typed * F64(steps_a_unit)).round().to_int() is some(nearest) {
       on.set(nearest)
     } else {
       toasts.show("{label} has to be from {in_units(least)} to {in_units(most)}.", kind: :error)
@@ -114,6 +181,13 @@ view Measure(label: Str, steps: Int, least: Int, most: Int, on.set: Int, steps_a
 
   <label>
     {label}
-    <input type="number" min={in_units(least)} max={in_units(most)} step={in_units(1)} value={in_units(steps)} on.change={enter(value)}/>
+    <input
+      type="number"
+      min={in_units(least)}
+      max={in_units(most)}
+      step={in_units(1)}
+      value={in_units(steps)}
+      on.change={enter(value)}
+    />
   </label>
 }

@@ -39,7 +39,11 @@ pub view MadeActions(hole: MadeHole) {
     skip if running
 
     text = address.link_to(link.code_for(hole) else return)
-    if await Clipboard.write(text) { toasts.show("Copied.", kind: :success) } else { @uncopied = text }
+    if await Clipboard.write(text) {
+      toasts.show("Copied.", kind: :success)
+    } else {
+      @uncopied = text
+    }
   }
 
   <div class="made-actions">
@@ -63,8 +67,12 @@ pub view MadeActions(hole: MadeHole) {
   </div>
   if @uncopied is some(text) {
     <dialog.Dialog aria-label="Link" on.close={@uncopied = none}>
-      <label>"This browser wouldn't copy the link, so here it is." <input readonly value={text}/></label>
-      <footer class="row"><button class="primary end" on.click={@uncopied = none}>"Close"</button></footer>
+      <label>
+        "This browser wouldn't copy the link, so here it is." <input readonly value={text}/>
+      </label>
+      <footer class="row">
+        <button class="primary end" on.click={@uncopied = none}>"Close"</button>
+      </footer>
     </dialog.Dialog>
   }
 }

@@ -37,9 +37,7 @@ pub fn add(tab: BrowserTab, piece: Str, numbers: [F64]) {
 
 // The numbers that are shown for the selected part.
 pub fn measured(tab: BrowserTab) -> List<Text> {
-  List.filled_by(tab.count(css(".inspector [type=number]")), i => {
-    tab.value(measures[i])
-  })
+  List.filled_by(tab.count(css(".inspector [type=number]")), i => { tab.value(measures[i]) })
 }
 
 pub fn parts(tab: BrowserTab) -> List<Text> { tab.texts(css(".inspector option")) }

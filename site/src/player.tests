@@ -3,7 +3,12 @@ import test_tabs { BrowserTab, TestColor, css, open_blank_tab, wait }
 import ./rules/materials { Material }
 
 // Frames are few, since each has to be painted and the game doesn't depend on their rate.
-pub fn open_game(width: Int = 1280, height: Int = 800, address: Str = "/", browser: Str = "tab") -> BrowserTab {
+pub fn open_game(
+  width: Int = 1280,
+  height: Int = 800,
+  address: Str = "/",
+  browser: Str = "tab",
+) -> BrowserTab {
   tab = open_blank_tab(browser: browser)
   tab.resize(width, height)
   tab.set_frame_rate(4)

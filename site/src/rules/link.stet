@@ -7,10 +7,14 @@ import ./made { MadeHole, SavedHole }
 // A checksum comes first, since damage to the name, or to a piece that the par's putts don't touch,
 // would otherwise pass for another hole.
 fn code_of(saved: SavedHole) -> Text {
+  claim saved_in(result) == saved
+
   body = bytes.encode(saved)
   var sealed = List<u8>()
   sealed.put_be32(crc.crc32(0, body))
-  codec.base64_url(sealed + body)
+  sealed.extend(body)
+  proof codec.base64_round_trip(sealed, codec.base64_url_safe)
+  codec.base64_url(sealed)
 }
 
 fn saved_in(code: Str) -> SavedHole? {
@@ -22,7 +26,9 @@ fn saved_in(code: Str) -> SavedHole? {
 // A hole has no link until it has a par.
 pub fn code_for(hole: MadeHole) -> Text? {
   claim (result is none) == (hole.par is none)
-  claim if result is some(code) { hole_in(code) == hole }
+  claim if result is some(code) {
+    if hole_in(code) returns opened { opened == hole }
+  }
 
   if hole.par is none { none } else { code_of(hole.saved()) }
 }

@@ -65,8 +65,16 @@ pub fn strokes_to_hole(layout: Layout, putts: [Aim]) -> Int? {
   claim every strokes: Int { holes_out(layout, putts, strokes) == (result == strokes) }
 
   if obstacle_to(layout) is not none { return none }
+  spec hole = layout.hole()
   var play = Play(layout.hole())
-  for aim in putts {
+  for done, aim in putts {
+    // The play is where the putts so far would leave it, and only the latest can have dropped.
+    invariant identical(play.hole, hole) and identical(play.lie, lie_before(hole, putts, done))
+    invariant play.putts == done
+    invariant play.penalties == range_list(0, done).count(i => ending_of(hole, putts, i) == :sunk)
+    invariant play.is_holed == (done > 0 and ending_of(hole, putts, done - 1) == :holed)
+    invariant every i in 0..done - 1 { ending_of(hole, putts, i) != :holed }
+
     if play.is_holed { return none }
     _ = play.putt(aim)
   }
