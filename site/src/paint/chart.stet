@@ -54,10 +54,15 @@ fn paint_grid(pen: Pen, axes: Axes) {
     )
   }
 
-  step = if axes.x(1.0) - axes.left < 40.0 { 2 } else { 1 }
-  for meter in 0..=axes.length.to_int_clamped(0, 200) by step {
+  for meter in 0..=axes.length.to_int_clamped(0, 200) by axes.meters_between_labels() {
     label(pen, "{meter} m", at(axes.x(F64(meter)), axes.bottom + ribbon_height + 12.0), faint)
   }
+}
+
+// Slopes can keep a ball rolling round a made hole for much farther than any shot on the course.
+fn Axes.meters_between_labels(self) -> Int {
+  steps: List<Int> = if @length <= 25.0 { [1, 2] } else { [5, 10, 20, 50] }
+  steps.first_where(step => @x(F64(step)) - @left >= 40.0) else steps[steps.size - 1]
 }
 
 fn paint_band(pen: Pen, axes: Axes, stretch: Stretch, band: Band) {

@@ -53,3 +53,9 @@ test "any sinking has its threshold, tag and cross apart, and on the strip" (
     }
   }
 }
+
+expect [10.0, 22.0, 30.0, 100.0].map(it => Axes(370.0, 128.0, it).meters_between_labels())
+  == [2, 2, 5, 20]
+
+expect [10.0, 22.0, 30.0, 100.0].map(it => Axes(900.0, 176.0, it).meters_between_labels())
+  == [1, 2, 5, 5]
