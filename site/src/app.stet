@@ -185,7 +185,7 @@ live billing: Billing = if game.number is some(number) {
   } else if par is none {
     "Hole out in {highest_par} strokes or fewer to earn a par, and a link to share."
   } else {
-    "Beat the par to lower it, or copy the link and challenge a friend."
+    "Copy the link, and challenge a friend to match your par."
   }
 
   Billing { title: current.made?.name else "", tip, par }
