@@ -13,7 +13,6 @@ fn code_of(saved: SavedHole) -> Text {
   var sealed = List<u8>()
   sealed.put_be32(crc.crc32(0, body))
   sealed.extend(body)
-  proof codec.base64_round_trip(sealed, codec.base64_url_safe)
   codec.base64_url(sealed)
 }
 
