@@ -32,7 +32,7 @@ pub type Attempt {
 }
   claim identical(@play.hole, @layout.hole())
   claim if @number is some(number) {
-    identical(@layout, course.layout(number))
+    identical(@layout, course.layout(number)) and @par == course.plan(number).par
   } else {
     @is_practice
   }
