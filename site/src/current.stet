@@ -124,7 +124,7 @@ pub fn land() {
   }
 
   if @own.land() is some(score) { scores.record_practice(score) }
-  if @place is :playing(id) and @own.play.is_holed {
+  if @place is :playing(id) and @own.is_holed_from_tee() {
     my_holes.apply(id, :hole_out(@own.layout, @own.aims))
   }
 }

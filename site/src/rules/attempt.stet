@@ -4,7 +4,9 @@ import ./card { Card, Strokes }
 import ./course { HoleNumber }
 import ./layout { Layout }
 import ./made { MadeHole }
-import ./play { Play }
+import ./piece { Spot }
+import ./placing { can_be_a_lie, refusal_at }
+import ./play { Play, Progress }
 import ./shot { Aim, Shot }
 import ./verdict { Verdict, judge }
 
@@ -14,16 +16,18 @@ pub type Phase = aiming | rolling | reviewing
 // A putt that's still rolling, and how it will leave the hole.
 type Pending { aim: Aim, after: Play }
 
-// Only a practice ball that lands in the cup makes one of these.
+// Only a practice ball that's played from the tee and lands in the cup makes one of these.
 pub type Score { pub readonly number: HoleNumber, pub readonly strokes: Strokes }
 
-// A made hole has no number, and may have no par. `aims` has the putts of this attempt.
+// A made hole has no number, and may have no par. `aims` has the putts of this attempt, and
+// `moved_to` is where it began if the player put the ball there.
 pub type Attempt {
   pub readonly number: HoleNumber?,
   pub readonly layout: Layout,
   pub readonly is_practice: Bool,
   pub readonly par: Int?,
   pub readonly play: Play,
+  pub readonly moved_to: Spot? = none,
   pub readonly phase: Phase = :aiming,
   pub readonly latest: Shot? = none,
   pub readonly verdict: Verdict? = none,
@@ -36,6 +40,8 @@ pub type Attempt {
   } else {
     @is_practice
   }
+  // A moved ball is never part of the round.
+  claim if @moved_to is not none { @is_practice }
   claim (@phase == :rolling) == (@pending is not none)
   // The shot that's being played back was struck from the lie, and is the one that will be scored.
   claim if @pending is some(pending) {
@@ -48,7 +54,10 @@ pub type Attempt {
   claim if @verdict is some(verdict) and @latest is some(shot) { verdict.ending == shot.ending }
   // Nothing but a landing changes the lie or the score, and nothing else disturbs a rolling ball.
   claim every method {
-    @number == old @number and @is_practice == old @is_practice and @layout == old @layout
+    @number == old @number
+      and @is_practice == old @is_practice
+      and @layout == old @layout
+      and @moved_to == old @moved_to
   }
   claim every method except [land] {
     identical(@play, old @play) and if old @phase == :rolling { identical(self, old self) }
@@ -70,7 +79,7 @@ spec fn follows_the_rules(before: Play, shot: Shot, after: Play) -> Bool {
 pub fn Attempt.new(number: HoleNumber, card: Card) -> Attempt {
   claim result.is_practice == card.round.has(number)
   claim result.number == number and result.phase == :aiming and result.latest is none
-  claim result.can_putt() and result.agrees_with(card)
+  claim result.can_putt() and result.agrees_with(card) and result.moved_to is none
   claim if not card.round.has(number) and card.half_played.get(number) is some(progress) {
     identical(result.play.progress(), progress)
   } else {
@@ -90,6 +99,7 @@ pub fn Attempt.new(number: HoleNumber, card: Card) -> Attempt {
 pub fn Attempt.at_made(hole: MadeHole) -> Attempt {
   claim result.number is none and result.layout == hole.layout and result.par == hole.par?.strokes
   claim identical(result.play.lie, result.play.hole.tee) and result.strokes() == 0
+  claim result.moved_to is none
 
   Attempt {
     number: none,
@@ -99,6 +109,29 @@ pub fn Attempt.at_made(hole: MadeHole) -> Attempt {
     play: Play(hole.layout.hole()),
   }
 }
+
+// A fresh try at this hole from a place of the player's choosing, if it's practice and can be a
+// lie.
+pub fn Attempt.moved(self, to: Spot) -> Attempt? {
+  claim (result is not none) == (@is_practice and can_be_a_lie(@play.hole, to.place()))
+  claim if result is some(moved) {
+    moved.number == @number
+      and identical(moved.play.hole, @play.hole)
+      and identical(moved.play.lie, to.place())
+      and moved.moved_to == to
+      and moved.strokes() == 0
+      and moved.can_putt()
+      and moved.latest is none
+  }
+
+  place = to.place()
+  if not @is_practice or refusal_at(@play.hole, place) is not none { return none }
+  play = Play.resume(@play.hole, Progress { x: place.x, y: place.y, putts: 0, penalties: 0 })
+  Attempt { number: @number, layout: @layout, is_practice: true, par: @par, play, moved_to: to }
+}
+
+// Bests and pars are for the whole hole, so a moved ball has no part in them.
+pub fn Attempt.is_holed_from_tee(self) -> Bool { @play.is_holed and @moved_to is none }
 
 // The hole as it will be once any rolling putt has ended.
 fn Attempt.outcome(self) -> read Play {
@@ -181,13 +214,17 @@ pub fn Attempt.strike_off_the_card(edit self, aim: Aim) -> Shot? {
 }
 
 // Shows how the rolling shot ended. Returns its score if it dropped in practice on the course,
-// which isn't on the card yet.
+// from the tee, which isn't on the card yet.
 pub fn Attempt.land(edit self) -> Score? {
   claim if old @pending is some(pending) and @latest is some(shot) {
     follows_the_rules(old @play, shot, @play)
       and @phase == :reviewing
-      and identical(@verdict, some(judge(@play, pending.aim, shot, @par)))
-      and (result is not none) == (@is_practice and @number is not none and shot.ending == :holed)
+      and identical(
+        @verdict,
+        some(judge(@play, pending.aim, shot, @par, is_moved: @moved_to is not none)),
+      )
+      and (result is not none)
+        == (@is_practice and @number is not none and @moved_to is none and shot.ending == :holed)
   } else {
     identical(self, old self) and result is none
   }
@@ -204,10 +241,10 @@ pub fn Attempt.land(edit self) -> Score? {
 
   Pending { aim, after } = try @pending.take()
   shot = @latest else panic("a putt is pending with no shot")
-  @verdict = judge(after, aim, shot, @par)
+  @verdict = judge(after, aim, shot, @par, is_moved: @moved_to is not none)
   @play = after
   @phase = :reviewing
-  if @is_practice and @play.is_holed and @number is some(number) {
+  if @is_practice and @is_holed_from_tee() and @number is some(number) {
     Score { number, strokes: @play.strokes() }
   } else {
     none

@@ -1,4 +1,7 @@
+import ./course { hole_count }
 import ./layout { blank }
+import ./piece { last_x, last_y }
+import ./sketches { spot }
 import ./vector { at }
 
 const into_the_pool = Aim { line: 0, strength: 20 }
@@ -70,4 +73,45 @@ test "a made hole keeps its putts, and has no score for the card" {
 test "a hole of the course can't be played off the card" {
   var attempt = Attempt(1, Card())
   expect attempt.strike_off_the_card(into_the_cup) is none and attempt.strokes() == 0
+}
+
+// A card with a score of 3 for the first hole, so that playing it again is practice.
+fn card_with_a_score() -> Card {
+  Card.from_saved(`{"round": [[1, 3]], "bests": [[1, 3]]}`) else panic("it's a sound card")
+}
+
+test "the ball can't be moved on a hole of the round, or to a place that can't be a lie" {
+  expect Attempt(1, Card()).moved(spot(7.0, 2.1)) is none
+  practice = Attempt(1, card_with_a_score())
+  expect practice.moved(spot(7.0, 2.1)) is not none
+  expect practice.moved(each(spot(4.5, 2.5), spot(8.5, 2.1), spot(0.1, 0.1))) is none
+}
+
+test "a moved ball begins a fresh try, whose drop is no score, even from the tee" {
+  var card = card_with_a_score(), before = Attempt(1, card)
+  _ = before.strike(into_the_pool, edit card)
+  _ = before.land()
+  (to, aim) = each((spot(7.0, 2.1), Aim { line: 0, strength: 20 }), (spot(1.4, 2.5), into_the_cup))
+  var attempt = before.moved(to) else panic("it's on turf")
+  expect attempt.strokes() == 0 and attempt.verdict is none and attempt.aims.is_empty()
+  expect attempt.strike(aim, edit card)?.ending == :holed and attempt.land() is none
+  expect card == card_with_a_score() and not attempt.is_holed_from_tee()
+  expect attempt.verdict?.title == "Holed!"
+  expect attempt.verdict?.detail == "Holed in 1 stroke, from where you put the ball."
+}
+
+test "on any of the nine, every place is either refused or takes the ball" {
+  set_time_limit(120s)
+  attempt = Attempt.at_made(MadeHole("Copy", course.layout(each(1..=hole_count))))
+  var taken = 0
+  for x in 0..=last_x {
+    for y in 0..=last_y {
+      moved = attempt.moved(Spot { x, y }) else continue
+      expect moved.play.lie == at(F64(x) / 20.0, F64(y) / 20.0)
+      taken += 1
+    }
+  }
+
+  // That's 10 m² of the table's 50.
+  expect taken > 4000
 }

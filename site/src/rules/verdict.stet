@@ -10,8 +10,8 @@ spec fn is_safe(play: Play, line: Line, strength: Strength) -> Bool {
   Shot(play.hole, play.lie, Aim { line, strength }).ending != :sunk
 }
 
-// `play` is as the shot left it.
-pub fn judge(play: Play, aim: Aim, shot: Shot, par: Int?) -> Verdict {
+// `play` is as the shot left it. A ball that was moved hasn't played the hole, so it has no score.
+pub fn judge(play: Play, aim: Aim, shot: Shot, par: Int?, is_moved: Bool = false) -> Verdict {
   proved require if shot.ending == :sunk { identical(shot, Shot(play.hole, play.lie, aim)) }
   spec harder_is_safe = any other: Strength {
     other > aim.strength and is_safe(play, aim.line, other)
@@ -40,6 +40,11 @@ pub fn judge(play: Play, aim: Aim, shot: Shot, par: Int?) -> Verdict {
   match shot.ending {
     :sunk => sinking(play, aim, shot)
     :at_rest => resting(play, shot)
+    :holed if is_moved => Verdict {
+      ending: :holed,
+      title: "Holed!",
+      detail: "Holed in {play.strokes().with_noun("stroke")}, from where you put the ball.",
+    }
     :holed => Verdict {
       ending: :holed,
       title: score_name(play.strokes(), par),
