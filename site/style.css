@@ -102,6 +102,7 @@ aside { display: flex; flex-direction: column; gap: 0.6rem; min-height: 0; overf
 .hole-heading hgroup { flex: 1; min-width: 0; }
 .hole-heading h2 { font-size: 1.3rem; }
 .hole-heading h2 small { color: var(--custard); font-style: italic; }
+.hole-heading h2 .moved { color: var(--firm); white-space: nowrap; }
 .hole-heading p { margin: 0; color: var(--dim); }
 .hole-heading .advice { display: none; color: var(--chalk); font-weight: 600; }
 
@@ -223,6 +224,20 @@ aside { display: flex; flex-direction: column; gap: 0.6rem; min-height: 0; overf
 }
 
 .controls button { grid-column: 1 / -1; margin-top: 0.2rem; font-weight: 700; }
+
+/* Moving the ball. Its fields cover the strip, so that the green keeps its size for the tap. */
+
+.move-buttons { display: flex; grid-column: 1 / -1; gap: 0.4rem; }
+.move-buttons button { flex: 1; font-weight: 500; }
+
+.strip, .mover { grid-area: -2 / 1; }
+.course:has(.mover) .strip { visibility: hidden; }
+
+.mover { display: grid; place-content: center; gap: 0.4rem; padding: 0.4rem 0.6rem; }
+.mover p { margin: 0; text-align: center; }
+.mover .row { flex-wrap: nowrap; justify-content: center; align-items: end; gap: 0.4rem; }
+.mover label { flex: 0 1 6rem; min-width: 0; color: var(--dim); }
+.mover input { width: 100%; color: var(--chalk); }
 
 /* The legend. */
 

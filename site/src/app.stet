@@ -15,6 +15,7 @@ import ./hole_list { HoleList }
 import ./inspector { Inspector, Palette }
 import ./legend { Legend }
 import ./made_actions { MadeActions }
+import ./mover { Mover }
 import ./my_holes
 import ./plot { Plot }
 import ./rules/attempt { Attempt }
@@ -102,9 +103,10 @@ view Page() {
         } else {
           <Green>
             if @is_new_player { <p class="first-hint">"Drag back anywhere, and let go"</p> }
-            if game.play.is_holed and not current.is_replaying { <Holed/> }
+            if game.play.is_holed and not current.is_replaying and not game.is_placing { <Holed/> }
           </Green>
           <Strip/>
+          if game.is_placing { <Mover/> }
         }
       </div>
       <aside>
@@ -134,7 +136,16 @@ fn standing(number: HoleNumber) -> Literal {
 view Holed() {
   <div class="holed">
     if game.verdict is some(verdict) { <strong>{verdict.title}</strong> }
-    if current.made is some(hole) {
+    if game.moved_to is not none {
+      <p>
+        if current.made is none {
+          "A moved ball sets no best score."
+        } else {
+          "A moved ball earns no par."
+        }
+      </p>
+      <button class="primary" autofocus on.click={game.restart_hole()}>"Play again"</button>
+    } else if current.made is some(hole) {
       if hole.par is none {
         <p>"It takes {highest_par} strokes or fewer to earn a par."</p>
       }
@@ -180,6 +191,8 @@ live billing: Billing = if game.number is some(number) {
     "Drag things about, or type where they go. Any change clears the par."
   } else if current.is_replaying {
     "These are the putts that made the par. They don't count for you."
+  } else if game.moved_to is not none {
+    "Restart returns to this place. A par only counts from the tee."
   } else if current.place is :visiting(_) {
     "Its maker holed this in par. Can you? Drag back on the green, and let go."
   } else if par is none {
@@ -197,6 +210,7 @@ view HoleHeading() {
       <h2>
         {@billing.title}
         if game.is_practice and game.number is not none { " " <small>"Practice"</small> }
+        if game.moved_to is not none { " " <small class="moved">"Ball moved"</small> }
       </h2>
       <p class="tip" class.danger={editor.obstacle is not none}>{@billing.tip}</p>
       if game.verdict is some(verdict) and not verdict.advice.is_empty() {

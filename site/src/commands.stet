@@ -31,7 +31,11 @@ pub const all: List<Command<Action>> = [
   Command { id: :putt, label: "Putt", keys: "space" },
   Command { id: :step(-1), label: "Step back along the strip", keys: "," },
   Command { id: :step(1), label: "Step on along the strip", keys: "." },
-  Command { id: :call_off, label: "Call off a drag, stepping or Show me", keys: "escape" },
+  Command {
+    id: :call_off,
+    label: "Call off a drag, stepping, Move ball or Show me",
+    keys: "escape",
+  },
   Command { id: :restart, label: "Restart the hole", keys: "r" },
   Command { id: :switch_mode, label: "Edit or play your hole", keys: "e" },
   Command { id: :undo, label: "Undo an edit", keys: "mod+z" },
@@ -62,6 +66,7 @@ pub fn run(action: Action) {
     :step(tenths) => strip.step(tenths)
     :call_off => {
       game.cancel_pull()
+      game.cancel_placing()
       editor.cancel_drag()
       game.stop_replay()
       strip.stop_stepping()

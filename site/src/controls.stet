@@ -1,5 +1,6 @@
 // The sliders and the button, for a player who wants an exact putt or has no pointer.
 import ./game
+import ./mover { MoveButtons }
 import ./rules/materials { speed_text }
 import ./rules/shot { Aim, strongest, weakest }
 
@@ -38,5 +39,6 @@ pub view Controls() {
     />
     <span class="reading">{@strength}</span>
     <button class="primary" disabled={not game.can_putt} on.click={putt()}>"Putt"</button>
+    if game.is_practice { <MoveButtons/> }
   </section>
 }

@@ -10,6 +10,7 @@ import ./rules/layout { blank }
 import ./rules/link
 import ./rules/made { MadeHole }
 import ./rules/obstacle { obstacle_to }
+import ./rules/piece { Spot }
 import ./rules/shelf { HoleId }
 import ./rules/shot { Aim, Shot }
 import ./scores
@@ -97,9 +98,11 @@ task keep_bookmark {
   }
 }
 
-pub fn start(wanted: Place) {
+// If another tab has begun a new round, the hole is no longer practice, and its ball isn't moved.
+pub fn start(wanted: Place, ball_at: Spot?) {
   @place = nearest_to(wanted)
   @own = attempt_at(@place)
+  if ball_at is some(spot) and @own.moved(spot) is some(moved) { @own = moved }
   end_replay()
   if @place is not :visiting(_) { address.drop_link(can_go_back: true) }
 }

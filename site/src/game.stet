@@ -8,6 +8,8 @@ import ./rules/ball { Ball }
 import ./rules/course { HoleNumber }
 import ./rules/cues { cue_at }
 import ./rules/made { MadeHole }
+import ./rules/piece { Spot }
+import ./rules/placing { Refusal, refusal_at, spot_nearest }
 import ./rules/play { Play }
 import ./rules/profile { of_aim, of_shot }
 import ./rules/shot { Aim, Shot, Strength, line_along }
@@ -26,6 +28,10 @@ const pause_to_aim = 700ms
 pub var aim = opening_aim(current.attempt.play)
 pub var pull: Pull? = none
 
+// The player is choosing where to put the ball, and this is why their last choice wouldn't do.
+pub var is_placing = false
+pub var refusal: Refusal? = none
+
 // How much of the latest shot has been played back.
 pub var seconds_since_strike = 0.0
 
@@ -37,11 +43,12 @@ pub live phase = current.attempt.phase
 pub live latest = current.attempt.latest
 pub live verdict = current.attempt.verdict
 pub live card = current.shown_card
-pub live can_putt = current.attempt.can_putt() and not current.is_replaying
+pub live can_putt = current.attempt.can_putt() and not current.is_replaying and not @is_placing
 
 // A replay counts nothing, so these are always the player's own.
 pub live strokes = current.own.strokes()
 pub live penalties = current.own.play.penalties
+pub live moved_to = current.own.moved_to
 
 pub live rolling_ball: Ball? = if @phase == :rolling and @latest is some(shot) {
   shot.path_by(@seconds_since_strike).last()
@@ -61,6 +68,9 @@ tested claim if current.own.phase == :rolling { play_back.running and @pull is n
 // A replay is always on its way to an end, and the player's own ball is still meanwhile.
 tested claim if current.is_replaying { replay.running and not play_back.running and @pull is none }
 
+// A place is only being chosen for a ball that can be moved, and no pull is left over to strike it.
+tested claim if @is_placing { @can_move_ball and @pull is none }
+
 fn aim_at_cup(play: Play, strength: Strength) -> Aim {
   Aim { line: line_along(play.hole.cup - play.lie), strength }
 }
@@ -71,12 +81,13 @@ fn opening_aim(play: Play) -> Aim {
 
 pub fn start_hole(number: HoleNumber) { go_to(:course(number)) }
 
-pub fn go_to(place: Place) {
+pub fn go_to(place: Place, ball_at: Spot? = none) {
   play_back.stop()
   replay.stop()
-  current.start(place)
+  current.start(place, ball_at)
   @aim = opening_aim(@play)
   @pull = none
+  @is_placing = false
 
   // Space would otherwise press the button that led here again, instead of putting.
   Window.focus("green")
@@ -93,7 +104,7 @@ pub action restart_hole() {
 
   // Letting go would otherwise cost a stroke that can't be taken back.
   cancel_pull()
-  if @is_practice or @play.is_holed { return go_to(current.place) }
+  if @is_practice or @play.is_holed { return go_to(current.place, ball_at: @moved_to) }
   if @phase == :rolling or @play.lie == @play.hole.tee { return }
 
   is_sure = await dialog.confirm(
@@ -106,6 +117,36 @@ pub action restart_hole() {
   hole_number = @number else return
   scores.return_to_tee(hole_number)
   start_hole(hole_number)
+}
+
+pub live can_move_ball =
+  @is_practice and not current.is_editing and not current.is_replaying and @phase != :rolling
+
+pub fn start_placing() {
+  if not @can_move_ball { return }
+  cancel_pull()
+  @is_placing = true
+  @refusal = none
+  Window.focus("green")
+}
+
+// A place that's refused leaves the player choosing.
+pub fn move_ball(to: Vector) {
+  if not @is_placing { return }
+  spot = spot_nearest(to)
+  @refusal = if spot is some(on_table) {
+    refusal_at(@play.hole, on_table.place())
+  } else {
+    :off_fairway
+  }
+
+  if @refusal is none { go_to(current.place, ball_at: spot) }
+}
+
+pub fn cancel_placing() {
+  if not @is_placing { return }
+  @is_placing = false
+  Window.focus("green")
 }
 
 pub fn set_aim(aim: Aim) {
@@ -138,7 +179,7 @@ pub fn cancel_pull() {
 }
 
 pub fn putt() {
-  if current.is_replaying { return }
+  if current.is_replaying or @is_placing { return }
   shot = current.strike(@aim) else return
   @pull = none
   play_back(shot)
@@ -171,6 +212,7 @@ pub fn show_par() {
   if current.place is :editing(id) { go_to(:playing(id)) }
   hole = current.made else return
   cancel_pull()
+  cancel_placing()
   play_back.stop()
   @aim_before_replay = @aim
   replay(hole)

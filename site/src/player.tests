@@ -29,6 +29,14 @@ pub fn putt(tab: BrowserTab, line: Int, strength: Int) {
   wait(7s)
 }
 
+pub fn move_ball(tab: BrowserTab, x: F64, y: F64) {
+  tab.click("Move ball")
+  tab.type("X (m)", "{x}")
+  tab.type("Y (m)", "{y}")
+  tab.click("Move")
+  wait(500ms)
+}
+
 // The hole's par, the strokes taken and the times that the ball has sunk.
 pub fn tally(tab: BrowserTab) -> List<Text> { tab.texts(css(".tally dd")) }
 

@@ -1,0 +1,41 @@
+// The buttons that move the ball, and the fields for typing where it goes.
+import ./current
+import ./game
+import ./rules/piece { meters }
+import ./rules/placing { spot_nearest }
+import ./rules/vector { at }
+
+pub view MoveButtons() {
+  <div class="move-buttons">
+    <button class="small" disabled={not game.can_move_ball} on.click={game.start_placing()}>
+      "Move ball"
+    </button>
+    if game.moved_to is not none {
+      <button class="small" on.click={game.go_to(current.place)}>"Back to the tee"</button>
+    }
+  </div>
+}
+
+pub view Mover() {
+  var x: F64? = spot_nearest(game.play.lie)?.place().x
+  var y: F64? = spot_nearest(game.play.lie)?.place().y
+  live typed = if (@x, @y) is (some(across), some(down)) { some(at(across, down)) } else { none }
+
+  // The browser would refuse a number that's between two steps.
+  <form
+    class="panel mover"
+    aria-label="Where to put the ball"
+    novalidate
+    on.submit={if @typed is some(place) { game.move_ball(place) }}
+  >
+    <p role="status" class.danger={game.refusal is not none}>
+      {game.refusal?.reason() else "Type the place, in meters from the table's top left."}
+    </p>
+    <div class="row">
+      <label>"X (m)" <input type="number" step={meters(1)} value={edit @x}/></label>
+      <label>"Y (m)" <input type="number" step={meters(1)} value={edit @y}/></label>
+      <button class="primary" disabled={@typed is none}>"Move"</button>
+      <button type="button" on.click={game.cancel_placing()}>"Cancel"</button>
+    </div>
+  </form>
+}

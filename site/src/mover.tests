@@ -1,0 +1,134 @@
+// Moving the ball, to practice a putt.
+import test_tabs { BrowserTab, becomes_true, css, wait }
+import ./maker { add, copy_link, edit_new_hole, measured, new_hole, par }
+import ./player {
+  heading, lie, move_ball, on_card, open_game, putt, set_aim, shown_aim, shows_ball_at, tally,
+}
+
+with test_tabs
+
+fn on_turf(meters: Str) -> Text { "The ball is on turf, {meters} m from the cup." }
+
+// Practice on hole 1, which has a score of 3.
+fn open_practice() -> BrowserTab {
+  tab = open_game()
+  tab.store(:local, "card", `{"round": [[1, 3]], "bests": [[1, 3]]}`)
+  tab.reload()
+  tab.click("Hole 1")
+  tab
+}
+
+// All that the page says of the try.
+fn standing(tab: BrowserTab) -> List<Text> {
+  tally(tab) + [lie(tab)] + shown_aim(tab) + tab.texts(css("hgroup, .caddie, .readout, .holed"))
+}
+
+test "it isn't offered for the round, but is in practice unless the ball is rolling" {
+  tab = open_game()
+  expect not tab.is_visible("Move ball")
+  for strength in [25, 39] {
+    putt(tab, -3, strength)
+    expect not tab.is_visible("Move ball")
+  }
+
+  expect on_card(tab, 1) == ["3", "3"]
+  tab.click("Restart hole")
+  expect tab.is_enabled("Move ball") and not tab.is_visible("Back to the tee")
+  tab.click("Putt")
+  expect tab.is_disabled("Move ball")
+}
+
+test "a fresh try begins from the place, Restart returns there, and Back to the tee forgets it" {
+  tab = open_practice()
+  putt(tab, -3, 25)
+  move_ball(tab, 7.0, 2.1)
+  expect tally(tab) == ["2", "0", "0"] and lie(tab) == on_turf("1.5")
+  expect shown_aim(tab) == ["0°", "1.5 m/s"] and shows_ball_at(tab, 7.0, 2.1)
+  expect heading(tab) == ["1. First Dip Practice Ball moved"]
+  putt(tab, 0, 10)
+  expect lie(tab) == on_turf("1.0")
+  tab.click("Restart hole")
+  expect tally(tab) == ["2", "0", "0"] and lie(tab) == on_turf("1.5")
+  tab.click("Back to the tee")
+  expect lie(tab) == on_turf("7.1") and heading(tab) == ["1. First Dip Practice"]
+  tab.click("Restart hole")
+  expect lie(tab) == on_turf("7.1") and on_card(tab, 1) == ["3", "3"]
+}
+
+test "a sinking is judged from the place, calling off changes nothing, and leaving forgets it" {
+  tab = open_practice()
+  move_ball(tab, 7.0, 2.1)
+  putt(tab, 180, 20)
+  expect tab.texts(css(".caddie h2, .caddie .advice"))
+    == ["Too timid", "Safe at 180°: 0.3 to 1.6, 3.2 to 4.6, 5.8 to 6.0 m/s."]
+  expect tab.has_text(css(".readout"), "sinking on cornstarch")
+  expect tally(tab) == ["2", "2", "1"] and shows_ball_at(tab, 7.0, 2.1)
+  before = standing(tab)
+  for way_out in 0..3 {
+    tab.click("Move ball")
+    for key in ["space", "up", "left"] { tab.press(key) }
+    expect tab.is_disabled("Putt") and tab.value("X (m)") == "7" and tab.value("Y (m)") == "2.1"
+    if way_out > 0 { tab.type("X (m)", "8") }
+    if way_out < 2 { tab.press("escape") } else { tab.click("Cancel") }
+    expect standing(tab) == before and not tab.is_visible("Cancel") and tab.is_enabled("Putt")
+  }
+
+  tab.click("Hole 2")
+  tab.click("Hole 1")
+  expect lie(tab) == on_turf("7.1") and heading(tab) == ["1. First Dip Practice"]
+}
+
+test "a typed place goes to the nearest step, can be on a gel, and leaves the tee where it is" {
+  tab = open_game()
+  edit_new_hole(tab)
+  add(tab, "blue gel", [5.0, 2.5, 2.0, 6.0])
+  expect not tab.is_visible("Move ball")
+  tab.click("Play")
+  move_ball(tab, 5.02, 2.48)
+  expect shows_ball_at(tab, 5.0, 2.5) and heading(tab) == ["My hole 1 Ball moved"]
+  tab.click("Move ball")
+  expect tab.value("X (m)") == "5" and tab.value("Y (m)") == "2.5"
+  tab.click("Cancel")
+  putt(tab, 0, 25)
+  expect tab.texts(css(".caddie h2")) == ["Too bold"] and tab.has_text(css(".caddie"), "At 0.0 m")
+  putt(tab, 0, 15)
+  expect tally(tab) == ["–", "3", "1"] and lie(tab) == on_turf("2.5")
+  tab.click("Edit")
+  tab.type("Selected", "Tee")
+  expect measured(tab) == ["1", "2.5"]
+  tab.click("Play")
+  wait(500ms)
+  expect shows_ball_at(tab, 1.0, 2.5) and heading(tab) == ["My hole 1"]
+}
+
+test "on a link's hole, Show me plays from the tee and comes back, and a reload forgets the place" {
+  set_time_limit(120s)
+  maker = open_game()
+  edit_new_hole(maker)
+  add(maker, "custard", [5.0, 2.5, 2.0, 6.0])
+  maker.click("Play")
+  for strength in [25, 43] { putt(maker, 0, strength) }
+  address = copy_link(maker)
+  maker.close()
+
+  tab = open_game(address: address, browser: "friend")
+  move_ball(tab, 7.0, 2.5)
+  putt(tab, 0, 10)
+  expect tally(tab) == ["3", "1", "0"] and lie(tab) == on_turf("1.5")
+  before = standing(tab)
+  tab.click("Move ball")
+  tab.click("Show me")
+  expect lie(tab) == on_turf("8.0")
+    and tab.is_disabled("Move ball")
+    and not tab.is_visible("Cancel")
+  for title in ["Too timid", "Par"] {
+    expect becomes_true(7s, () => tab.texts(css(".caddie h2")) == [title])
+  }
+
+  wait(4s)
+  expect standing(tab) == before and tab.stored_keys(:local).is_empty()
+  tab.click("Restart hole")
+  expect lie(tab) == on_turf("2.0")
+  tab.reload()
+  expect lie(tab) == on_turf("8.0") and heading(tab) == ["My hole 1"]
+}
