@@ -135,6 +135,7 @@ aside { display: flex; flex-direction: column; gap: 0.6rem; min-height: 0; overf
 #green { border-radius: var(--radius); outline: none; touch-action: none; user-select: none; }
 #green:focus-visible { box-shadow: inset 0 0 0 1px #fff8ec55; }
 #green.ready { cursor: grab; }
+#green.placing { cursor: crosshair; }
 #green.pulling { cursor: grabbing; }
 
 .first-hint {
@@ -230,6 +231,7 @@ aside { display: flex; flex-direction: column; gap: 0.6rem; min-height: 0; overf
 .move-buttons { display: flex; grid-column: 1 / -1; gap: 0.4rem; }
 .move-buttons button { flex: 1; font-weight: 500; }
 
+.course { scroll-margin-block: 0.25rem; }
 .strip, .mover { grid-area: -2 / 1; }
 .course:has(.mover) .strip { visibility: hidden; }
 

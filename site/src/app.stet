@@ -95,7 +95,7 @@ view Page() {
       </div>
     </header>
     <main>
-      <div class="course">
+      <div id="course" class="course">
         <HoleHeading/>
         if current.is_editing {
           <Plot/>

@@ -1,21 +1,8 @@
 import test_tabs { BrowserTab, css, open_blank_tab, wait }
 import ./maker { add, edit_new_hole, measured, new_hole, par }
-import ./player { color_on, is_in_view, open_game, putt, shows_ball_at }
+import ./player { color_on, is_in_view, open_game, pixel_of, point, putt, shows_ball_at }
 
 with test_tabs
-
-// Where a place on the table is on the green. This doesn't use the page's camera.
-fn pixel_of(tab: BrowserTab, x: F64, y: F64) -> (F64, F64) {
-  box = tab.bounding_box(css("#green"))
-  scale = min(max(box.width, box.height) / 10.0, min(box.width, box.height) / 5.0)
-  (across, down) = if box.height > box.width { (y - 2.5, 5.0 - x) } else { (x - 5.0, y - 2.5) }
-  (box.width / 2.0 + across * scale, box.height / 2.0 + down * scale)
-}
-
-fn point(tab: BrowserTab, place: (F64, F64)) {
-  (x, y) = pixel_of(tab, place.0, place.1)
-  tab.point_at(css("#green"), x, y)
-}
 
 fn carry(tab: BrowserTab, from: (F64, F64), to: (F64, F64)) {
   point(tab, from)

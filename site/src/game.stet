@@ -127,6 +127,9 @@ pub fn start_placing() {
   cancel_pull()
   @is_placing = true
   @refusal = none
+
+  // On a phone the button is below the green, which has been scrolled away to reach it.
+  Window.scroll_into_view("course")
   Window.focus("green")
 }
 

@@ -103,7 +103,12 @@ fn paint_ball(pen: Pen, camera: Camera, is_calm: Bool) {
 
 fn press(event: PointerEvent) {
   if event.button != 0 { return }
-  game.start_pull(event.id, at(event.x, event.y), Camera(event.width, event.height))
+  (pixel, camera) = (at(event.x, event.y), Camera(event.width, event.height))
+  if game.is_placing {
+    game.move_ball(camera.to_table(pixel))
+  } else {
+    game.start_pull(event.id, pixel, camera)
+  }
 }
 
 // A button that's let go in another window is never reported.
@@ -127,6 +132,7 @@ pub view Green(children: view()) {
       tabindex="0"
       aria-label={@description}
       class.ready={game.can_putt}
+      class.placing={game.is_placing}
       class.pulling={game.pull is not none}
       on.mount={await animate(element)}
       on.pointerdown={press(event)}

@@ -29,7 +29,7 @@ pub view Mover() {
     on.submit={if @typed is some(place) { game.move_ball(place) }}
   >
     <p role="status" class.danger={game.refusal is not none}>
-      {game.refusal?.reason() else "Type the place, in meters from the table's top left."}
+      {game.refusal?.reason() else "Click or tap the green, or type the place."}
     </p>
     <div class="row">
       <label>"X (m)" <input type="number" step={meters(1)} value={edit @x}/></label>

@@ -1,8 +1,9 @@
 // Moving the ball, to practice a putt.
-import test_tabs { BrowserTab, becomes_true, css, wait }
+import test_tabs { BrowserTab, becomes_true, css, open_blank_tab, wait }
 import ./maker { add, copy_link, edit_new_hole, measured, new_hole, par }
 import ./player {
-  heading, lie, move_ball, on_card, open_game, putt, set_aim, shown_aim, shows_ball_at, tally,
+  heading, is_in_view, lie, move_ball, on_card, open_game, pixel_of, point, putt, set_aim,
+  shown_aim, shows_ball_at, tally,
 }
 
 with test_tabs
@@ -131,4 +132,94 @@ test "on a link's hole, Show me plays from the tee and comes back, and a reload 
   expect lie(tab) == on_turf("2.0")
   tab.reload()
   expect lie(tab) == on_turf("8.0") and heading(tab) == ["My hole 1"]
+}
+
+fn tap(tab: BrowserTab, x: F64, y: F64) {
+  (across, down) = pixel_of(tab, x, y)
+  tab.finger_down(css("#green"), across, down)
+  tab.finger_up()
+  wait(500ms)
+}
+
+// The place that Move ball offers, which is where the ball lies.
+fn place_of_ball(tab: BrowserTab) -> List<Text> {
+  tab.click("Move ball")
+  place = [tab.value("X (m)"), tab.value("Y (m)")]
+  tab.click("Cancel")
+  place
+}
+
+test "on a phone the whole green is in view for the tap, and the next drag putts as usual" {
+  set_time_limit(120s)
+  (width, height) = each((390, 800), (800, 390))
+  tab = open_blank_tab()
+  tab.add_touch_screen()
+  tab.resize(width, height)
+  tab.set_frame_rate(4)
+  tab.visit("/")
+  new_hole(tab)
+  tab.tap("Move ball")
+  expect is_in_view(tab, "#green", width, height) and is_in_view(tab, ".mover", width, height)
+  tap(tab, 5.0, 2.5)
+  expect tally(tab) == ["–", "0", "0"] and lie(tab) == on_turf("4.0")
+  expect is_in_view(tab, ".hole-heading", width, height)
+  expect place_of_ball(tab) == ["5", "2.5"]
+
+  ((from_x, from_y), (to_x, to_y)) = (pixel_of(tab, 5.0, 2.5), pixel_of(tab, 4.0, 2.5))
+  tab.finger_down(css("#green"), from_x, from_y)
+  tab.finger_move(css("#green"), to_x, to_y)
+  tab.finger_up()
+  expect tally(tab) == ["–", "1", "0"] and shown_aim(tab)[0] == "0°"
+
+  // The middle would be the same whichever way the table lay.
+  wait(7s)
+  tab.tap("Move ball")
+  tap(tab, 9.4, 1.5)
+  expect place_of_ball(tab) == ["9.4", "1.5"]
+}
+
+test "a click puts the ball down, and doesn't putt even if it goes on into a drag" {
+  tab = open_practice()
+  for (x, ball_is) in [(4.5, "7.1"), (7.0, "1.5")] {
+    tab.click("Move ball")
+    point(tab, (x, 2.1))
+    tab.pointer_down()
+    point(tab, (2.0, 2.1))
+    tab.pointer_up()
+    wait(500ms)
+    expect tally(tab) == ["2", "0", "0"] and lie(tab) == on_turf(ball_is)
+  }
+
+  expect shown_aim(tab) == ["0°", "1.5 m/s"]
+  tab.press("space")
+  expect tally(tab) == ["2", "1", "0"]
+}
+
+test "a place that can't be a lie is refused with the reason, and another can be chosen" {
+  set_time_limit(120s)
+  tab = open_practice()
+  putt(tab, -3, 25)
+  tab.click("Move ball")
+  before = standing(tab)
+  for (x, y, reason) in [
+    ("4.5", "2.5", "That's on cornstarch, which can't hold a ball."),
+    ("8.5", "2.2", "That's over the cup."),
+    ("0.1", "0.1", "That isn't on the fairway."),
+    ("0.3", "2.5", "That's too close to a rail or a post."),
+    ("-70", "1e30", "That isn't on the fairway."),
+  ] {
+    tab.type("X (m)", x)
+    tab.type("Y (m)", y)
+    tab.press("enter")
+    expect tab.texts(css(".mover p")) == [reason] and standing(tab) == before
+  }
+
+  tab.type("X (m)", "")
+  expect tab.is_disabled("Move")
+  tab.type("X (m)", "7")
+  tab.type("Y (m)", "2.1")
+  tab.press("enter")
+  expect lie(tab) == on_turf("1.5")
+  tab.click("Move ball")
+  expect tab.texts(css(".mover p")) == ["Click or tap the green, or type the place."]
 }

@@ -55,6 +55,19 @@ pub fn color_on(tab: BrowserTab, canvas: Str, x: F64, y: F64) -> TestColor {
   )
 }
 
+// Where a place on the table is on the green. This doesn't use the page's camera.
+pub fn pixel_of(tab: BrowserTab, x: F64, y: F64) -> (F64, F64) {
+  box = tab.bounding_box(css("#green"))
+  scale = min(max(box.width, box.height) / 10.0, min(box.width, box.height) / 5.0)
+  (across, down) = if box.height > box.width { (y - 2.5, 5.0 - x) } else { (x - 5.0, y - 2.5) }
+  (box.width / 2.0 + across * scale, box.height / 2.0 + down * scale)
+}
+
+pub fn point(tab: BrowserTab, place: (F64, F64)) {
+  (x, y) = pixel_of(tab, place.0, place.1)
+  tab.point_at(css("#green"), x, y)
+}
+
 pub fn is_orange(color: TestColor) -> Bool {
   color.r > 220 and 60 < color.g < 150 and color.b < 100
 }

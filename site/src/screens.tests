@@ -1,7 +1,7 @@
 // What's in view on a small screen.
 import test_tabs { BrowserTab, css, wait }
 import ./maker { link_to }
-import ./player { is_in_view, open_game, putt }
+import ./player { is_in_view, move_ball, open_game, putt }
 import ./rules/link { creme }
 import ./rules/made { SavedHole }
 
@@ -40,6 +40,27 @@ test "so does a made hole with a long name and all of its buttons, played or edi
     tab.click("Keep a copy")
     tab.click("Edit")
     expect_to_fit_every_screen(tab, ".pieces")
+  }
+}
+
+test "so does one whose ball has been moved, and Move ball brings its green and fields into view" {
+  set_time_limit(120s)
+  tab = open_game(address: link_to(SavedHole { ..creme, name: "Crème Brûlée with Extra Wobble" }))
+  move_ball(tab, 2.0, 2.5)
+  putt(tab, 0, 25)
+  if each(true, false) { return expect_to_fit_every_screen(tab, "#strip") }
+  for (across, down) in screens {
+    for (width, height) in [(across, down), (down, across)] {
+      tab.resize(width, height)
+      tab.click("Move ball")
+      for part in ["#green", ".mover"] {
+        expect (width, height, part, is_in_view(tab, part, width, height))
+          == (width, height, part, true)
+      }
+
+      expect not tab.overflows_horizontally(css(".mover"))
+      tab.press("escape")
+    }
   }
 }
 
