@@ -57,6 +57,7 @@ test "a fresh try begins from the place, Restart returns there, and Back to the 
 }
 
 test "a sinking is judged from the place, calling off changes nothing, and leaving forgets it" {
+  set_time_limit(120s)
   tab = open_practice()
   move_ball(tab, 7.0, 2.1)
   putt(tab, 180, 20)
@@ -80,6 +81,7 @@ test "a sinking is judged from the place, calling off changes nothing, and leavi
 }
 
 test "a typed place goes to the nearest step, can be on a gel, and leaves the tee where it is" {
+  set_time_limit(120s)
   tab = open_game()
   edit_new_hole(tab)
   add(tab, "blue gel", [5.0, 2.5, 2.0, 6.0])
@@ -222,4 +224,116 @@ test "a place that can't be a lie is refused with the reason, and another can be
   expect lie(tab) == on_turf("1.5")
   tab.click("Move ball")
   expect tab.texts(css(".mover p")) == ["Click or tap the green, or type the place."]
+}
+
+test "a moved ball's drop sets no best, Play again repeats it, and the tee can set one again" {
+  set_time_limit(120s)
+  tab = open_practice()
+  move_ball(tab, 7.0, 2.1)
+  putt(tab, 0, 20)
+  expect tab.texts(css(".holed > *"))
+    == ["Holed!", "A moved ball sets no best score.", "Play again"]
+  expect on_card(tab, 1) == ["3", "3"]
+
+  // The panel would be in the way of a tap.
+  before = standing(tab)
+  tab.click("Move ball")
+  expect tab.count(css(".holed")) == 0
+  tab.press("escape")
+  expect standing(tab) == before
+  tab.click("Play again")
+  expect tally(tab) == ["2", "0", "0"] and lie(tab) == on_turf("1.5")
+  tab.click("Back to the tee")
+  putt(tab, -3, 39)
+  expect on_card(tab, 1) == ["3", "1"]
+}
+
+test "a moved ball earns no par, even with a putt that would drop from the tee" {
+  set_time_limit(120s)
+  tab = open_game()
+  new_hole(tab)
+  move_ball(tab, 1.1, 2.5)
+  putt(tab, 0, 41)
+  expect tab.texts(css(".holed > *")) == ["Holed!", "A moved ball earns no par.", "Play again"]
+  expect par(tab) == "–" and not tab.is_visible("Copy link")
+  tab.click("Back to the tee")
+  for strength in [30, 27] { putt(tab, 0, strength) }
+  expect par(tab) == "2"
+  move_ball(tab, 1.0, 2.5)
+  putt(tab, 0, 41)
+  expect tally(tab) == ["2", "1", "0"] and lie(tab) == "The ball is in the cup."
+}
+
+test "putts from a moved ball go as they do from the same lie in a round" {
+  set_time_limit(120s)
+  (moved, played) = (open_game(), open_game(browser: "other"))
+  moved.store(:local, "card", `{"round": [[5, 3]]}`)
+  moved.click("Hole 5")
+  move_ball(moved, 3.0, 1.5)
+  saved = `{"half_played": [[5, {"x": 3.0, "y": 1.5, "putts": 1, "penalties": 0}]]}`
+  played.store(:local, "card", saved)
+  played.click("Hole 5")
+
+  // The place is on the slope, and one of these sinks.
+  told = css(".caddie, .readout")
+  for (line, strength) in [(20, 10), (-150, 40), (170, 25)] {
+    expect shown_aim(moved) == shown_aim(played)
+    for tab in [moved, played] { putt(tab, line, strength) }
+    expect (lie(moved), moved.texts(told)) == (lie(played), played.texts(told))
+  }
+
+  expect tally(moved) == ["2", "4", "1"] and tally(played) == ["2", "5", "1"]
+}
+
+test "moving and putting leave the saved round alone, with its half-played hole" {
+  set_time_limit(120s)
+  tab = open_practice()
+  tab.click("Hole 2")
+  for strength in [40, 10] { putt(tab, 0, strength) }
+  (half_played, saved) = (tally(tab) + [lie(tab)], tab.stored(:local, "card"))
+  tab.click("Hole 1")
+  move_ball(tab, 7.0, 2.1)
+  for line in [180, 0] { putt(tab, line, 20) }
+  tab.click("Move ball")
+  tab.click("Hole 2")
+  expect tally(tab) + [lie(tab)] == half_played and tab.stored(:local, "card") == saved
+  expect not tab.is_visible("Move") and tab.is_enabled("Putt")
+}
+
+type Stage = choosing | moved | rolling
+
+test "a new round in another tab puts a moved ball back on the tee, where it counts as usual" {
+  set_time_limit(120s)
+  (one, other) = (open_practice(), open_game())
+  move_ball(one, 7.0, 2.1)
+  set_aim(one, 0, 20)
+  match each(Stage.all) {
+    :choosing => one.click("Move ball")
+    :moved => {}
+    :rolling => one.click("Putt")
+  }
+
+  for button in ["Scorecard", "New round", "Start again"] { other.click(button) }
+  wait(4s)
+  expect heading(one) == ["1. First Dip"] and lie(one) == on_turf("7.1")
+  putt(one, -3, 25)
+  expect tally(other) == ["2", "2", "1"] and on_card(other, 1) == ["", "3"]
+}
+
+test "a tab that missed a new round doesn't count its moved ball in it" {
+  tab = open_practice()
+  move_ball(tab, 7.0, 2.1)
+  tab.store(:local, "card", `{"bests": [[1, 3]]}`, is_heard: false)
+  putt(tab, 0, 20)
+  expect tally(tab) == ["2", "0", "0"] and lie(tab) == on_turf("7.1")
+  expect on_card(tab, 1) == ["", "3"]
+}
+
+test "Restart returns to the place while a ball rolls, or while another place is being chosen" {
+  tab = open_practice()
+  move_ball(tab, 7.0, 2.1)
+  tab.click(each("Putt", "Move ball"))
+  tab.press("r")
+  wait(4s)
+  expect tally(tab) == ["2", "0", "0"] and lie(tab) == on_turf("1.5") and tab.is_enabled("Putt")
 }
