@@ -34,6 +34,7 @@ import ./strip { Strip }
 claim never uses Play.putt except [Attempt.strike, made.strokes_to_hole]
 claim never uses Attempt.new except [current.attempt_at]
 claim never uses Attempt.at_made except [current.attempt_at, current.start_replay]
+claim never uses Attempt.moved except [current.start]
 claim never uses current.start except [game.go_to]
 
 // The saved card only gains a stroke from a putt that the hole's Attempt is about to show.

@@ -135,6 +135,8 @@ pub fn start_placing() {
 
 // A place that's refused leaves the player choosing.
 pub fn move_ball(to: Vector) {
+  claim never uses Storage.set
+
   if not @is_placing { return }
   spot = spot_nearest(to)
   @refusal = if spot is some(on_table) {

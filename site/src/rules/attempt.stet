@@ -187,6 +187,9 @@ pub fn Attempt.strike(edit self, aim: Aim, edit card: Card) -> Shot? {
     identical(card, old card)
   }
 
+  // Wherever a player puts the ball, their round can't gain or lose by it.
+  claim if @moved_to is not none { identical(card, old card) }
+
   if not @can_putt() or not @agrees_with(card) { return none }
   var after = copy @play
   shot = after.putt(aim)
@@ -230,6 +233,9 @@ pub fn Attempt.land(edit self) -> Score? {
   }
 
   claim if result is some(score) { score.number == @number and score.strokes == @strokes() }
+
+  // Nobody gets a best score by putting the ball beside the cup.
+  claim if @moved_to is not none { result is none }
 
   // A sinking costs the player one more stroke than they've been shown, and leaves them on the
   // ground that they struck from. Nothing else costs anything.
