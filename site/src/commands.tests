@@ -51,6 +51,7 @@ test "the help keeps the keys from the game until it's closed" {
   tab = open_game()
   tab.press("?")
   expect tab.has_text(css(".help"), "one penalty stroke")
+  expect tab.has_text(css(".help"), "press Move ball")
   tab.press("space")
   tab.press("escape")
   expect tab.count(css(".help")) == 0 and tally(tab) == ["2", "0", "0"]

@@ -25,6 +25,11 @@ pub view Help(on.close) {
       "Make holes of your own under My holes. Hole one out to earn its par, and you can send a "
       "friend its link. None of that counts toward your round."
     </p>
+    <p>
+      "To work on one putt in practice or on a made hole, press Move ball, under Putt. Then click "
+      "or tap the green, or type the place. Restart returns there until you go Back to the tee. A "
+      "moved ball sets no best score and earns no par."
+    </p>
     <shortcuts.Sheet commands={commands.all}/>
     <footer class="row"><button class="primary end" on.click={on.close()}>"Close"</button></footer>
   </dialog.Dialog>
