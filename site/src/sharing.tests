@@ -1,7 +1,7 @@
 // Sending a hole by a link, and opening one.
 import test_tabs { BrowserTab, css, wait }
 import ./maker { add, copy_link, edit_new_hole, enter, link_to, listed, store_holes }
-import ./player { heading, lie, open_game, putt, tally }
+import ./player { heading, lie, move_ball, open_game, putt, tally }
 import ./rules/layout { Layout, blank }
 import ./rules/link { creme }
 import ./rules/made { Par, SavedHole }
@@ -124,4 +124,8 @@ test "the fullest hole has a short enough link, which plays as the rules say it 
     expect tally(tab) == ["9", "{play.strokes()}", "{play.penalties}"]
     expect lie(tab).ends_with(" {play.distance_to_cup().to_fixed(1)} m from the cup.")
   }
+
+  move_ball(tab, 7.0, 2.5)
+  putt(tab, 0, 10)
+  expect tally(tab) == ["9", "1", "0"] and lie(tab) == "The ball is on turf, 1.5 m from the cup."
 }
