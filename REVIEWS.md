@@ -73,3 +73,74 @@ that the owner wants links that have been sent to go on opening.
 - **A saved lie that's exactly on a rail's edge is accepted,** though README.md says that a lie which
   no play could reach starts afresh. From (0.3, 2.5) on hole 8, a putt at the cup costs a stroke and
   rolls 0.0 m. It takes a save that's been edited by hand.
+
+## 2027-01-09, a second look, at 8358606
+
+I looked where the review above didn't: at the nine holes and the round, and at what a browser or a
+device can do to the page. In Chromium I tried double clicks, long presses, a pen, phones with touch
+turned on, a graphics reset, blocked storage, odd names and numbers, and keys behind dialogs.
+
+I found four more bugs, and none of them needs a made hole. Touch was emulated, and no real phone or
+other browser was tried. The four bugs above weren't tried again, since no code has changed.
+
+These turned up nothing:
+
+- About 5,000 random clicks, keys, drags, reloads and links, across two tabs. Nothing panicked, and
+  no stroke came off the card but for a new round.
+- Every putt from all nine tees, and 70,000 second putts from lies that touch a rail. None was stopped
+  dead, and no putt from a tee took over 7 seconds.
+- A sinking on a made hole with 15 large pieces, which held the page up for only 0.3 seconds.
+
+### Bugs, worst first
+
+**1. A double click on Putt can cost four strokes in the round.**
+
+- Input: with nothing saved, on hole 2, (-16°, 2.8) stops on the blue gel. Set (-16°, 3.0), and
+  double-click Putt, with 150 ms between the presses.
+- Right: one putt and one penalty, for 3 strokes and 1 sunk. SPEC.md gives a sinking exactly one
+  penalty, and README.md says that no stroke is counted twice. A double click on hole 1's tee, at
+  (-3°, 2.5), does count once.
+- Seen: 5 strokes and 2 sunk, which are saved, and which only a new round can take back. The second
+  putt is struck before the first ball has been shown back on its lie, so it looks like one sinking.
+
+**2. A finger that rests on the green before it pulls back can't putt.**
+
+- Input: at 390 by 800, on hole 1, touch the middle of the green and keep still for a second. Then
+  drag 120 pixels down, and let go. Use the touch emulation of DevTools' device mode
+  (`Emulation.setEmitTouchEventsForMouse`), which makes a long press of that. Touches that are sent by
+  `Input.dispatchTouchEvent` don't show it.
+- Right: the ball is struck, as it is after a rest of 0.6 seconds. The page says "Drag back anywhere,
+  and let go", and a player may well pause to think with a finger down.
+- Seen: after a rest of 0.8 seconds or more, nothing is struck, the aim is as it was, and nothing says
+  why. In the editor, a post that's held for that long and then dragged stays where it was.
+
+**3. The course vanishes when the browser's graphics are reset.**
+
+- Input: open hole 1 in a Chromium that draws canvases on the GPU, and restart its GPU process, as a
+  driver reset would. I used `--use-angle=swiftshader --ignore-gpu-blocklist
+  --enable-gpu-rasterization --enable-unsafe-swiftshader`, and sent `Browser.crashGpuProcess`.
+- Right: the green is drawn again once the browser has restored its canvases, as the strip is.
+- Seen: the turf, rails, pool and cup are gone, and the flag and the shot float on the page's dark
+  background. Putts still count. Neither a putt nor Restart brings the green back, but going to
+  another hole does.
+
+**4. On a touch screen, the foot of the strip is cut off.**
+
+- Input: open the page at 800 by 390, or at 360 by 640, as a phone with touch turned on.
+- Right: README.md says that the whole green and the whole strip are in view together, on a phone
+  that's held either way. They are at those sizes with a mouse.
+- Seen: the strip runs 7 pixels past the foot of the screen at all four sideways sizes that I tried,
+  which cuts its distances in half. At 360 by 640, 360 by 700 and 320 by 568 it runs 13 past, which
+  hides them. The player has to scroll to read them. Upright phones from 375 wide are fine.
+
+### Gaps for the owner to decide
+
+- **One Undo too many loses an edit and its par for good,** since there's no Redo. On a blank hole,
+  add a post and move it to (5.0, 1.0). (0°, 4.1) earns par 1. Press Edit, and then Ctrl+Z: the post
+  goes back and the par is gone. Ctrl+Shift+Z and Ctrl+Y do nothing, so the par has to be earned again.
+- **The strip hints at how a rolling putt will end,** though README.md says that the page doesn't give
+  that away. On hole 1, aim (-37°, 4.1), and the strip ends at a rail. The moment that it's struck,
+  the strip shows the ground after the bank, with the cup on it. It's a hole in one.
+- **"That link isn't a playable hole" outlasts the link.** Open a link with its last three characters
+  cut off, and then the whole link in the same tab. The hole opens, but the message stays until it's
+  dismissed.
