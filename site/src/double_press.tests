@@ -1,12 +1,15 @@
 // A putt that's asked for twice in a moment is played once.
 import test_tabs { BrowserTab, css, wait }
-import ./player { lie, open_game, putt, set_aim, tally }
+import ./player { heading, lie, open_game, putt, set_aim, tally }
+import ./rules/course { HoleNumber }
+import ./rules/shot { Aim, Shot }
+import ./rules/vector { Vector, at }
 
 with test_tabs
 
-type Press = button | space
+type Press = button | space | pull
 
-// The button is pressed as a hand does it, whether or not it's dimmed.
+// The button is pressed as a hand does it, whether or not it's dimmed. The pull is (0°, 0.3).
 fn press(tab: BrowserTab, how: Press) {
   match how {
     :button => {
@@ -15,6 +18,12 @@ fn press(tab: BrowserTab, how: Press) {
       tab.pointer_up()
     }
     :space => tab.press("space")
+    :pull => {
+      tab.point_at(css("#green"), 100.0, 40.0)
+      tab.pointer_down()
+      tab.point_at(css("#green"), 87.0, 40.0)
+      tab.pointer_up()
+    }
   }
 }
 
@@ -49,4 +58,43 @@ test "a very short putt isn't struck again by a second press" {
   press_twice(tab, :button, 450ms, :button)
   wait(5s)
   expect tally(tab) == ["2", "1", "0"] and lie(tab) == "The ball is on turf, 7.1 m from the cup."
+}
+
+fn open_at(number: HoleNumber, place: Vector) -> BrowserTab {
+  tab = open_game(width: 900, height: 620)
+  progress = "\{\"x\": {place.x}, \"y\": {place.y}, \"putts\": 1, \"penalties\": 0}"
+  tab.store(:local, "card", "\{\"half_played\": [[{number}, {progress}]]}")
+  tab.click("Hole {number}")
+  tab
+}
+
+// These lies are on turf, on a gel, at the lip of the cup and at the edge of a pool. A shot from
+// any of them can be over within the second.
+test "however a shot ends, and however soon, presses in its first second cost nothing more" {
+  set_time_limit(120s)
+  (number, place, strength) = each(
+    (1, at(2.0, 2.5), 3),
+    (2, at(4.0, 1.7), 3),
+    (2, at(4.0, 1.7), 30),
+    (1, at(8.32, 2.1), 3),
+    (1, at(3.0, 2.5), 8),
+  )
+  first = each(Press.all)
+  aim = Aim { line: 0, strength: if first == :pull { 3 } else { strength } }
+  ending = Shot(course.hole(number), place, aim).ending
+  tab = open_at(number, place)
+  hole = heading(tab)
+  set_aim(tab, aim.line, aim.strength)
+  tab.set_frame_rate(20)
+  press(tab, first)
+  for _ in 0..6 {
+    wait(160ms)
+    for how in [Press.space, Press.button] { press(tab, how) }
+  }
+
+  // None of them is kept for later, either.
+  tab.set_frame_rate(4)
+  wait(2s)
+  expect heading(tab) == hole
+  expect tally(tab)[1..] == if ending == :sunk { ["3", "1"] } else { ["2", "0"] }
 }
