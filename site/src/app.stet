@@ -135,7 +135,11 @@ fn standing(number: HoleNumber) -> Literal {
 }
 
 view Holed() {
-  <div class="holed">
+  // Its button takes the focus, so a second Space for a tap-in would press that.
+  <div
+    class="holed"
+    on.keydown={if event.key == " " and game.has_just_putted { event.prevent_default() }}
+  >
     if game.verdict is some(verdict) { <strong>{verdict.title}</strong> }
     if game.moved_to is not none {
       <p>

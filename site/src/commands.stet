@@ -62,7 +62,7 @@ pub fn run(action: Action) {
   match action {
     :turn(degrees) => game.set_aim(game.aim.turned(degrees))
     :strengthen(steps) => game.set_aim(game.aim.strengthened(steps))
-    :putt => game.putt()
+    :putt => game.press_putt()
     :step(tenths) => strip.step(tenths)
     :call_off => {
       game.cancel_pull()

@@ -6,7 +6,7 @@ import ./rules/shot { Aim, strongest, weakest }
 
 // On a phone the green may have been scrolled away, and giving it the focus brings it back.
 fn putt() {
-  game.putt()
+  game.press_putt()
   Window.focus("green")
 }
 
@@ -38,7 +38,9 @@ pub view Controls() {
       on.input={game.set_aim(Aim { ..game.aim, strength: value })}
     />
     <span class="reading">{@strength}</span>
-    <button class="primary" disabled={not game.can_putt} on.click={putt()}>"Putt"</button>
+    <button class="primary" disabled={not game.can_putt or game.has_just_putted} on.click={putt()}>
+      "Putt"
+    </button>
     if game.is_practice { <MoveButtons/> }
   </section>
 }

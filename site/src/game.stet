@@ -25,6 +25,9 @@ const strength_after_a_putt: Strength = 15
 // A replay shows each putt's line and forecast for this long before it's struck.
 const pause_to_aim = 700ms
 
+// A shot can be over at once, so a press this soon after a putt is taken for a double click.
+const time_to_follow_through = 1s
+
 pub var aim = opening_aim(current.attempt.play)
 pub var pull: Pull? = none
 
@@ -44,6 +47,7 @@ pub live latest = current.attempt.latest
 pub live verdict = current.attempt.verdict
 pub live card = current.shown_card
 pub live can_putt = current.attempt.can_putt() and not current.is_replaying and not @is_placing
+pub live has_just_putted = follow_through.running
 
 // A replay counts nothing, so these are always the player's own.
 pub live strokes = current.own.strokes()
@@ -84,6 +88,7 @@ pub fn start_hole(number: HoleNumber) { go_to(:course(number)) }
 pub fn go_to(place: Place, ball_at: Spot? = none) {
   play_back.stop()
   replay.stop()
+  follow_through.stop()
   current.start(place, ball_at)
   @aim = opening_aim(@play)
   @pull = none
@@ -183,11 +188,23 @@ pub fn cancel_pull() {
   if @pull.take() is some(held) { @aim = held.aim_before }
 }
 
-pub fn putt() {
+// This is for Putt and Space. A pull can't be made twice by mistake, so it needn't wait.
+pub fn press_putt() {
+  if not @has_just_putted { putt() }
+}
+
+fn putt() {
   if current.is_replaying or @is_placing { return }
   shot = current.strike(@aim) else return
   @pull = none
+  follow_through()
   play_back(shot)
+}
+
+action follow_through() {
+  restart if running
+
+  await sleep(time_to_follow_through)
 }
 
 action play_back(shot: Shot) {
