@@ -4,6 +4,7 @@ import browser
 import ./current
 import ./editor
 import ./game
+import ./long_press
 import ./paint/camera { Camera }
 import ./paint/endings
 import ./paint/guide
@@ -139,7 +140,7 @@ pub view Green(children: view()) {
       on.pointermove={game.move_pull(event.id, at(event.x, event.y))}
       on.pointerup={game.release_pull(event.id)}
       on.pointercancel={game.cancel_pull()}
-      on.contextmenu={game.cancel_pull()}
+      on.contextmenu={if not long_press.absorb(event) { game.cancel_pull() }}
     ></canvas>
     children()
   </div>

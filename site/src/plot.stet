@@ -3,6 +3,7 @@ import browser
 import ./drag { handles_of }
 import ./editor
 import ./green { Scenery }
+import ./long_press
 import ./paint/camera { Camera }
 import ./paint/colors
 import ./paint/pieces
@@ -79,7 +80,7 @@ pub view Plot() {
       on.pointermove={editor.move_drag(event.id, at(event.x, event.y))}
       on.pointerup={editor.release_drag(event.id)}
       on.pointercancel={editor.cancel_drag()}
-      on.contextmenu={editor.cancel_drag()}
+      on.contextmenu={if not long_press.absorb(event) { editor.cancel_drag() }}
     ></canvas>
   </div>
 }
