@@ -1,7 +1,10 @@
 // Ctrl+Z, while the focus is in one of the editor's fields.
+import random
 import test_tabs { BrowserTab, wait }
-import ./maker { enter, measured, new_hole, par }
-import ./player { lie, open_game, putt }
+import ./maker { enter, link_to, measured, new_hole, par, parts }
+import ./player { heading, lie, open_game, putt }
+import ./rules/made { Par, SavedHole }
+import ./rules/sketches { blank_with, slope, straight }
 
 with test_tabs
 
@@ -37,4 +40,66 @@ test "it takes back only the typing of a number that hasn't been entered" {
   expect measured(tab) == ["5", "2.5"]
   tab.focus("Name")
   expect measured(tab) == ["5", "2.5"] and tab.value("Selected") == "2"
+}
+
+const fields = [
+  "Name", "X (m)", "Y (m)", "Width (m)", "Height (m)", "Pulls toward (°)", "Pull (m/s²)",
+]
+
+fn edit_a_slope(browser: Str) -> BrowserTab {
+  layout = blank_with([slope(5.0, 0.5, 1.0, 0.5, 0, 20)])
+  hole = SavedHole { name: "Aside", layout, par: Par { strokes: 1, putts: straight([41]) } }
+  tab = open_game(width: 900, height: 620, address: link_to(hole), browser: browser)
+  for button in ["Keep a copy", "Edit"] { tab.click(button) }
+  tab.type("Selected", "1. Slope")
+  tab
+}
+
+fn on_show(tab: BrowserTab) -> (List<Text>, Bool) {
+  (
+    heading(tab) + [par(tab), tab.value("Name")] + parts(tab) + measured(tab),
+    tab.is_enabled("Undo"),
+  )
+}
+
+type Entry = by_enter | by_leaving | by_arrow | not_entered
+
+// The texts are taken as they are, rounded, refused, and the same as what's there.
+test "in any field it does what Undo does, unless there's typing to take back" {
+  set_time_limit(120s)
+  var dice = random.new(each(1, 2, 3))
+  (by_key, by_button) = (edit_a_slope("one"), edit_a_slope("other"))
+  for _ in 0..16 {
+    (field, entry) = (fields[dice.below(fields.size)], Entry.all[dice.below(Entry.all.size)])
+    texts: List<Text> = ["3", "2.50", "1.26", "9".repeat(31), by_key.value(field)]
+    text = texts[dice.below(texts.size)]
+    for tab in [by_key, by_button] {
+      match entry {
+        :by_enter => enter(tab, field, text)
+        :by_leaving => {
+          tab.type(field, text)
+          for next in ["Selected", field] { tab.focus(next) }
+        }
+        :by_arrow => tab.press_in(field, "up")
+        :not_entered => if tab == by_key {
+          tab.type(field, text)
+          tab.press("ctrl+z")
+        }
+      }
+    }
+
+    expect (field, entry, text, on_show(by_key)) == (field, entry, text, on_show(by_button))
+    if dice.below(2) == 0 { undo_both(by_key, by_button) }
+  }
+
+  // Nothing that's left in a field may come back as an edit when the focus goes.
+  while by_button.is_enabled("Undo") { undo_both(by_key, by_button) }
+  by_key.focus("Selected")
+  expect on_show(by_key) == on_show(by_button) and par(by_key) == "1"
+}
+
+fn undo_both(by_key: BrowserTab, by_button: BrowserTab) {
+  by_key.press("ctrl+z")
+  if by_button.is_enabled("Undo") { by_button.click("Undo") }
+  expect on_show(by_key) == on_show(by_button)
 }
