@@ -21,6 +21,8 @@ pub type Action =
   | toggle_sound
   | show(Dialog)
 
+pub const undo_keys = "mod+z"
+
 pub const all: List<Command<Action>> = [
   Command { id: :turn(-1), label: "Turn left", keys: "left" },
   Command { id: :turn(1), label: "Turn right", keys: "right" },
@@ -38,7 +40,7 @@ pub const all: List<Command<Action>> = [
   },
   Command { id: :restart, label: "Restart the hole", keys: "r" },
   Command { id: :switch_mode, label: "Edit or play your hole", keys: "e" },
-  Command { id: :undo, label: "Undo an edit", keys: "mod+z" },
+  Command { id: :undo, label: "Undo an edit", keys: undo_keys },
   Command { id: :show(:scorecard), label: "Scorecard", keys: "s" },
   Command { id: :toggle_sound, label: "Sound on or off", keys: "m" },
   Command { id: :show(:help), label: "How to play", keys: "?" },

@@ -1,6 +1,9 @@
 // The editor's buttons and fields, which can do all that dragging can.
+import browser
 import icons { Icon }
+import widgets/shortcuts
 import widgets/toasts
+import ./commands
 import ./current
 import ./editor
 import ./paint/colors
@@ -66,10 +69,9 @@ pub view Inspector() {
   live spot = editor.layout.spot_of(editor.selected)
 
   <section class="panel inspector" aria-label="Your hole">
-    <label class="whole">
-      "Name"
+    <Field class="whole" label="Name">
       <input key={current.made_id} value={current.made?.name else ""} on.change={rename(value)}/>
-    </label>
+    </Field>
     <label class="whole">
       "Selected"
       <select id="selected" value={@position} on.change={editor.select(@parts[value].0)}>
@@ -179,8 +181,7 @@ view Measure(
     }
   }
 
-  <label>
-    {label}
+  <Field label={label}>
     <input
       type="number"
       min={in_units(least)}
@@ -189,5 +190,49 @@ view Measure(
       value={in_units(steps)}
       on.change={enter(value)}
     />
+  </Field>
+}
+
+// Ctrl+Z in a field takes back its typing, or else undoes an edit. The browser's own undo would put
+// back an old entry as if it were new typing, and entering that would cost the hole its par.
+view Field(label: Str, children: view(), ...label) {
+  var is_typing = false
+
+  // Typing is taken back by drawing a new field. If the old one were given its text back, the
+  // browser could miss the next entry.
+  var times_drawn = 1
+
+  fn press(event: KeyEvent) {
+    if event.key == "Enter" { @is_typing = false }
+    if shortcuts.keys_of(event) != commands.undo_keys { return }
+    event.prevent_default()
+    if event.repeat { return }
+
+    // A number that can't be read has no value, and stays in its field even after Enter.
+    if @is_typing or document.active_element?.as<HTMLInputElement>()?.value == "" {
+      @is_typing = false
+      @times_drawn += 1
+    } else {
+      editor.undo()
+    }
+  }
+
+  fn refocus(redrawn: HTMLElement) {
+    if @times_drawn > 1 and redrawn.query_selector("input")?.as<HTMLInputElement>() is some(input) {
+      input.focus()
+    }
+  }
+
+  <label
+    key={@times_drawn}
+    on.mount={refocus(element)}
+    on.input={@is_typing = true}
+    on.change={@is_typing = false}
+    on.focusout={@is_typing = false}
+    on.keydown={press(event)}
+    ...
+  >
+    {label}
+    children()
   </label>
 }

@@ -55,11 +55,10 @@ fn edit_a_slope(browser: Str) -> BrowserTab {
   tab
 }
 
-fn on_show(tab: BrowserTab) -> (List<Text>, Bool) {
-  (
-    heading(tab) + [par(tab), tab.value("Name")] + parts(tab) + measured(tab),
-    tab.is_enabled("Undo"),
-  )
+// A field may spell its number as it was typed, so 2.50 and 2.5 are the same here.
+fn on_show(tab: BrowserTab) -> (List<Text>, List<F64?>, Bool) {
+  words = heading(tab) + [par(tab), tab.value("Name")] + parts(tab)
+  (words, measured(tab).map(it => it.to_float()), tab.is_enabled("Undo"))
 }
 
 type Entry = by_enter | by_leaving | by_arrow | not_entered
@@ -102,4 +101,27 @@ fn undo_both(by_key: BrowserTab, by_button: BrowserTab) {
   by_key.press("ctrl+z")
   if by_button.is_enabled("Undo") { by_button.click("Undo") }
   expect on_show(by_key) == on_show(by_button)
+}
+
+test "a field that's been emptied gets its number back first, and a held key takes back no more" {
+  tab = edit_a_slope("one")
+  enter(tab, "X (m)", "6")
+  enter(tab, "X (m)", each("", "-"))
+  tab.key_down("ctrl")
+  tab.key_down("z")
+  tab.key_repeat("z")
+  for key in ["z", "ctrl"] { tab.key_up(key) }
+  expect tab.value("X (m)") == "6" and par(tab) == "–"
+  tab.press("ctrl+z")
+  expect tab.value("X (m)") == "5" and par(tab) == "1"
+}
+
+test "a number that was undone can be entered again, after other typing was taken back" {
+  tab = edit_a_slope("one")
+  enter(tab, "X (m)", "6")
+  tab.type("X (m)", "7")
+  for _ in 0..2 { tab.press("ctrl+z") }
+  expect par(tab) == "1"
+  for key in ["ctrl+a", "6", "enter"] { tab.press(key) }
+  expect par(tab) == "–" and tab.value("X (m)") == "6"
 }
