@@ -4,7 +4,7 @@ import ./current { Place }
 import ./paint/camera { Camera }
 import ./paint/endings { seconds_to_settle }
 import ./pull { Pull }
-import ./rules/ball { Ball }
+import ./rules/ball { Ball, ticks_a_second }
 import ./rules/course { HoleNumber }
 import ./rules/cues { cue_at }
 import ./rules/made { MadeHole }
@@ -268,9 +268,14 @@ fn return_from_replay() {
 }
 
 fn run_clock_to(seconds: F64, shot: Shot) {
+  skip_from = F64(shot.ticks_to_watch()) / F64(ticks_a_second)
+  skip_to = F64(shot.path.size - 2) / F64(ticks_a_second)
   var last_frame = await Window.next_frame()
   while @seconds_since_strike < seconds {
     now = await Window.next_frame()
+
+    // The last tick is always played, so that its sound is heard.
+    if skip_from <= @seconds_since_strike < skip_to { @seconds_since_strike = skip_to }
     ticks_heard = shot.path_by(@seconds_since_strike).size
 
     // A hidden tab gets no frames, so a long gap counts as a short one.

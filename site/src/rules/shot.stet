@@ -92,6 +92,29 @@ pub fn Shot.path_by(self, seconds: F64) -> [Ball] {
   @path[..(seconds * F64(ticks_a_second)).to_int_clamped(0, @path.size - 1) + 1]
 }
 
+// From this tick on, the ball is never farther than `reach` from where it ends.
+spec fn Shot.stays_within(self, reach: F64, tick: Int) -> Bool {
+  every i in max(0, tick)..@path.size {
+    @path[i].place.squared_distance_to(@last().place) <= reach * reach
+  }
+}
+
+// How much of the path the player is kept waiting for. The page skips the rest.
+pub fn Shot.ticks_to_watch(self) -> Int {
+  spec is_in_sight = every ball in @path { ball.place.is_within_sight() }
+  claim 0 <= result < @path.size
+
+  // Once the ball will stay within 5 cm of its end, less rounding, at most a second is left.
+  claim every tick in 0..@path.size {
+    if is_in_sight and @stays_within(0.049999, tick) { result <= tick + 200 }
+  }
+
+  // Nothing is skipped of a ball that has only paused, or is still on its way.
+  claim if is_in_sight and result < @path.size - 1 { @stays_within(0.050001, result - 200) }
+
+  @path.size - 1
+}
+
 // A shot's claims rest on this, so it's tied here to a circle, give or take rounding.
 pub fn is_over_cup(ball: Ball, hole: Hole) -> Bool {
   spec squared = ball.place.squared_distance_to(hole.cup)
