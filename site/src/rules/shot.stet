@@ -13,6 +13,9 @@ pub const too_fast_for_cup = 1600
 // forever.
 pub const patience = 30 * ticks_a_second
 
+// A slope can keep a ball trembling until then, so one that stays this near its end has settled.
+const settling_radius = 0.05
+
 // A line is in degrees clockwise from the right, and a strength is in tenths of a meter a second.
 pub type Line = Int where -180 <= it <= 180
 pub const weakest = 3
@@ -112,7 +115,9 @@ pub fn Shot.ticks_to_watch(self) -> Int {
   // Nothing is skipped of a ball that has only paused, or is still on its way.
   claim if is_in_sight and result < @path.size - 1 { @stays_within(0.050001, result - 200) }
 
-  @path.size - 1
+  end = @last().place
+  last_away = @path.find_last_where(ball => ball.place.distance_to(end) > settling_radius) else -1
+  min(last_away + 1 + ticks_a_second, @path.size - 1)
 }
 
 // A shot's claims rest on this, so it's tied here to a circle, give or take rounding.

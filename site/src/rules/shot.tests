@@ -1,5 +1,6 @@
 import ./hole { Slope }
 import ./lanes { lane, pool, ramp }
+import ./sketches { blank_with, slope }
 import ./vector { at }
 
 fn straight(hole: Hole, strength: Strength) -> Shot {
@@ -128,6 +129,22 @@ test "a shot is played back from its first tick to its last" {
   shot = straight(lane(), 20)
   expect shot.seconds() == 2.0
   expect [0.0, 1.0, 2.0, 60.0].map(seconds => shot.path_by(seconds).size) == [1, 201, 401, 401]
+}
+
+test "a ball that settles is watched for a second more, and ends just where it always did" {
+  valley = [slope(4.0, 2.5, 2.0, 5.0, 0, 20), slope(6.0, 2.5, 2.0, 5.0, 180, 20)][..]
+  (pieces, line, end, ticks) = each(
+    (valley, 0, at(4.999999999999996, 2.5), 1448),
+    ([slope(5.0, 2.5, 2.0, 5.0, 180, 10)][..], -10, at(4.007696503374967, 1.962697483807023), 605),
+  )
+  hole = blank_with(pieces).hole()
+  shot = Shot(hole, hole.tee, Aim { line, strength: 25 })
+  expect shot.ending == :at_rest and shot.last().place == end and shot.ticks_to_watch() == ticks
+}
+
+test "on level ground, all of a shot is watched" (aim: Aim) {
+  shot = Shot(lane(patches: [pool(:berry_gel, 1.0, 9.0)]), at(0.0, 2.0), aim)
+  expect shot.ticks_to_watch() == shot.path.size - 1
 }
 
 expect [at(1.0, 0.0), at(1.0, 1.0), at(0.0, -2.0), at(-1.0, 0.0)].map(line_along)
