@@ -1,6 +1,6 @@
-import test_tabs { BrowserTab, css, open_blank_tab, wait }
+import test_tabs { BrowserTab, css, wait }
 import ./maker { add, edit_new_hole, measured, new_hole, par }
-import ./player { color_on, is_in_view, open_game, pixel_of, point, putt, shows_ball_at }
+import ./player { color_on, is_in_view, open_game, open_phone, pixel_of, point, putt, shows_ball_at }
 
 with test_tabs
 
@@ -81,12 +81,8 @@ test "a tap keeps the par, and so does a drag that comes back or is called off" 
   expect measured(tab) == ["9", "2.5"] and par(tab) == "1" and tab.is_disabled("Undo")
 }
 
-fn open_phone() -> BrowserTab {
-  tab = open_blank_tab()
-  tab.add_touch_screen()
-  tab.resize(390, 800)
-  tab.set_frame_rate(4)
-  tab.visit("/")
+fn edit_on_phone() -> BrowserTab {
+  tab = open_phone()
   edit_new_hole(tab)
   tab
 }
@@ -98,7 +94,7 @@ fn touch(tab: BrowserTab, from: (F64, F64), to: (F64, F64), finger: Int = 1) {
 }
 
 test "on a phone, a pool can be added and dragged with the whole green in view" {
-  tab = open_phone()
+  tab = edit_on_phone()
   expect is_in_view(tab, "#green", 390, 800) and is_in_view(tab, ".pieces", 390, 800)
   tab.tap("Add blue gel")
   touch(tab, (5.0, 1.5), (7.0, 2.0))
@@ -117,7 +113,7 @@ test "on a phone, a pool can be added and dragged with the whole green in view" 
 }
 
 test "a number that's typed and not entered goes to its own piece when another is touched" {
-  tab = open_phone()
+  tab = edit_on_phone()
   add(tab, "post", [3.0, 1.0])
   tab.type("Y (m)", "4")
   tab.scroll_by(css("html"), 0.0, -2000.0)

@@ -17,6 +17,16 @@ pub fn open_game(
   tab
 }
 
+pub fn open_phone(width: Int = 390, height: Int = 800, address: Str = "/") -> BrowserTab {
+  tab = open_blank_tab()
+  tab.add_touch_screen()
+  tab.resize(width, height)
+  tab.set_frame_rate(4)
+  tab.visit(address)
+  wait(500ms)
+  tab
+}
+
 pub fn set_aim(tab: BrowserTab, line: Int, strength: Int) {
   tab.type("Line", "{line}")
   tab.type("Strength", "{strength}")

@@ -1,7 +1,7 @@
 // What's in view on a small screen.
 import test_tabs { BrowserTab, css, wait }
 import ./maker { link_to }
-import ./player { is_in_view, move_ball, open_game, putt }
+import ./player { is_in_view, move_ball, open_game, open_phone, putt }
 import ./rules/link { creme }
 import ./rules/made { SavedHole }
 
@@ -13,6 +13,19 @@ test "on a phone that's held sideways, the whole green and the whole strip are i
   tab.click("Hole 3")
   putt(tab, 0, 50)
   expect is_in_view(tab, "#green", 800, 390) and is_in_view(tab, ".strip", 800, 390)
+}
+
+test "with touch they're both in view too, and the buttons are large enough for a finger" {
+  (width, height) = each((800, 390), (844, 390), (667, 375), (360, 800), (360, 640), (320, 568))
+  tab = open_phone(width: width, height: height)
+  expect is_in_view(tab, "#green", width, height) and is_in_view(tab, ".strip", width, height)
+  for (buttons, side) in [
+    (".tools button", 44.0),
+    (".hole-heading button", 44.0),
+    (".holes button", 32.0),
+  ] {
+    expect tab.bounding_boxes(css(buttons)).all(box => min(box.width, box.height) >= side)
+  }
 }
 
 // Phones, tablets and laptops, and windows on either side of where the layout changes.
