@@ -34,18 +34,25 @@ const screens = [
   (896, 544), (896, 545), (897, 545), (1280, 544), (1280, 600), (1280, 800),
 ]
 
+// Buttons are larger with touch, so each screen is tried both ways.
+fn open_on_device(has_touch: Bool, address: Str = "/") -> BrowserTab {
+  if has_touch { open_phone(address: address) } else { open_game(address: address) }
+}
+
 test "either way up, any screen has the green and the strip in view, and large enough to use" {
   set_time_limit(120s)
-  tab = open_game()
+  tab = open_on_device(each(false, true))
 
   // Hole 3 has the longest name and tip, and this putt on hole 1 gets the longest advice.
   if each(true, false) { tab.click("Hole 3") } else { putt(tab, -3, 60) }
   expect_to_fit_every_screen(tab, "#strip")
 }
 
+const long_named = SavedHole { ..creme, name: "Crème Brûlée with Extra Wobble" }
+
 test "so does a made hole with a long name and all of its buttons, played or edited" {
   set_time_limit(120s)
-  tab = open_game(address: link_to(SavedHole { ..creme, name: "Crème Brûlée with Extra Wobble" }))
+  tab = open_on_device(each(false, true), address: link_to(long_named))
   if each(true, false) {
     putt(tab, 0, 25)
     expect_to_fit_every_screen(tab, "#strip")
@@ -58,7 +65,7 @@ test "so does a made hole with a long name and all of its buttons, played or edi
 
 test "so does one whose ball has been moved, and Move ball brings its green and fields into view" {
   set_time_limit(120s)
-  tab = open_game(address: link_to(SavedHole { ..creme, name: "Crème Brûlée with Extra Wobble" }))
+  tab = open_on_device(each(false, true), address: link_to(long_named))
   move_ball(tab, 2.0, 2.5)
   putt(tab, 0, 25)
   if each(true, false) { return expect_to_fit_every_screen(tab, "#strip") }
