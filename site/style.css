@@ -336,9 +336,22 @@ aside { display: flex; flex-direction: column; gap: 0.6rem; min-height: 0; overf
 /* On a small screen the green and the strip fill the window, and the panels follow below them. */
 
 @media (max-width: 56rem), (max-height: 34rem) {
-  .page { height: auto; min-height: 100dvh; padding: 0.5rem 0.6rem 1rem; }
-  main { grid-template-columns: minmax(0, 1fr); gap: 0.6rem; }
-  .course { grid-template-rows: auto minmax(9rem, 1fr) auto; min-height: calc(100svh - 4.25rem); }
+  .page {
+    --rim: 0.5rem;
+    grid-template-rows: auto 1fr auto;
+    height: auto;
+    min-height: 100dvh;
+    padding: var(--rim) 0.6rem 1rem;
+  }
+
+  /* This holds the first two rows to the window's height, so the course gets what the header leaves.
+     The header's own height varies, since it can wrap, and its buttons are larger with touch. */
+  .page::before { content: ""; grid-area: 1 / 1 / 3; height: calc(100svh - 2 * var(--rim)); }
+  .page > header { grid-area: 1 / 1; }
+  h1 { flex: 1; line-height: 1; white-space: normal; }
+
+  main { grid-area: 2 / 1 / 4; grid-template: subgrid / minmax(0, 1fr); gap: normal; }
+  .course { grid-template-rows: auto minmax(9rem, 1fr) auto; }
   aside { display: grid; grid-template-columns: repeat(auto-fit, minmax(min(18rem, 100%), 1fr)); }
   .legend { grid-column: 1 / -1; }
   .tools button:has(span) { aspect-ratio: 1; padding: 0; }
@@ -355,7 +368,7 @@ aside { display: flex; flex-direction: column; gap: 0.6rem; min-height: 0; overf
   h1 { font-size: 1.3rem; }
   .holes { order: 1; justify-content: space-between; gap: 0; width: 100%; }
   .holes button { width: 2rem; height: 2rem; }
-  .course { gap: 0.25rem; min-height: calc(100svh - 6.25rem); }
+  .course { gap: 0.25rem; }
   .hole-heading { display: grid; grid-template-columns: minmax(0, 1fr) auto auto; gap: 0 0.4rem; }
   .hole-heading hgroup { display: contents; }
   .hole-heading h2 { font-size: 1.05rem; }
@@ -371,15 +384,14 @@ aside { display: flex; flex-direction: column; gap: 0.6rem; min-height: 0; overf
 /* A phone that's held sideways has no height to spare, so the hole's heading goes to the side. */
 
 @media (max-height: 34rem) and (orientation: landscape) {
-  .page { gap: 0.25rem; padding-top: 0.25rem; }
+  .page { --rim: 0.25rem; gap: 0.25rem; }
   .page > header { flex-wrap: nowrap; }
-  h1 { font-size: clamp(0.9rem, 2.6vw, 1.3rem); }
-  .holes { order: 0; flex: 0 1 21rem; min-width: 0; }
+  h1 { flex: initial; font-size: clamp(0.9rem, 2.6vw, 1.3rem); }
+  .holes { order: 0; flex: 1 0 18rem; max-width: 21rem; }
 
   .course {
     grid-template: minmax(7rem, 1fr) auto / minmax(0, 1fr) clamp(9.5rem, 25vw, 16rem);
     column-gap: 0.75rem;
-    min-height: calc(100svh - 2.75rem);
   }
 
   .hole-heading {
@@ -394,4 +406,16 @@ aside { display: flex; flex-direction: column; gap: 0.6rem; min-height: 0; overf
   .strip { padding-block: 0.25rem 0; }
   .strip figcaption { padding-bottom: 0; }
   .strip canvas { height: clamp(6.5rem, 32svh, 9rem); }
+}
+
+/* With touch the buttons are taller, so they use up the header's margins, and more share a row. */
+
+@media (pointer: coarse) and (orientation: landscape) {
+  .page > header { margin-block: -0.25rem; }
+}
+
+@media (pointer: coarse) and (orientation: landscape) and (max-width: 40rem) {
+  .page > header { column-gap: 0.25rem; }
+  .made-actions button { min-width: 4.5rem; }
+  :is(.made-actions, .pieces) button { padding-inline: 0.3rem; }
 }
