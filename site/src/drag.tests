@@ -1,6 +1,8 @@
 import test_tabs { BrowserTab, css, wait }
 import ./maker { add, edit_new_hole, measured, new_hole, par }
-import ./player { color_on, is_in_view, open_game, open_phone, pixel_of, point, putt, shows_ball_at }
+import ./player {
+  color_on, is_in_view, open_game, open_phone, pixel_of, point, putt, shows_ball_at,
+}
 
 with test_tabs
 

@@ -113,11 +113,21 @@ pub fn Shot.ticks_to_watch(self) -> Int {
   }
 
   // Nothing is skipped of a ball that has only paused, or is still on its way.
-  claim if is_in_sight and result < @path.size - 1 { @stays_within(0.050001, result - 200) }
+  claim if is_in_sight and result < @path.size - 1 {
+    result >= 200 and @stays_within(0.050001, result - 200)
+  }
 
-  end = @last().place
-  last_away = @path.find_last_where(ball => ball.place.distance_to(end) > settling_radius) else -1
+  last_away = @path.find_last_where(ball => is_away(ball.place, @last().place)) else -1
   min(last_away + 1 + ticks_a_second, @path.size - 1)
+}
+
+fn is_away(place: Vector, end: Vector) -> Bool {
+  spec squared = place.squared_distance_to(end)
+  claim if place.is_within_sight() and end.is_within_sight() {
+    if result { squared > 0.049999 * 0.049999 } else { squared <= 0.050001 * 0.050001 }
+  }
+
+  place.distance_to(end) > settling_radius
 }
 
 // A shot's claims rest on this, so it's tied here to a circle, give or take rounding.
