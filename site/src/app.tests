@@ -1,5 +1,5 @@
 import test_tabs { css, wait }
-import ./player { color_on, lie, open_game, putt, set_aim, shown_aim, shows_ball_at, tally }
+import ./player { color_on, lie, open_game, putt, shown_aim, shows_ball_at, strike, tally }
 
 with test_tabs
 
@@ -31,8 +31,7 @@ test "a sunken ball comes back to where it last rested, for one penalty stroke" 
 
 test "a rolling ball can't be struck again, and its penalty isn't given away early" {
   tab = open_game()
-  set_aim(tab, 0, 22)
-  tab.click("Putt")
+  strike(tab, 0, 22)
   wait(500ms)
   expect tab.is_disabled("Putt") and tab.is_disabled("Strength")
   expect tally(tab) == ["2", "1", "0"]
@@ -79,8 +78,7 @@ test "Restart stays on the hole that's being played" {
 
 test "a putt that's played while the last ball is still sinking starts from the lie" {
   tab = open_game()
-  set_aim(tab, 0, 20)
-  tab.click("Putt")
+  strike(tab, 0, 20)
   wait(2s)
   expect tally(tab) == ["2", "2", "1"] and not shows_ball_at(tab, 1.4, 2.5)
   putt(tab, 90, 14)
@@ -90,8 +88,7 @@ test "a putt that's played while the last ball is still sinking starts from the 
 test "with reduced motion, a sunken ball is back at once" {
   tab = open_game()
   tab.set_reduced_motion(true)
-  set_aim(tab, 0, 20)
-  tab.click("Putt")
+  strike(tab, 0, 20)
   wait(2s)
   expect tally(tab) == ["2", "2", "1"] and shows_ball_at(tab, 1.4, 2.5)
 }

@@ -1,5 +1,5 @@
 import test_tabs { BrowserTab, css, wait }
-import ./player { open_game, putt, set_aim, tally }
+import ./player { open_game, putt, set_aim, strike, tally }
 
 with test_tabs
 
@@ -25,8 +25,7 @@ test "the caddie explains a sinking, and its advice holds while the player aims 
 
 test "the caddie follows the ball from turf to cornstarch" {
   tab = open_game()
-  set_aim(tab, 0, 39)
-  tab.click("Putt")
+  strike(tab, 0, 39)
   expect told(tab) == ["Rolling…"]
   wait(1250ms)
   expect told(tab) == ["Skimming…"]

@@ -3,7 +3,9 @@ import test_tabs { BrowserTab, css, wait }
 import ./maker {
   add, edit_new_hole, enter, link_to, listed, measure_out, measured, new_hole, par, parts,
 }
-import ./player { color_on, heading, lie, open_game, putt, set_aim, shows_ball_at, tally }
+import ./player {
+  color_on, heading, lie, open_game, putt, shows_ball_at, strike, tally, wait_out_shot,
+}
 import ./rules/link { creme }
 
 with test_tabs
@@ -174,7 +176,7 @@ test "E switches between editing and playing, and no key putts or undoes from th
   tab.press("space")
   expect tally(tab) == ["–", "1", "0"]
   tab.press("e")
-  wait(7s)
+  wait_out_shot()
   expect parts(tab).size == 3 and par(tab) == "–" and tab.stored(:local, "card") is none
 }
 
@@ -185,10 +187,9 @@ test "an edit in another tab ends a try at the old layout, and can't be undone f
   add(one, "post", [5.0, 1.0])
   other = open_game()
   one.click("Play")
-  set_aim(one, 0, 41)
-  one.click("Putt")
+  strike(one, 0, 41)
   other.click("Add blue gel")
-  wait(7s)
+  wait_out_shot()
   expect tally(one) == ["–", "0", "0"] and color_on(one, "#scenery", 5.0, 2.5).b > 200
   one.click("Edit")
   expect one.is_disabled("Undo") and other.is_enabled("Undo")

@@ -1,5 +1,5 @@
 import test_tabs { BrowserTab, css, wait }
-import ./player { color_on, is_orange, open_game, putt, set_aim, shows_ball_at }
+import ./player { color_on, is_orange, open_game, putt, set_aim, shows_ball_at, strike }
 import ./rules/course
 
 with test_tabs
@@ -66,8 +66,7 @@ test "when the window becomes tall, the scenery and the ball turn the same way" 
 
 test "a rolling ball is drawn as far along as the strip says" {
   tab = open_game()
-  set_aim(tab, 0, 38)
-  tab.click("Putt")
+  strike(tab, 0, 38)
   wait(1s)
   readout = tab.texts(css(".readout"))[0]
   distance = readout.cut(' ').0.to_float() else panic("the readout has no distance")

@@ -1,6 +1,6 @@
 // A half-played hole keeps its lie, strokes and penalties, whatever the player does next.
 import test_tabs { BrowserTab, css, wait }
-import ./player { heading, lie, on_card, open_game, putt, set_aim, shown_aim, tally }
+import ./player { heading, lie, on_card, open_game, putt, shown_aim, strike, tally, wait_out_shot }
 
 with test_tabs
 
@@ -9,12 +9,6 @@ const by_the_cup = "The ball is on turf, 0.5 m from the cup."
 
 // The hole, its strokes, its sinkings and the lie.
 fn shown(tab: BrowserTab) -> List<Text> { heading(tab) + tally(tab)[1..] + [lie(tab)] }
-
-fn strike(tab: BrowserTab, line: Int, strength: Int) {
-  set_aim(tab, line, strength)
-  tab.click("Putt")
-  wait(250ms)
-}
 
 test "a hole keeps its strokes through another hole, a reload and Restart" {
   tab = open_game()
@@ -42,15 +36,17 @@ test "a hole keeps its strokes through another hole, a reload and Restart" {
 test "a putt that's cut short by a reload or another hole is scored once, as it would have ended" {
   tab = open_game()
   strike(tab, -3, 25)
+  wait(250ms)
   for _ in 0..2 {
     tab.reload()
     expect shown(tab) == ["1. First Dip", "2", "1", on_the_tee]
   }
 
   strike(tab, -3, 39)
+  wait(250ms)
   tab.click("Hole 2")
   expect on_card(tab, 1) == ["3", "3"]
-  wait(7s)
+  wait_out_shot()
   expect on_card(tab, 1) == ["3", "3"] and tally(tab) == ["3", "0", "0"]
 }
 

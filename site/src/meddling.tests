@@ -1,6 +1,8 @@
 // What a player can do while a shot is rolling or settling, and that none of it changes the score.
-import test_tabs { BrowserTab, becomes_true, css, wait }
-import ./player { lie, on_card, open_game, set_aim, shown_aim, shows_ball_at, tally }
+import test_tabs { BrowserTab, css, wait }
+import ./player {
+  comes_to, lie, on_card, open_game, shown_aim, shows_ball_at, strike, tally, wait_out_shot,
+}
 
 with test_tabs
 
@@ -43,33 +45,35 @@ fn meddle(tab: BrowserTab, meddling: Meddling) {
 }
 
 // The strokes, the sinkings, the lie, and the first hole's strokes on the card and at best.
-fn standing(tab: BrowserTab) -> List<Text> { tally(tab)[1..] + [lie(tab)] + on_card(tab, 1) }
-
-fn wait_for_landing(tab: BrowserTab) {
-  expect becomes_true(7s, () => tab.count(css(".ending-none")) == 0)
-}
+fn counted(tab: BrowserTab) -> List<Text> { tally(tab)[1..] + [lie(tab)] + on_card(tab, 1) }
 
 const on_the_tee = "The ball is on turf, 7.1 m from the cup."
 
-data Putt { line: Int, strength: Int, outcome: List<Text> }
+data Putt { line: Int, strength: Int, title: Text, outcome: List<Text> }
 
-const sinks = Putt { line: 0, strength: 20, outcome: ["2", "1", on_the_tee, "", ""] }
+const sinks = Putt {
+  line: 0,
+  strength: 20,
+  title: "Too timid",
+  outcome: ["2", "1", on_the_tee, "", ""],
+}
 
 const stops = Putt {
   line: 0,
   strength: 14,
+  title: "Safe on turf",
   outcome: ["1", "0", "The ball is on turf, 6.1 m from the cup.", "", ""],
 }
 
 const drops = Putt {
   line: -3,
   strength: 39,
+  title: "Hole in one!",
   outcome: ["1", "0", "The ball is in the cup.", "1", "1"],
 }
 
-fn strike(tab: BrowserTab, putt: Putt) {
-  set_aim(tab, putt.line, putt.strength)
-  tab.click("Putt")
+fn set_rolling(tab: BrowserTab, putt: Putt) {
+  strike(tab, putt.line, putt.strength)
   wait(500ms)
 }
 
@@ -77,7 +81,7 @@ test "whatever is done while a ball rolls or settles, its putt counts just once"
   set_time_limit(120s)
   putt = each(sinks, stops, drops)
   tab = open_game()
-  strike(tab, putt)
+  set_rolling(tab, putt)
   aim = shown_aim(tab)
   for meddling in Meddling.all {
     meddle(tab, meddling)
@@ -85,9 +89,9 @@ test "whatever is done while a ball rolls or settles, its putt counts just once"
       == (meddling, ["2", "1", "0"], on_the_tee, aim)
   }
 
-  expect standing(tab) == ["1", "0", on_the_tee, "", ""]
-  wait_for_landing(tab)
-  expect standing(tab) == putt.outcome
+  expect counted(tab) == ["1", "0", on_the_tee, "", ""]
+  expect comes_to(tab, putt.title)
+  expect counted(tab) == putt.outcome
 
   // By now Restart has work to do, and the other two are fair putts unless the ball is in the cup.
   for meddling in Meddling.all {
@@ -96,15 +100,15 @@ test "whatever is done while a ball rolls or settles, its putt counts just once"
   }
 
   wait(3s)
-  expect standing(tab) == putt.outcome
+  expect counted(tab) == putt.outcome
 }
 
 test "a putt that's played as the last one settles is scored after it, from where that left the ball" {
   set_time_limit(120s)
   tab = open_game()
   for putt in [sinks, stops, sinks, sinks] {
-    strike(tab, putt)
-    wait_for_landing(tab)
+    set_rolling(tab, putt)
+    expect comes_to(tab, putt.title)
   }
 
   wait(3s)
@@ -118,68 +122,69 @@ test "a shot that's cut short by another hole or a reload has no effect on the n
     (sinks, ["3", "1", stops.outcome[2], "", ""]),
     (drops, ["1", "0", stops.outcome[2], "1", "1"]),
   )
-  strike(tab, putt)
+  set_rolling(tab, putt)
   if each(true, false) { tab.reload() } else { tab.click("Hole 2") }
   tab.click("Hole 1")
 
   // This waits past the time when the first shot was due to land.
-  strike(tab, stops)
-  wait(7s)
-  expect standing(tab) == outcome
+  set_rolling(tab, stops)
+  wait_out_shot()
+  expect counted(tab) == outcome
 }
 
 test "a shot that was cut short doesn't come back to move the aim" {
   tab = open_game()
-  strike(tab, stops)
+  set_rolling(tab, stops)
   tab.click("Hole 2")
   aim = shown_aim(tab)
-  wait(7s)
+  wait_out_shot()
   expect shown_aim(tab) == aim
   tab.click("Hole 1")
-  expect standing(tab) == stops.outcome
+  expect counted(tab) == stops.outcome
+}
+
+fn sink_and_then_drop(tab: BrowserTab) {
+  for (putt, title) in [(sinks, "Too timid"), (drops, "Bogey")] {
+    set_rolling(tab, putt)
+    expect comes_to(tab, title)
+  }
 }
 
 test "a restart as the ball drops keeps its score, and a worse try leaves the best alone" {
   set_time_limit(120s)
   tab = open_game()
-  strike(tab, drops)
-  wait_for_landing(tab)
+  set_rolling(tab, drops)
+  expect comes_to(tab, drops.title)
   tab.press("r")
-  expect standing(tab) == ["0", "0", on_the_tee, "1", "1"]
-  for putt in [sinks, drops] {
-    strike(tab, putt)
-    wait_for_landing(tab)
-  }
+  expect counted(tab) == ["0", "0", on_the_tee, "1", "1"]
+  sink_and_then_drop(tab)
 
-  expect standing(tab) == ["3", "1", "The ball is in the cup.", "1", "1"]
+  expect counted(tab) == ["3", "1", "The ball is in the cup.", "1", "1"]
 }
 
 test "a new round takes no score from a ball that was rolling, whether or not it drops first" {
   set_time_limit(120s)
   tab = open_game()
-  for putt in [sinks, drops] {
-    strike(tab, putt)
-    wait_for_landing(tab)
-  }
+  sink_and_then_drop(tab)
 
   tab.press("r")
-  strike(tab, drops)
+  set_rolling(tab, drops)
   tab.click("Scorecard")
   tab.click("New round")
   has_dropped = each(true, false)
-  if has_dropped { wait(7s) }
+  if has_dropped { wait_out_shot() }
   tab.click("Start again")
-  wait(7s)
-  expect standing(tab) == ["0", "0", on_the_tee, "", if has_dropped { "1" } else { "3" }]
+  wait_out_shot()
+  expect counted(tab) == ["0", "0", on_the_tee, "", if has_dropped { "1" } else { "3" }]
 }
 
 test "the first putt of a round can be given up as it rolls, and its drop is still a best" {
   tab = open_game()
-  strike(tab, drops)
+  set_rolling(tab, drops)
   expect tab.count(css(".holes .unplayed")) == 9
   tab.click("Scorecard")
   tab.click("New round")
   tab.click("Start again")
-  wait(7s)
-  expect standing(tab) == ["0", "0", on_the_tee, "", "1"]
+  wait_out_shot()
+  expect counted(tab) == ["0", "0", on_the_tee, "", "1"]
 }

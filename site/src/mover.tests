@@ -1,9 +1,9 @@
 // Moving the ball, to practice a putt.
-import test_tabs { BrowserTab, becomes_true, css, open_blank_tab, wait }
+import test_tabs { BrowserTab, css, wait }
 import ./maker { add, copy_link, edit_new_hole, measured, new_hole, par }
 import ./player {
-  heading, is_in_view, lie, move_ball, on_card, open_game, pixel_of, point, putt, set_aim,
-  shown_aim, shows_ball_at, tally,
+  comes_to, heading, is_in_view, lie, move_ball, on_card, open_game, open_phone, pixel_of, point,
+  putt, set_aim, shown_aim, shows_ball_at, standing, tally, wait_out_shot,
 }
 
 with test_tabs
@@ -17,11 +17,6 @@ fn open_practice() -> BrowserTab {
   tab.reload()
   tab.click("Hole 1")
   tab
-}
-
-// All that the page says of the try.
-fn standing(tab: BrowserTab) -> List<Text> {
-  tally(tab) + [lie(tab)] + shown_aim(tab) + tab.texts(css("hgroup, .caddie, .readout, .holed"))
 }
 
 test "it isn't offered for the round, but is in practice unless the ball is rolling" {
@@ -124,10 +119,7 @@ test "on a link's hole, Show me plays from the tee and comes back, and a reload 
   expect lie(tab) == on_turf("8.0")
     and tab.is_disabled("Move ball")
     and not tab.is_visible("Cancel")
-  for title in ["Too timid", "Par"] {
-    expect becomes_true(7s, () => tab.texts(css(".caddie h2")) == [title])
-  }
-
+  for title in ["Too timid", "Par"] { expect comes_to(tab, title) }
   wait(4s)
   expect standing(tab) == before and tab.stored_keys(:local).is_empty()
   tab.click("Restart hole")
@@ -154,11 +146,7 @@ fn place_of_ball(tab: BrowserTab) -> List<Text> {
 test "on a phone the whole green is in view for the tap, and the next drag putts as usual" {
   set_time_limit(120s)
   (width, height) = each((390, 800), (800, 390))
-  tab = open_blank_tab()
-  tab.add_touch_screen()
-  tab.resize(width, height)
-  tab.set_frame_rate(4)
-  tab.visit("/")
+  tab = open_phone(width: width, height: height)
   new_hole(tab)
   tab.tap("Move ball")
   expect is_in_view(tab, "#green", width, height) and is_in_view(tab, ".mover", width, height)
@@ -174,7 +162,7 @@ test "on a phone the whole green is in view for the tap, and the next drag putts
   expect tally(tab) == ["–", "1", "0"] and shown_aim(tab)[0] == "0°"
 
   // The middle would be the same whichever way the table lay.
-  wait(7s)
+  wait_out_shot()
   tab.tap("Move ball")
   tap(tab, 9.4, 1.5)
   expect place_of_ball(tab) == ["9.4", "1.5"]

@@ -1,7 +1,9 @@
 // Keeping made holes, and playing them.
 import test_tabs { BrowserTab, TestColor, css, wait }
 import ./maker { listed, new_hole, play_hole, store_holes }
-import ./player { color_on, heading, lie, on_card, open_game, putt, set_aim, tally }
+import ./player {
+  color_on, heading, lie, on_card, open_game, putt, set_aim, strike, tally, wait_out_shot,
+}
 import ./rules/layout { blank }
 import ./rules/made { SavedHole }
 
@@ -67,8 +69,7 @@ test "a try is dropped without a question, along with a putt that would have ear
   tab = open_game()
   new_hole(tab)
   putt(tab, 0, 30)
-  set_aim(tab, 0, 27)
-  tab.click("Putt")
+  strike(tab, 0, 27)
   wait(500ms)
   match each(Exit.restart, :leave, :reload) {
     :restart => tab.click("Restart hole")
@@ -79,7 +80,7 @@ test "a try is dropped without a question, along with a putt that would have ear
     :reload => tab.reload()
   }
 
-  wait(7s)
+  wait_out_shot()
   expect heading(tab) == ["My hole 1"] and tally(tab) == ["–", "0", "0"]
 }
 
@@ -88,8 +89,7 @@ test "ten strokes earn no par" {
   tab = open_game()
   new_hole(tab)
   for _ in 0..9 {
-    set_aim(tab, 0, 3)
-    tab.click("Putt")
+    strike(tab, 0, 3)
     wait(1s)
   }
 
@@ -141,7 +141,7 @@ test "two tabs share My holes, and each reloads on its own hole" {
   new_hole(other)
   for tab in [one, other] { set_aim(tab, 0, 41) }
   for tab in [one, other] { tab.click("Putt") }
-  wait(7s)
+  wait_out_shot()
   one.reload()
   expect heading(one) == ["My hole 1"] and listed(one) == ["My hole 1: 1", "My hole 2: 1"]
   one.click("Hole 5")

@@ -1,25 +1,24 @@
 // What the page tests do and read, in a player's terms.
-import test_tabs { BrowserTab, TestColor, css, open_blank_tab, wait }
+import test_tabs { BrowserTab, TestColor, becomes_true, css, open_blank_tab, wait }
 import ./rules/materials { Material }
 
-// Frames are few, since each has to be painted and the game doesn't depend on their rate.
 pub fn open_game(
   width: Int = 1280,
   height: Int = 800,
   address: Str = "/",
   browser: Str = "tab",
 ) -> BrowserTab {
-  tab = open_blank_tab(browser: browser)
-  tab.resize(width, height)
-  tab.set_frame_rate(4)
-  tab.visit(address)
-  wait(500ms)
-  tab
+  load(open_blank_tab(browser: browser), width, height, address)
 }
 
 pub fn open_phone(width: Int = 390, height: Int = 800, address: Str = "/") -> BrowserTab {
   tab = open_blank_tab()
   tab.add_touch_screen()
+  load(tab, width, height, address)
+}
+
+// Frames are few, since each has to be painted and the game doesn't depend on their rate.
+fn load(tab: BrowserTab, width: Int, height: Int, address: Str) -> BrowserTab {
   tab.resize(width, height)
   tab.set_frame_rate(4)
   tab.visit(address)
@@ -32,11 +31,26 @@ pub fn set_aim(tab: BrowserTab, line: Int, strength: Int) {
   tab.type("Strength", "{strength}")
 }
 
-// No putt in these tests rolls for longer than this waits.
-pub fn putt(tab: BrowserTab, line: Int, strength: Int) {
+// This leaves the ball rolling.
+pub fn strike(tab: BrowserTab, line: Int, strength: Int) {
   set_aim(tab, line, strength)
   tab.click("Putt")
-  wait(7s)
+}
+
+pub fn putt(tab: BrowserTab, line: Int, strength: Int) {
+  strike(tab, line, strength)
+  wait_out_shot()
+}
+
+// Only a shot that's kept going by slopes takes longer.
+const longest_shot = 7s
+
+// Waits until a shot is over, or until it would have been if it hadn't been cut short.
+pub fn wait_out_shot() { wait(longest_shot) }
+
+// Waits only until the caddie has this title, for a test that cares about the moment.
+pub fn comes_to(tab: BrowserTab, title: Str, within: Duration = longest_shot) -> Bool {
+  becomes_true(within, () => tab.texts(css(".caddie h2")) == [title])
 }
 
 pub fn move_ball(tab: BrowserTab, x: F64, y: F64) {
@@ -53,6 +67,11 @@ pub fn tally(tab: BrowserTab) -> List<Text> { tab.texts(css(".tally dd")) }
 pub fn shown_aim(tab: BrowserTab) -> List<Text> { tab.texts(css(".controls .reading")) }
 
 pub fn lie(tab: BrowserTab) -> Text { tab.attribute(css("#green"), "aria-label") else "" }
+
+// All that the page says of the try.
+pub fn standing(tab: BrowserTab) -> List<Text> {
+  tally(tab) + [lie(tab)] + shown_aim(tab) + tab.texts(css("hgroup, .caddie, .readout, .holed"))
+}
 
 // The color at a place on the table, in a wide window. This doesn't use the page's camera.
 pub fn color_on(tab: BrowserTab, canvas: Str, x: F64, y: F64) -> TestColor {

@@ -1,6 +1,6 @@
 // Playing a hole that has its score for this round.
-import test_tabs { css, wait }
-import ./player { heading, on_card, open_game, putt, set_aim, tally }
+import test_tabs { wait }
+import ./player { heading, on_card, open_game, putt, strike, tally, wait_out_shot }
 
 with test_tabs
 
@@ -33,8 +33,7 @@ test "practice is dropped without a question, along with a putt that would have 
   tab.reload()
   tab.click("Hole 1")
   putt(tab, -3, 25)
-  set_aim(tab, -3, 39)
-  tab.click("Putt")
+  strike(tab, -3, 39)
   wait(500ms)
   expect tally(tab) == ["2", "3", "1"]
   match each(Exit.restart, :leave, :reload) {
@@ -43,7 +42,7 @@ test "practice is dropped without a question, along with a putt that would have 
     :reload => tab.reload()
   }
 
-  wait(7s)
+  wait_out_shot()
   tab.click("Hole 1")
   expect heading(tab) == ["1. First Dip Practice"] and tally(tab) == ["2", "0", "0"]
   expect on_card(tab, 1) == ["5", "5"]

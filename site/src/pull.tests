@@ -1,5 +1,5 @@
-import test_tabs { BrowserTab, css, open_blank_tab, wait }
-import ./player { open_game, putt, shown_aim, shows_ball_at, tally }
+import test_tabs { BrowserTab, css, wait }
+import ./player { open_game, open_phone, putt, shown_aim, shows_ball_at, tally }
 
 with test_tabs
 
@@ -57,10 +57,7 @@ test "a pull that began while the ball rolled does nothing" {
 }
 
 test "a second finger doesn't take over a pull, and a canceled touch isn't a putt" {
-  tab = open_blank_tab()
-  tab.add_touch_screen()
-  tab.resize(1280, 800)
-  tab.visit("/")
+  tab = open_phone(width: 1280, height: 800)
   tab.finger_down(css("#green"), 400.0, 200.0)
   tab.finger_move(css("#green"), 354.0, 200.0)
   tab.finger_down(css("#green"), 100.0, 100.0, finger: 2)

@@ -1,19 +1,12 @@
 // "Show me", which plays the putts of a par.
-import test_tabs { BrowserTab, becomes_true, css, wait }
+import test_tabs { css, wait }
 import ./maker { link_to, new_hole }
-import ./player { heading, lie, open_game, putt, set_aim, shown_aim, shows_ball_at, tally }
+import ./player {
+  comes_to, heading, lie, open_game, putt, set_aim, shown_aim, shows_ball_at, standing, tally,
+}
 import ./rules/link { creme }
 
 with test_tabs
-
-fn comes_to(tab: BrowserTab, title: Str) -> Bool {
-  becomes_true(7s, () => tab.texts(css(".caddie h2")) == [title])
-}
-
-// All that the page says of the player's own try.
-fn standing(tab: BrowserTab) -> List<Text> {
-  tally(tab) + [lie(tab)] + shown_aim(tab) + tab.texts(css(".caddie, .readout, .holed"))
-}
 
 test "a sinking and a drop are played on the green and the strip, and I'm back on the tee" {
   set_time_limit(120s)

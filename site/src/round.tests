@@ -1,7 +1,7 @@
 // A round that's played at random, against a plain model of what the player is owed and owes.
 import random
 import test_tabs { BrowserTab, css, wait }
-import ./player { heading, lie, on_card, open_game, set_aim, tally }
+import ./player { heading, lie, on_card, open_game, strike, tally, wait_out_shot }
 import ./rules/course { HoleNumber }
 import ./rules/shot { Aim, Shot, line_along }
 import ./rules/vector { Vector }
@@ -50,8 +50,7 @@ type Step = wait | leave | reload | restart
 fn putt(tab: BrowserTab, edit model: Model, choice: Int) {
   line = line_along(course.hole(model.number).cup - model.on_show().lie)
   aim = Aim { line, strength: [20, 8, if model.number == 1 { 39 } else { 38 }][choice] }
-  set_aim(tab, aim.line, aim.strength)
-  tab.click("Putt")
+  strike(tab, aim.line, aim.strength)
   model.putt(aim)
   if not model.is_rolling { wait(1s) }
 }
@@ -81,7 +80,7 @@ fn take_step(tab: BrowserTab, edit model: Model, step: Step) {
     }
   }
 
-  if model.is_rolling { wait(7s) }
+  if model.is_rolling { wait_out_shot() }
   model.is_rolling = false
 }
 

@@ -1,5 +1,5 @@
-import test_tabs { BrowserTab, css, wait }
-import ./player { heading, open_game, putt, tally }
+import test_tabs { BrowserTab, css }
+import ./player { heading, open_game, putt, tally, wait_out_shot }
 
 with test_tabs
 
@@ -66,7 +66,7 @@ test "a putt that would have dropped is scored if the hole is left first" {
   tab.type("Strength", "39")
   tab.click("Putt")
   tab.click("Hole 4")
-  wait(7s)
+  wait_out_shot()
   expect tab.texts(css(".holes .within-par")) == ["1"] and tab.count(css(".holes .unplayed")) == 8
 }
 
@@ -77,7 +77,7 @@ test "two tabs add to the same card" {
   one.type("Strength", "39")
   other.click("Putt")
   one.click("Putt")
-  wait(7s)
+  wait_out_shot()
   one.click("Scorecard")
   expect summary(one) == ["2 strokes on 2 holes, 2 under par."]
 }

@@ -1,7 +1,7 @@
 // A ball that has settled on a slope doesn't hold up play.
-import test_tabs { BrowserTab, becomes_true, css, wait }
+import test_tabs { BrowserTab, becomes_true, wait }
 import ./maker { add, edit_new_hole, par }
-import ./player { lie, open_game, putt, set_aim, shows_ball_at, tally }
+import ./player { comes_to, lie, open_game, putt, shows_ball_at, strike, tally }
 
 with test_tabs
 
@@ -13,19 +13,14 @@ fn play_slopes(slopes: [[F64; 6]]) -> BrowserTab {
   tab
 }
 
-fn is_over_within(tab: BrowserTab, time: Duration) -> Bool {
-  becomes_true(time, () => tab.count(css(".ending-none")) == 0)
-}
-
 test "in a valley, the shot is over soon after the ball settles, and the next putt earns a par" {
   set_time_limit(120s)
   tab = play_slopes([[4.0, 2.5, 2.0, 5.0, 0.0, 2.0], [6.0, 2.5, 2.0, 5.0, 180.0, 2.0]])
-  set_aim(tab, 0, 25)
-  tab.click("Putt")
+  strike(tab, 0, 25)
 
   // It has stopped and turned back several times by now.
-  expect not is_over_within(tab, 6s)
-  expect is_over_within(tab, 2s) and tab.is_enabled("Move ball")
+  expect not comes_to(tab, "Safe on turf", within: 6s)
+  expect comes_to(tab, "Safe on turf", within: 2s) and tab.is_enabled("Move ball")
   expect lie(tab) == "The ball is on turf, 4.0 m from the cup."
   wait(500ms)
   expect shows_ball_at(tab, 5.0, 2.5)
@@ -40,23 +35,22 @@ test "a link to that valley that was sent earlier opens, and its Show me doesn't
   tab = open_game(width: 900, height: 620, address: valley_link)
   expect par(tab) == "2"
   tab.click("Show me")
-  expect becomes_true(16s, () => tab.texts(css(".caddie h2")) == ["Par"])
+  expect comes_to(tab, "Par", within: 16s)
   expect becomes_true(4s, () => tab.is_visible("Show me"))
 }
 
 test "one slope that's as strong as the turf's drag doesn't hold up play" {
   set_time_limit(120s)
   tab = play_slopes([[5.0, 2.5, 2.0, 5.0, 180.0, 1.0]])
-  set_aim(tab, -10, 25)
-  tab.click("Putt")
-  expect is_over_within(tab, 4s) and lie(tab) == "The ball is on turf, 5.0 m from the cup."
+  strike(tab, -10, 25)
+  expect comes_to(tab, "Safe on turf", within: 4s)
+    and lie(tab) == "The ball is on turf, 5.0 m from the cup."
 }
 
 test "a ball that's slow but still on its way rolls on" {
   set_time_limit(120s)
   tab = play_slopes([[5.0, 2.5, 10.0, 5.0, 0.0, 1.0]])
-  set_aim(tab, 0, 3)
-  tab.click("Putt")
-  expect not is_over_within(tab, 26s)
-  expect is_over_within(tab, 1s) and lie(tab) == "The ball is in the cup."
+  strike(tab, 0, 3)
+  expect not comes_to(tab, "Hole in one!", within: 26s)
+  expect comes_to(tab, "Hole in one!", within: 1s) and lie(tab) == "The ball is in the cup."
 }

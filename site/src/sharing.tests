@@ -1,8 +1,8 @@
 // Sending a hole by a link, and opening one.
-import test_tabs { BrowserTab, css, wait }
+import test_tabs { BrowserTab }
 import ./maker { add, copy_link, edit_new_hole, enter, link_to, listed, store_holes }
 import ./player { heading, lie, move_ball, open_game, putt, tally }
-import ./rules/layout { Layout, blank }
+import ./rules/layout { blank }
 import ./rules/link { creme }
 import ./rules/made { Par, SavedHole }
 import ./rules/play { Play }

@@ -2,7 +2,7 @@ import test_tabs { BrowserTab, TestColor, css, wait }
 import ./rules/course
 import ./rules/materials { Material }
 import ./rules/vector { at }
-import ./player { is_cross, is_orange, open_game, plain_color, putt, set_aim }
+import ./player { is_cross, is_orange, open_game, plain_color, putt, set_aim, strike }
 
 with test_tabs
 
@@ -147,8 +147,7 @@ test "the ribbon has each ground's color, and the cup's slot is as tall as the s
 
 test "the curve is only drawn as far as the ball has rolled" {
   tab = open_game()
-  set_aim(tab, 0, 40)
-  tab.click("Putt")
+  strike(tab, 0, 40)
   wait(1s)
   expect is_curve(color(tab, 1.0, 3.74)) and not is_curve(color(tab, 6.0, 2.24))
 }
@@ -213,8 +212,7 @@ test "a cross marks where the shot was too timid or too bold, once the ball has 
   (number, strength, distance, speed) = each((1, 20, 1.77, 0.68), (2, 50, 1.82, 4.62))
   tab = open_game()
   tab.click("Hole {number}")
-  set_aim(tab, 0, strength)
-  tab.click("Putt")
+  strike(tab, 0, strength)
   wait(250ms)
   expect not is_cross(color(tab, distance, speed))
   wait(3s)

@@ -1,6 +1,6 @@
 // Two tabs share one round.
-import test_tabs { wait }
-import ./player { heading, lie, on_card, open_game, putt, set_aim, tally }
+import test_tabs
+import ./player { heading, lie, on_card, open_game, putt, strike, tally, wait_out_shot }
 
 with test_tabs
 
@@ -11,8 +11,7 @@ test "two tabs can take turns at a hole, and its score has the strokes of both" 
   expect tally(other) == ["2", "2", "1"]
 
   // The second is struck while the first still rolls in its own tab.
-  set_aim(one, -3, 25)
-  one.click("Putt")
+  strike(one, -3, 25)
   putt(other, -3, 39)
   expect tally(other) == ["2", "5", "2"] and lie(other) == "The ball is in the cup."
   expect heading(one) == ["1. First Dip Practice"] and tally(one) == ["2", "0", "0"]
@@ -31,12 +30,11 @@ test "a new round in one tab ends the other's practice, which doesn't score in i
   set_time_limit(120s)
   (one, other) = (open_game(), open_game())
   putt(one, -3, 39)
-  set_aim(other, -3, 39)
-  other.click("Putt")
+  strike(other, -3, 39)
   one.click("Scorecard")
   one.click("New round")
   one.click("Start again")
-  wait(7s)
+  wait_out_shot()
   expect heading(other) == ["1. First Dip"] and tally(other) == ["2", "0", "0"]
   expect on_card(other, 1) == ["", "1"]
 }
