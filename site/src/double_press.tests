@@ -2,6 +2,7 @@
 import test_tabs { BrowserTab, css, wait }
 import ./maker { link_to, new_hole }
 import ./player { heading, lie, open_game, putt, set_aim, tally }
+import ./rules/card { one_putt_to, saved_card }
 import ./rules/course { HoleNumber }
 import ./rules/link { creme }
 import ./rules/shot { Aim, Shot }
@@ -65,8 +66,7 @@ test "a very short putt isn't struck again by a second press" {
 
 fn open_at(number: HoleNumber, place: Vector) -> BrowserTab {
   tab = open_game(width: 900, height: 620)
-  progress = "\{\"x\": {place.x}, \"y\": {place.y}, \"putts\": 1, \"penalties\": 0}"
-  tab.store(:local, "card", "\{\"half_played\": [[{number}, {progress}]]}")
+  tab.store(:local, "card", saved_card(half_played: [(number, one_putt_to(place.x, place.y))]))
   tab.click("Hole {number}")
   tab
 }

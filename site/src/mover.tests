@@ -5,6 +5,7 @@ import ./player {
   comes_to, heading, is_in_view, lie, move_ball, on_card, open_game, open_phone, pixel_of, point,
   putt, set_aim, shown_aim, shows_ball_at, standing, tally, wait_out_shot,
 }
+import ./rules/card { one_putt_to, saved_card }
 
 with test_tabs
 
@@ -13,7 +14,7 @@ fn on_turf(meters: Str) -> Text { "The ball is on turf, {meters} m from the cup.
 // Practice on hole 1, which has a score of 3.
 fn open_practice() -> BrowserTab {
   tab = open_game()
-  tab.store(:local, "card", `{"round": [[1, 3]], "bests": [[1, 3]]}`)
+  tab.store(:local, "card", saved_card(round: [(1, 3)], bests: [(1, 3)]))
   tab.reload()
   tab.click("Hole 1")
   tab
@@ -255,11 +256,10 @@ test "a moved ball earns no par, even with a putt that would drop from the tee" 
 test "putts from a moved ball go as they do from the same lie in a round" {
   set_time_limit(120s)
   (moved, played) = (open_game(), open_game(browser: "other"))
-  moved.store(:local, "card", `{"round": [[5, 3]]}`)
+  moved.store(:local, "card", saved_card(round: [(5, 3)]))
   moved.click("Hole 5")
   move_ball(moved, 3.0, 1.5)
-  saved = `{"half_played": [[5, {"x": 3.0, "y": 1.5, "putts": 1, "penalties": 0}]]}`
-  played.store(:local, "card", saved)
+  played.store(:local, "card", saved_card(half_played: [(5, one_putt_to(3.0, 1.5))]))
   played.click("Hole 5")
 
   // The place is on the slope, and one of these sinks.
@@ -311,7 +311,7 @@ test "a new round in another tab puts a moved ball back on the tee, where it cou
 test "a tab that missed a new round doesn't count its moved ball in it" {
   tab = open_practice()
   move_ball(tab, 7.0, 2.1)
-  tab.store(:local, "card", `{"bests": [[1, 3]]}`, is_heard: false)
+  tab.store(:local, "card", saved_card(bests: [(1, 3)]), is_heard: false)
   putt(tab, 0, 20)
   expect tally(tab) == ["2", "0", "0"] and lie(tab) == on_turf("7.1")
   expect on_card(tab, 1) == ["", "3"]

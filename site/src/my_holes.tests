@@ -4,6 +4,7 @@ import ./maker { listed, new_hole, play_hole, store_holes }
 import ./player {
   color_on, heading, lie, on_card, open_game, putt, set_aim, strike, tally, wait_out_shot,
 }
+import ./rules/card { complete_round }
 import ./rules/layout { blank }
 import ./rules/made { SavedHole }
 
@@ -154,7 +155,7 @@ test "two tabs share My holes, and each reloads on its own hole" {
 test "a complete round doesn't open over a made hole, and Space putts once one is chosen" {
   tab = open_game()
   new_hole(tab)
-  tab.store(:local, "card", "\{\"round\": [{List.filled_by(9, i => "[{i + 1}, 3]").join(", ")}]}")
+  tab.store(:local, "card", complete_round)
   tab.reload()
   expect heading(tab) == ["My hole 1"] and tab.count(css("dialog")) == 0
   play_hole(tab, "My hole 1")

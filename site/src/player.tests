@@ -1,5 +1,5 @@
 // What the page tests do and read, in a player's terms.
-import test_tabs { BrowserTab, TestColor, becomes_true, css, open_blank_tab, wait }
+import test_tabs { BoundingBox, BrowserTab, TestColor, becomes_true, css, open_blank_tab, wait }
 import ./rules/materials { Material }
 
 pub fn open_game(
@@ -73,23 +73,20 @@ pub fn standing(tab: BrowserTab) -> List<Text> {
   tally(tab) + [lie(tab)] + shown_aim(tab) + tab.texts(css("hgroup, .caddie, .readout, .holed"))
 }
 
-// The color at a place on the table, in a wide window. This doesn't use the page's camera.
-pub fn color_on(tab: BrowserTab, canvas: Str, x: F64, y: F64) -> TestColor {
-  box = tab.bounding_box(css(canvas))
-  scale = min(box.width / 10.0, box.height / 5.0)
-  tab.color_at(
-    css(canvas),
-    box.width / 2.0 + (x - 5.0) * scale,
-    box.height / 2.0 + (y - 2.5) * scale,
-  )
-}
-
-// Where a place on the table is on the green. This doesn't use the page's camera.
-pub fn pixel_of(tab: BrowserTab, x: F64, y: F64) -> (F64, F64) {
-  box = tab.bounding_box(css("#green"))
+// Where a place on the table is on a canvas of this size. This doesn't use the page's camera.
+pub fn pixel_in(box: BoundingBox, x: F64, y: F64) -> (F64, F64) {
   scale = min(max(box.width, box.height) / 10.0, min(box.width, box.height) / 5.0)
   (across, down) = if box.height > box.width { (y - 2.5, 5.0 - x) } else { (x - 5.0, y - 2.5) }
   (box.width / 2.0 + across * scale, box.height / 2.0 + down * scale)
+}
+
+pub fn pixel_of(tab: BrowserTab, x: F64, y: F64) -> (F64, F64) {
+  pixel_in(tab.bounding_box(css("#green")), x, y)
+}
+
+pub fn color_on(tab: BrowserTab, canvas: Str, x: F64, y: F64) -> TestColor {
+  (across, down) = pixel_in(tab.bounding_box(css(canvas)), x, y)
+  tab.color_at(css(canvas), across, down)
 }
 
 pub fn point(tab: BrowserTab, place: (F64, F64)) {

@@ -1,6 +1,7 @@
 // Playing a hole that has its score for this round.
 import test_tabs { wait }
 import ./player { heading, on_card, open_game, putt, strike, tally, wait_out_shot }
+import ./rules/card { saved_card }
 
 with test_tabs
 
@@ -29,7 +30,7 @@ type Exit = restart | leave | reload
 test "practice is dropped without a question, along with a putt that would have been a best" {
   set_time_limit(120s)
   tab = open_game()
-  tab.store(:local, "card", `{"round": [[1, 5]], "bests": [[1, 5]]}`)
+  tab.store(:local, "card", saved_card(round: [(1, 5)], bests: [(1, 5)]))
   tab.reload()
   tab.click("Hole 1")
   putt(tab, -3, 25)

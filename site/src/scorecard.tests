@@ -1,5 +1,7 @@
 import test_tabs { BrowserTab, css }
 import ./player { heading, open_game, putt, tally, wait_out_shot }
+import ./rules/card { saved_card }
+import ./rules/course { routes }
 
 with test_tabs
 
@@ -27,10 +29,6 @@ test "a score goes on the card with its penalty, and is there after a reload" {
 test "a whole round can be played, and the next keeps only the best scores" {
   set_time_limit(120s)
   tab = open_game(width: 900, height: 600)
-  routes: List<List<(Int, Int)>> = [
-    [(-37, 41)], [(-16, 28), (24, 24), (18, 27)], [(-58, 42)], [(-11, 55), (141, 33)], [(-58, 30)],
-    [(-17, 31), (21, 30)], [(31, 39)], [(0, 38)], [(-44, 45), (-165, 48)],
-  ]
   for i, route in routes {
     for (line, strength) in route { putt(tab, line, strength) }
     tab.click(if i < 8 { "Next hole" } else { "See your round" })
@@ -106,7 +104,7 @@ test "a damaged hole starts afresh, and the others keep their scores" {
 
 test "the scorecard opens, whatever strokes were saved" {
   tab = open_game()
-  tab.store(:local, "card", `{"round": [[1, 9223372036854775807], [2, 5]], "bests": []}`)
+  tab.store(:local, "card", saved_card(round: [(1, Int.max_value()), (2, 5)]))
   tab.reload()
   tab.click("Scorecard")
   expect summary(tab) == ["9223372036854775812 strokes on 2 holes, 9223372036854775807 over par."]

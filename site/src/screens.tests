@@ -2,6 +2,7 @@
 import test_tabs { BrowserTab, css, wait }
 import ./maker { link_to }
 import ./player { is_in_view, move_ball, open_game, open_phone, putt }
+import ./rules/card { complete_round }
 import ./rules/link { creme }
 import ./rules/made { SavedHole }
 
@@ -108,8 +109,7 @@ test "on a sideways phone the scorecard opens with its title and total in view, 
   if each(true, false) {
     tab.click("Scorecard")
   } else {
-    round = List.filled_by(9, i => "[{i + 1}, 3]").join(", ")
-    tab.store(:local, "card", "\{\"round\": [{round}]}")
+    tab.store(:local, "card", complete_round)
     tab.reload()
   }
 

@@ -1,6 +1,8 @@
 // Two tabs share one round.
 import test_tabs
 import ./player { heading, lie, on_card, open_game, putt, strike, tally, wait_out_shot }
+import ./rules/card { saved_card }
+import ./rules/play { Progress }
 
 with test_tabs
 
@@ -20,7 +22,7 @@ test "two tabs can take turns at a hole, and its score has the strokes of both" 
 
 test "a tab that missed a putt catches up, and doesn't play from the old lie" {
   tab = open_game()
-  saved = `{"half_played": [[1, {"x": 7.5, "y": 2.1, "putts": 2, "penalties": 1}]]}`
+  saved = saved_card(half_played: [(1, Progress { x: 7.5, y: 2.1, putts: 2, penalties: 1 })])
   tab.store(:local, "card", saved, is_heard: false)
   putt(tab, -3, 39)
   expect tally(tab) == ["2", "3", "1"] and lie(tab) == "The ball is on turf, 1.0 m from the cup."

@@ -1,7 +1,7 @@
 // The scenery is read back by pixel, and compared with the ground that the ball is played on.
-import test_tabs { BrowserTab, TestColor, css, wait }
+import test_tabs { BoundingBox, BrowserTab, TestColor, css, wait }
 import ../maker { play_hole, store_holes }
-import ../player { open_game, plain_color }
+import ../player { open_game, pixel_in, plain_color }
 import ../rules/course { HoleNumber, hole_count }
 import ../rules/made { SavedHole }
 import ../rules/materials { Material }
@@ -62,31 +62,26 @@ fn probes(hole: Hole) -> List<Vector> {
   places + [hole.cup] + around(hole.cup, cup_radius - 0.04) + around(hole.cup, cup_radius + 0.06)
 }
 
-data Picture { tab: BrowserTab, width: F64, height: F64 }
+// This keeps the canvas's size, since it's read at hundreds of places.
+data Picture { tab: BrowserTab, box: BoundingBox }
 
 fn open_hole(number: HoleNumber) -> Picture {
   tab = open_game()
   tab.click("Hole {number}")
   wait(500ms)
-  box = tab.bounding_box(css("#scenery"))
-  Picture { tab, width: box.width, height: box.height }
+  Picture { tab, box: tab.bounding_box(css("#scenery")) }
 }
 
 fn open_made(pieces: [Piece]) -> Picture {
   tab = open_game()
   store_holes(tab, [SavedHole { name: "Mine", layout: blank_with(pieces) }])
   play_hole(tab, "Mine")
-  box = tab.bounding_box(css("#scenery"))
-  Picture { tab, width: box.width, height: box.height }
+  Picture { tab, box: tab.bounding_box(css("#scenery")) }
 }
 
 fn Picture.color(self, place: Vector) -> TestColor {
-  scale = min(@width / 10.0, @height / 5.0)
-  @tab.color_at(
-    css("#scenery"),
-    @width / 2.0 + (place.x - 5.0) * scale,
-    @height / 2.0 + (place.y - 2.5) * scale,
-  )
+  (across, down) = pixel_in(@box, place.x, place.y)
+  @tab.color_at(css("#scenery"), across, down)
 }
 
 test "every pool, island, post, rail and cup is drawn where it's played" {

@@ -1,3 +1,4 @@
+import ./card { saved_card }
 import ./course { hole_count }
 import ./layout { blank }
 import ./piece { last_x, last_y }
@@ -77,7 +78,7 @@ test "a hole of the course can't be played off the card" {
 
 // A card with a score of 3 for the first hole, so that playing it again is practice.
 fn card_with_a_score() -> Card {
-  Card.from_saved(`{"round": [[1, 3]], "bests": [[1, 3]]}`) else panic("it's a sound card")
+  Card.from_saved(saved_card(round: [(1, 3)], bests: [(1, 3)])) else panic("it's a sound card")
 }
 
 test "the ball can't be moved on a hole of the round, or to a place that can't be a lie" {

@@ -1,6 +1,32 @@
 import ./attempt { Attempt, scored }
 import ./shot { Aim }
 
+// A sound card as the browser keeps it. It's spelled out here, and not by the card's own encoder,
+// so that the tests would notice if old saves stopped opening. Like those, it can lack a part.
+pub fn saved_card(
+  round: List<(HoleNumber, Strokes)> = [],
+  bests: List<(HoleNumber, Strokes)> = [],
+  half_played: List<(HoleNumber, Progress)> = [],
+) -> Text {
+  parts = [
+    ("round", round.map(((number, strokes)) => "[{number}, {strokes}]")),
+    ("bests", bests.map(((number, strokes)) => "[{number}, {strokes}]")),
+    ("half_played", half_played.map(((number, it)) => "[{number}, {saved_progress(it)}]")),
+  ]
+  written = parts
+    .filter(((_, holes)) => not holes.is_empty())
+    .map(((name, holes)) => "\"{name}\": [{holes.join(", ")}]")
+  "\{{written.join(", ")}}"
+}
+
+fn saved_progress(it: Progress) -> Text {
+  "\{\"x\": {it.x}, \"y\": {it.y}, \"putts\": {it.putts}, \"penalties\": {it.penalties}}"
+}
+
+pub const complete_round = saved_card(round: List.filled_by(hole_count, i => (i + 1, 3)))
+
+pub fn one_putt_to(x: F64, y: F64) -> Progress { Progress { x, y, putts: 1, penalties: 0 } }
+
 fn give(edit card: Card, number: HoleNumber, strokes: Strokes) { card.round[number] = strokes }
 
 test "practice leaves the round alone, and only a better score changes the best" {

@@ -88,8 +88,8 @@ test "the blue stepping stone isn't a dead end" {
   expect play.penalties == 0 and play.hole.ground_at(play.lie).material == :berry_gel
 }
 
-// Each putt is a line and a strength.
-const routes: List<List<(Line, Strength)>> = [
+// A way round the course. Each putt is a line and a strength.
+pub const routes: List<List<(Line, Strength)>> = [
   [(-37, 41)],
   [(-16, 28), (24, 24), (18, 27)],
   [(-58, 42)],
