@@ -1,7 +1,8 @@
 import test_tabs { BrowserTab, css, wait }
 import ./maker { add, edit_new_hole, measured, new_hole, par }
 import ./player {
-  color_on, is_in_view, open_game, open_phone, pixel_of, point, putt, shows_ball_at,
+  color_on, is_in_view, lie, lose_focus, open_game, open_phone, pixel_of, point, putt,
+  shows_ball_at, tally,
 }
 
 with test_tabs
@@ -81,6 +82,25 @@ test "a tap keeps the par, and so does a drag that comes back or is called off" 
   tab.press("escape")
   tab.pointer_up()
   expect measured(tab) == ["9", "2.5"] and par(tab) == "1" and tab.is_disabled("Undo")
+}
+
+test "losing the focus, opening the scorecard or switching to play calls a drag off" {
+  set_time_limit(120s)
+  tab = open_game()
+  new_hole(tab)
+  putt(tab, 0, 41)
+  tab.click("Edit")
+  carry(tab, (9.0, 2.5), (7.0, 2.5))
+  expect measured(tab) == ["7", "2.5"]
+  key: Str? = each(none, "s", "e")
+  if key is some(pressed) { tab.press(pressed) } else { lose_focus(tab) }
+  tab.pointer_up()
+  if key == "s" { tab.click("Close") }
+  if key == "e" {
+    expect tally(tab) == ["1", "0", "0"] and lie(tab) == "The ball is on turf, 8.0 m from the cup."
+  } else {
+    expect measured(tab) == ["9", "2.5"] and par(tab) == "1" and tab.is_disabled("Undo")
+  }
 }
 
 fn edit_on_phone() -> BrowserTab {

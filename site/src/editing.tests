@@ -119,6 +119,16 @@ test "typed numbers go to the nearest step, and one that's out of range changes 
   expect tab.is_visible("Pull (m/s²) has to be from 0.5 to 3.")
 }
 
+test "a slope's direction is shown from -179° to 180°" {
+  tab = open_game()
+  edit_new_hole(tab)
+  tab.click("Add slope")
+  for (typed, shown) in [("-180", "180"), ("181", "-179"), ("360", "0")] {
+    enter(tab, "Pulls toward (°)", typed)
+    expect tab.value("Pulls toward (°)") == shown
+  }
+}
+
 test "a name has 1 to 30 characters, and neither it nor undoing it costs a par" {
   set_time_limit(120s)
   tab = open_game()

@@ -1,6 +1,6 @@
 // Moving the ball, to practice a putt.
 import test_tabs { BrowserTab, css, wait }
-import ./maker { add, copy_link, edit_new_hole, measured, new_hole, par }
+import ./maker { add, copy_link, edit_new_hole, enter, measured, new_hole, par }
 import ./player {
   comes_to, heading, is_in_view, lie, move_ball, on_card, open_game, open_phone, pixel_of, point,
   putt, set_aim, shown_aim, shows_ball_at, standing, tally, wait_out_shot,
@@ -306,6 +306,21 @@ test "a new round in another tab puts a moved ball back on the tee, where it cou
   expect heading(one) == ["1. First Dip"] and lie(one) == on_turf("7.1")
   putt(one, -3, 25)
   expect tally(other) == ["2", "2", "1"] and on_card(other, 1) == ["", "3"]
+}
+
+test "a new name from another tab keeps a moved ball's try, and a new layout ends it" {
+  set_time_limit(120s)
+  one = open_game()
+  new_hole(one)
+  move_ball(one, 7.0, 2.5)
+  putt(one, 0, 10)
+  other = open_game()
+  other.click("Edit")
+  enter(other, "Name", "Other")
+  expect heading(one) == ["Other Ball moved"]
+  expect tally(one) == ["–", "1", "0"] and lie(one) == on_turf("1.5")
+  other.click("Add post")
+  expect heading(one) == ["Other"] and tally(one) == ["–", "0", "0"] and lie(one) == on_turf("8.0")
 }
 
 test "a tab that missed a new round doesn't count its moved ball in it" {

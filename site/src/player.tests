@@ -94,6 +94,14 @@ pub fn point(tab: BrowserTab, place: (F64, F64)) {
   tab.point_at(css("#green"), x, y)
 }
 
+// A tab that's hidden hears that its window has lost the focus.
+pub fn lose_focus(tab: BrowserTab) {
+  tab.hide()
+  tab.show()
+}
+
+pub fn tip(tab: BrowserTab) -> List<Text> { tab.texts(css(".tip")) }
+
 pub fn is_orange(color: TestColor) -> Bool {
   color.r > 220 and 60 < color.g < 150 and color.b < 100
 }

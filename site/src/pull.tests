@@ -1,5 +1,7 @@
 import test_tabs { BrowserTab, css, wait }
-import ./player { open_game, open_phone, putt, shown_aim, shows_ball_at, tally }
+import ./player {
+  lose_focus, open_game, open_phone, pixel_of, putt, shown_aim, shows_ball_at, tally,
+}
 
 with test_tabs
 
@@ -44,6 +46,20 @@ test "a pull is called off by going back, by Escape, by the browser's menu or by
   }
 
   tab.pointer_up()
+  expect tally(tab) == ["2", "0", "0"] and shown_aim(tab) == ["-3°", "3.0 m/s"]
+}
+
+test "it's also called off by the window losing the focus, or by opening the scorecard" {
+  tab = open_game()
+  (x, y) = pixel_of(tab, 5.0, 2.5)
+  tab.point_at(css("#green"), x, y)
+  tab.pointer_down()
+  tab.point_at(css("#green"), x - 120.0, y)
+  expect shown_aim(tab) == ["0°", "3.9 m/s"]
+  is_by_key = each(false, true)
+  if is_by_key { tab.press("s") } else { lose_focus(tab) }
+  tab.pointer_up()
+  expect tab.count(css(".scorecard")) == if is_by_key { 1 } else { 0 }
   expect tally(tab) == ["2", "0", "0"] and shown_aim(tab) == ["-3°", "3.0 m/s"]
 }
 

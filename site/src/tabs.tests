@@ -1,5 +1,5 @@
 // Two tabs share one round.
-import test_tabs
+import test_tabs { css }
 import ./player { heading, lie, on_card, open_game, putt, strike, tally, wait_out_shot }
 import ./rules/card { saved_card }
 import ./rules/play { Progress }
@@ -26,6 +26,14 @@ test "a tab that missed a putt catches up, and doesn't play from the old lie" {
   tab.store(:local, "card", saved, is_heard: false)
   putt(tab, -3, 39)
   expect tally(tab) == ["2", "3", "1"] and lie(tab) == "The ball is on turf, 1.0 m from the cup."
+}
+
+test "a tab that missed a new round catches up at Space, even if its ball is in the cup" {
+  tab = open_game()
+  putt(tab, -3, 39)
+  tab.store(:local, "card", saved_card(bests: [(1, 1)]), is_heard: false)
+  tab.press_in(css("#green"), "space")
+  expect tally(tab) == ["2", "0", "0"]
 }
 
 test "a new round in one tab ends the other's practice, which doesn't score in it" {

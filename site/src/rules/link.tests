@@ -15,7 +15,7 @@ pub const creme = SavedHole {
 // A code that's well formed, whether or not its hole is any good.
 pub fn forged(saved: SavedHole) -> Text { code_of(saved) }
 
-const first_sent = "Oyu2d4PfMD5tPrZXQ3LDqG1lICYgPGJyw7tsw6llPiAjMT-CwH_lsaIC_AHK-AAYGQAYKwOE3zB0VFnOhd2hAghBH4eCi634shhkGDLCufPAfiyC_26Y-xh4GCiCi634shQYMoKLrfiyGLQYMgY"
+pub const first_sent = "Oyu2d4PfMD5tPrZXQ3LDqG1lICYgPGJyw7tsw6llPiAjMT-CwH_lsaIC_AHK-AAYGQAYKwOE3zB0VFnOhd2hAghBH4eCi634shhkGDLCufPAfiyC_26Y-xh4GCiCi634shQYMoKLrfiyGLQYMgY"
 
 test "a link that the first version made still opens" {
   expect hole_in(first_sent)?.saved() == creme
