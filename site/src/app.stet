@@ -190,15 +190,15 @@ live billing: Billing = if game.number is some(number) {
   Billing { title: "{number}. {plan.name}", tip: plan.tip, par: plan.par }
 } else {
   par = current.made?.par?.strokes
-  tip = if editor.obstacle is some(obstacle) {
-    obstacle.reason()
+  tip = if editor.flaw is some(flaw) {
+    flaw.reason()
   } else if current.is_editing {
     "Drag things about, or type where they go. Any change clears the par."
   } else if current.is_replaying {
     "These are the putts that made the par. They don't count for you."
   } else if game.moved_to is not none {
     "Restart returns to this place. A par only counts from the tee."
-  } else if current.place is :visiting(_) {
+  } else if current.open_hole is :visiting(_) {
     "Its maker holed this in par. Can you? Drag back on the green, and let go."
   } else if par is none {
     "Hole out in {highest_par} strokes or fewer to earn a par, and a link to share."
@@ -217,7 +217,7 @@ view HoleHeading() {
         if game.is_practice and game.number is not none { " " <small>"Practice"</small> }
         if game.moved_to is not none { " " <small class="moved">"Ball moved"</small> }
       </h2>
-      <p class="tip" class.danger={editor.obstacle is not none}>{@billing.tip}</p>
+      <p class="tip" class.danger={editor.flaw is not none}>{@billing.tip}</p>
       if game.verdict is some(verdict) and not verdict.advice.is_empty() {
         <p class="advice">{verdict.advice}</p>
       }

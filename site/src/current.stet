@@ -6,43 +6,43 @@ import ./my_holes
 import ./rules/attempt { Attempt }
 import ./rules/card { Card }
 import ./rules/course { HoleNumber }
+import ./rules/flaw { flaw_in }
 import ./rules/layout { blank }
 import ./rules/link
 import ./rules/made { MadeHole }
-import ./rules/obstacle { obstacle_to }
 import ./rules/piece { Spot }
 import ./rules/shelf { HoleId }
 import ./rules/shot { Aim, Shot }
 import ./scores
 
 // A hole from a link is only visited, and is saved nowhere.
-pub type Place = course(HoleNumber) | editing(HoleId) | playing(HoleId) | visiting(MadeHole)
+pub type OpenHole = course(HoleNumber) | editing(HoleId) | playing(HoleId) | visiting(MadeHole)
 
 pub live linked: MadeHole? = if address.code is some(code) { link.hole_in(code) } else { none }
 
-pub var place = first_place()
+pub var open_hole = first_hole()
 
 // The player's attempt, and the one that's on show in its place while a par's putts are played.
-pub var own = attempt_at(@place)
+pub var own = attempt_at(@open_hole)
 var replay: Attempt? = none
 
 pub live attempt = @replay else @own
 pub live is_replaying = @replay is not none
 
-pub live is_editing = @place is :editing(_)
+pub live is_editing = @open_hole is :editing(_)
 
 // Which of My holes is open, if any is.
-pub live made_id: HoleId? = if @place is :editing(id) | :playing(id) { id } else { none }
+pub live made_id: HoleId? = if @open_hole is :editing(id) | :playing(id) { id } else { none }
 
 // The hole that's open, unless it's one of the nine.
-pub live made: MadeHole? = match @place {
+pub live made: MadeHole? = match @open_hole {
   :course(_) => none
   :editing(id) | :playing(id) => my_holes.shelf.get(id)
   :visiting(hole) => hole
 }
 
 // Another tab has played this hole, begun a new round, or changed or deleted the made hole.
-pub live is_overtaken = match @place {
+pub live is_overtaken = match @open_hole {
   :course(_) => not @own.agrees_with(scores.card)
   :editing(_) => @made is none
   :playing(_) => @made?.layout != @own.layout
@@ -58,26 +58,26 @@ pub live shown_card = if @own.phase == :rolling and not @own.is_practice {
   scores.card
 }
 
-pub fn place_on_the_course() -> Place { :course(scores.card.hole_to_open(bookmark.number)) }
+pub fn hole_on_the_course() -> OpenHole { :course(scores.card.hole_to_open(bookmark.number)) }
 
-fn first_place() -> Place {
+fn first_hole() -> OpenHole {
   if @linked is some(hole) { return :visiting(hole) }
-  if address.code is none { bookmarked_place() } else { place_on_the_course() }
+  if address.code is none { bookmarked_hole() } else { hole_on_the_course() }
 }
 
-pub fn bookmarked_place() -> Place {
-  marked = bookmark.made else return place_on_the_course()
+pub fn bookmarked_hole() -> OpenHole {
+  marked = bookmark.made else return hole_on_the_course()
   nearest_to(if marked.is_editing { :editing(marked.id) } else { :playing(marked.id) })
 }
 
 // A made hole may have been deleted, or be unfit to play.
-fn nearest_to(wanted: Place) -> Place {
+fn nearest_to(wanted: OpenHole) -> OpenHole {
   :editing(id) | :playing(id) = wanted else return wanted
-  hole = my_holes.shelf.get(id) else return place_on_the_course()
-  if obstacle_to(hole.layout) is none { wanted } else { :editing(id) }
+  hole = my_holes.shelf.get(id) else return hole_on_the_course()
+  if flaw_in(hole.layout) is none { wanted } else { :editing(id) }
 }
 
-fn attempt_at(open: Place) -> Attempt {
+fn attempt_at(open: OpenHole) -> Attempt {
   match open {
     :course(number) => Attempt(number, scores.card)
     // A hole that's being edited may have nowhere to put a ball, so a blank one stands in, unseen.
@@ -88,9 +88,9 @@ fn attempt_at(open: Place) -> Attempt {
 }
 
 task keep_bookmark {
-  restart on @place
+  restart on @open_hole
 
-  match @place {
+  match @open_hole {
     :course(number) => bookmark.move_to(number)
     :editing(id) | :playing(id) =>
       bookmark.move_to_made(bookmark.Made { id, is_editing: @is_editing })
@@ -99,12 +99,12 @@ task keep_bookmark {
 }
 
 // If another tab has begun a new round, the hole is no longer practice, and its ball isn't moved.
-pub fn start(wanted: Place, ball_at: Spot?) {
-  @place = nearest_to(wanted)
-  @own = attempt_at(@place)
+pub fn start(wanted: OpenHole, ball_at: Spot?) {
+  @open_hole = nearest_to(wanted)
+  @own = attempt_at(@open_hole)
   if ball_at is some(spot) and @own.moved(spot) is some(moved) { @own = moved }
   end_replay()
-  if @place is not :visiting(_) { address.drop_link(can_go_back: true) }
+  if @open_hole is not :visiting(_) { address.drop_link(can_go_back: true) }
 }
 
 pub fn take_aim() {
@@ -113,7 +113,7 @@ pub fn take_aim() {
 
 pub fn strike(aim: Aim) -> Shot? {
   if edit @replay is some(shown) { return shown.strike_off_the_card(aim) }
-  if @place is not :course(_) { return @own.strike_off_the_card(aim) }
+  if @open_hole is not :course(_) { return @own.strike_off_the_card(aim) }
   @card_before_putt = @shown_card
   (struck, shot) = scores.strike(@own, aim)
   @own = struck
@@ -127,7 +127,7 @@ pub fn land() {
   }
 
   if @own.land() is some(score) { scores.record_practice(score) }
-  if @place is :playing(id) and @own.is_holed_from_tee() {
+  if @open_hole is :playing(id) and @own.is_holed_from_tee() {
     my_holes.apply(id, :hole_out(@own.layout, @own.aims))
   }
 }

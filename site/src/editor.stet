@@ -6,9 +6,9 @@ import ./drag { Drag, grab }
 import ./game
 import ./my_holes
 import ./paint/camera { Camera }
+import ./rules/flaw { Flaw, flaw_in }
 import ./rules/layout { Layout, Part, blank, max_pieces }
 import ./rules/made { Change, MadeHole, Name }
-import ./rules/obstacle { Obstacle, obstacle_to }
 import ./rules/piece { Form, Piece, Spot }
 import ./rules/shelf { HoleId }
 import ./rules/vector { Vector }
@@ -25,7 +25,7 @@ var version_edited: (HoleId?, Name?, Layout?)? = none
 
 // A drag shows as it goes, and is saved as one edit when it's let go.
 pub live layout: Layout = @dragging?.layout() else current.made?.layout else blank
-pub live obstacle: Obstacle? = obstacle_to(current.made?.layout else blank)
+pub live flaw: Flaw? = flaw_in(current.made?.layout else blank)
 pub live can_undo = current.is_editing and @history.can_undo()
 
 // Undo can take away the piece that was chosen.
@@ -50,8 +50,8 @@ pub fn switch_mode() {
   id = current.made_id else return
   cancel_drag()
   if not current.is_editing { return game.go_to(:editing(id)) }
-  if @obstacle is some(in_the_way) {
-    return toasts.show("This hole can't be played yet. {in_the_way.reason()}", kind: :error)
+  if @flaw is some(flaw) {
+    return toasts.show("This hole can't be played yet. {flaw.reason()}", kind: :error)
   }
 
   game.go_to(:playing(id))
@@ -59,7 +59,7 @@ pub fn switch_mode() {
 
 fn save(change: Change) {
   cancel_drag()
-  :editing(id) = current.place else return
+  :editing(id) = current.open_hole else return
   my_holes.apply(id, change)
   @version_edited = @version
 }

@@ -1,6 +1,6 @@
 // The state of the game, and everything that the player can do to it.
 import widgets/dialog
-import ./current { Place }
+import ./current { OpenHole }
 import ./paint/camera { Camera }
 import ./paint/endings { seconds_to_settle }
 import ./pull { Pull }
@@ -85,11 +85,11 @@ fn opening_aim(play: Play) -> Aim {
 
 pub fn start_hole(number: HoleNumber) { go_to(:course(number)) }
 
-pub fn go_to(place: Place, ball_at: Spot? = none) {
+pub fn go_to(wanted: OpenHole, ball_at: Spot? = none) {
   play_back.stop()
   replay.stop()
   follow_through.stop()
-  current.start(place, ball_at)
+  current.start(wanted, ball_at)
   @aim = opening_aim(@play)
   @pull = none
   @is_placing = false
@@ -101,7 +101,7 @@ pub fn go_to(place: Place, ball_at: Spot? = none) {
 task follow_other_tabs {
   restart on scores.card, current.made
 
-  if current.is_overtaken { go_to(current.place) }
+  if current.is_overtaken { go_to(current.open_hole) }
 }
 
 pub action restart_hole() {
@@ -109,7 +109,7 @@ pub action restart_hole() {
 
   // Letting go would otherwise cost a stroke that can't be taken back.
   cancel_pull()
-  if @is_practice or @play.is_holed { return go_to(current.place, ball_at: @moved_to) }
+  if @is_practice or @play.is_holed { return go_to(current.open_hole, ball_at: @moved_to) }
   if @phase == :rolling or @play.lie == @play.hole.tee { return }
 
   is_sure = await dialog.confirm(
@@ -150,7 +150,7 @@ pub fn move_ball(to: Vector) {
     :off_fairway
   }
 
-  if @refusal is none { go_to(current.place, ball_at: spot) }
+  if @refusal is none { go_to(current.open_hole, ball_at: spot) }
 }
 
 pub fn cancel_placing() {
@@ -231,7 +231,7 @@ var aim_before_replay: Aim? = none
 
 pub fn show_par() {
   if not @can_show_par or current.is_replaying { return }
-  if current.place is :editing(id) { go_to(:playing(id)) }
+  if current.open_hole is :editing(id) { go_to(:playing(id)) }
   hole = current.made else return
   cancel_pull()
   cancel_placing()

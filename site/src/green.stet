@@ -9,8 +9,8 @@ import ./paint/camera { Camera }
 import ./paint/endings
 import ./paint/guide
 import ./paint/liquids
-import ./paint/pieces
 import ./paint/scenery
+import ./paint/sprites
 import ./paint/surface { Pen, Surface }
 import ./rules/layout { Layout }
 import ./rules/shot { Shot }
@@ -57,10 +57,10 @@ fn paint(blank: Surface, seconds_open: F64) {
   if game.latest is some(shot) { paint_trail(blank, camera, shot) }
   if game.phase == :aiming { paint_aim(pen, camera) }
   if strip.inspected is some(ball) {
-    pieces.paint_marker(pen, camera.to_screen(ball.place), pieces.ball_radius(camera))
+    sprites.paint_marker(pen, camera.to_screen(ball.place), sprites.ball_radius(camera))
   }
 
-  pieces.paint_flag(pen, camera, game.play.hole.cup, clock)
+  sprites.paint_flag(pen, camera, game.play.hole.cup, clock)
   paint_ball(pen, camera, is_calm)
 }
 
@@ -68,10 +68,10 @@ fn paint(blank: Surface, seconds_open: F64) {
 fn paint_trail(blank: Surface, camera: Camera, shot: Shot) {
   blank.pen.global_alpha = if game.phase == :aiming { 0.35 } else { 1.0 }
   path = shot.path_by(game.seconds_since_strike)
-  pieces.paint_path(blank.pen, path, 2.0, ball => camera.to_screen(ball.place))
+  sprites.paint_path(blank.pen, path, 2.0, ball => camera.to_screen(ball.place))
   has_gone_under = game.seconds_since_strike > shot.seconds() + endings.seconds_to_sink
   if has_gone_under and game.verdict is some(verdict) and verdict.ending == :sunk {
-    pieces.paint_fault(blank, camera.to_screen(shot.last().place), verdict.title)
+    sprites.paint_fault(blank, camera.to_screen(shot.last().place), verdict.title)
   }
 
   blank.pen.global_alpha = 1
@@ -98,7 +98,7 @@ fn paint_ball(pen: Pen, camera: Camera, is_calm: Bool) {
     }
   } else {
     place = game.rolling_ball?.place else game.play.lie
-    pieces.paint_ball(pen, camera.to_screen(place), pieces.ball_radius(camera))
+    sprites.paint_ball(pen, camera.to_screen(place), sprites.ball_radius(camera))
   }
 }
 

@@ -3,7 +3,7 @@ import fields
 import icons { Icon }
 import extra/data_table
 import widgets/dialog
-import ./current { Place }
+import ./current { OpenHole }
 import ./game
 import ./my_holes
 import ./rules/course { HoleNumber, hole_count }
@@ -53,8 +53,8 @@ pub view HoleList(on.close) {
     page_size: max_holes,
   })
 
-  fn open(place: Place) {
-    game.go_to(place)
+  fn open(wanted: OpenHole) {
+    game.go_to(wanted)
     on.close()
   }
 

@@ -13,7 +13,7 @@ import ./rules/piece {
   Extent, Form, Spot, gentlest, last_x, last_y, longest_side, shortest_side, steepest,
   steps_a_meter,
 }
-import ./rules/shot { Line }
+import ./rules/shot { line_at }
 
 // A new pool or slope lies right across the fairway, as most of the course's do.
 const new_pool = Extent { width: 40, height: 120 }
@@ -101,9 +101,6 @@ pub view Inspector() {
     </p>
   </section>
 }
-
-// 270° is the same as -90°.
-fn line_at(degrees: Int) -> Line { (degrees + 179).floor_mod(360) - 179 }
 
 view PieceFields(index: Size, form: Form) {
   if form.extent() is some(extent) {

@@ -15,14 +15,14 @@ task follow_link {
   restart on address.code
 
   if address.code is none {
-    if current.place is :visiting(_) { game.go_to(current.bookmarked_place()) }
+    if current.open_hole is :visiting(_) { game.go_to(current.bookmarked_hole()) }
   } else if current.linked is some(hole) {
     commands.close_dialog()
-    if current.place != :visiting(hole) { game.go_to(:visiting(hole)) }
+    if current.open_hole != :visiting(hole) { game.go_to(:visiting(hole)) }
   } else {
     toasts.show("That link isn't a playable hole", kind: :error, duration: 0s)
     address.drop_link(can_go_back: false)
-    game.go_to(current.place_on_the_course())
+    game.go_to(current.hole_on_the_course())
   }
 }
 
@@ -47,7 +47,7 @@ pub view MadeActions(hole: MadeHole) {
   }
 
   <div class="made-actions">
-    if current.place is :visiting(_) {
+    if current.open_hole is :visiting(_) {
       <button class="small" on.click={keep_a_copy(hole)}>"Keep a copy"</button>
     } else {
       <button class="small" class.primary={current.is_editing} on.click={editor.switch_mode()}>

@@ -11,7 +11,7 @@ pub view MoveButtons() {
       "Move ball"
     </button>
     if game.moved_to is not none {
-      <button class="small" on.click={game.go_to(current.place)}>"Back to the tee"</button>
+      <button class="small" on.click={game.go_to(current.open_hole)}>"Back to the tee"</button>
     }
   </div>
 }

@@ -6,7 +6,7 @@ import ./green { Scenery }
 import ./long_press
 import ./paint/camera { Camera }
 import ./paint/colors
-import ./paint/pieces
+import ./paint/sprites
 import ./paint/surface { Surface, disc, stroke, trace_shape }
 import ./rules/vector { at }
 
@@ -34,11 +34,11 @@ fn paint(blank: Surface) {
     }
   }
 
-  pieces.paint_flag(pen, camera, editor.layout.cup.place(), 0.0)
-  pieces.paint_ball(pen, camera.to_screen(editor.layout.tee.place()), pieces.ball_radius(camera))
+  sprites.paint_flag(pen, camera, editor.layout.cup.place(), 0.0)
+  sprites.paint_ball(pen, camera.to_screen(editor.layout.tee.place()), sprites.ball_radius(camera))
   for handle in handles_of(editor.layout, editor.selected, camera) {
     if handle.grip == :middle {
-      pieces.paint_marker(pen, handle.pixel, 9.0)
+      sprites.paint_marker(pen, handle.pixel, 9.0)
     } else {
       disc(pen, handle.pixel, 7.5, colors.ink)
       disc(pen, handle.pixel, 5.5, colors.chalk)

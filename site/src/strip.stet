@@ -43,7 +43,7 @@ pub fn stop_stepping() { @stepped_to = none }
 
 // A shot's review has to begin where it ended, wherever the keys had got to before.
 task forget_steps {
-  restart on game.phase, current.place, game.moved_to
+  restart on game.phase, current.open_hole, game.moved_to
 
   stop_stepping()
 }

@@ -8,7 +8,7 @@ import ../rules/shot { too_fast_for_cup }
 import ../rules/vector { Vector, at }
 import ./colors
 import ./marks { Area, area_around, cross_area, figure_area }
-import ./pieces
+import ./sprites
 import ./surface { Pen, Surface, fill, label, line, set_font, stroke, trace_shape }
 
 const ribbon_height = 17.0
@@ -129,9 +129,9 @@ pub fn paint_fault(surface: Surface, axes: Axes, stretch: Stretch, ball: Ball, t
   set_font(pen, 11)
   (text, figure) =
     broken_threshold(axes, stretch, place, surface.width, it => pen.measure_text(it).width)
-  pieces.paint_fault(surface, place, title, figure: figure)
+  sprites.paint_fault(surface, place, title, figure: figure)
   set_font(pen, 11)
-  pieces.paint_tag(pen, figure, text, colors.ink, colors.chalk)
+  sprites.paint_tag(pen, figure, text, colors.ink, colors.chalk)
 }
 
 // The label's text and its area. It only has its words if they fit, and are clear of the cross.
@@ -202,7 +202,7 @@ fn paint_cup(pen: Pen, axes: Axes, from: F64, to: F64) {
 }
 
 pub fn paint_curve(pen: Pen, axes: Axes, path: [Ball]) {
-  pieces.paint_path(pen, path, 2.5, ball => axes.point(ball))
+  sprites.paint_path(pen, path, 2.5, ball => axes.point(ball))
 
   // A bounce is marked, since it would otherwise be a drop in speed with no cause.
   for ball in path {
@@ -215,5 +215,5 @@ pub fn paint_curve(pen: Pen, axes: Axes, path: [Ball]) {
 pub fn paint_cursor(pen: Pen, axes: Axes, ball: Ball) {
   point = axes.point(ball)
   line(pen, [at(point.x, axes.top), at(point.x, axes.bottom)], "#ffffff50", 1.0)
-  pieces.paint_ball(pen, point, 5.5)
+  sprites.paint_ball(pen, point, 5.5)
 }

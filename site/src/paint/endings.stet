@@ -6,7 +6,7 @@ import ../rules/materials { Material }
 import ../rules/vector { Vector, at, toward }
 import ./camera { Camera }
 import ./colors
-import ./pieces { ball_radius, paint_ball }
+import ./sprites { ball_radius, paint_ball }
 import ./surface { Pen, disc, label, line, scatter, set_font }
 
 // By this many seconds after a shot ends, everything that it set moving is still.

@@ -6,30 +6,30 @@ import ../rules/shot { Aim, strongest }
 import ../rules/vector { Vector, at }
 import ./camera { Camera }
 import ./colors
-import ./pieces
+import ./sprites
 import ./surface { Pen, disc, line, ring }
 
 const dot_spacing = 0.17
 
 pub fn paint_forecast(pen: Pen, camera: Camera, path: [Ball]) {
-  size = pieces.ball_radius(camera)
+  size = sprites.ball_radius(camera)
   var next_dot = dot_spacing
   for ball in path {
     if ball.distance < next_dot { continue }
     next_dot += dot_spacing
     radius = size * (0.46 - 0.24 * ball.distance / forecast_length)
     disc(pen, camera.to_screen(ball.place), radius + 1.2, "{colors.ink}a0")
-    disc(pen, camera.to_screen(ball.place), radius, pieces.path_color(ball.footing()))
+    disc(pen, camera.to_screen(ball.place), radius, sprites.path_color(ball.footing()))
   }
 
   end = path[path.size - 1]
-  if end.footing() == :sinking { pieces.paint_cross(pen, camera.to_screen(end.place)) }
+  if end.footing() == :sinking { sprites.paint_cross(pen, camera.to_screen(end.place)) }
 }
 
 // The putter is drawn further back for a stronger putt.
 pub fn paint_putter(pen: Pen, camera: Camera, lie: Vector, aim: Aim) {
   ball = camera.to_screen(lie)
-  size = pieces.ball_radius(camera)
+  size = sprites.ball_radius(camera)
   back = (ball - camera.to_screen(lie + aim.heading())) / camera.scale
   head = ball + back * size * (1.8 + 5.0 * F64(aim.strength) / F64(strongest))
   across = at(-back.y, back.x) * size * 1.7

@@ -33,7 +33,7 @@ pub fn paint(surface: Surface, hole: Hole) {
   for patch in hole.patches { paint_patch(pen, patch) }
   for i, slope in hole.slopes { paint_slope(pen, slope, hole.slopes[i + 1..]) }
   shade_edge(pen, hole.fairway, "#06210f", 0.2, 0.07)
-  for block in hole.blocks { paint_block(pen, block) }
+  for post in hole.posts { paint_post(pen, post) }
   ring(pen, hole.tee, 0.2, "#ffffff55", 0.025)
   paint_cup(pen, hole.cup)
   pen.restore()
@@ -157,8 +157,8 @@ fn paint_slope(pen: Pen, slope: Slope, in_front: [Slope]) {
   pen.restore()
 }
 
-fn paint_block(pen: Pen, block: Outline) {
-  trace_shape(pen, block.points.map(point => point + at(0.04, 0.06)))
+fn paint_post(pen: Pen, post: Outline) {
+  trace_shape(pen, post.points.map(point => point + at(0.04, 0.06)))
   fill(pen, "#06210f55")
   for (share, color) in [
     (1.0, "#7a4a26"),
@@ -166,7 +166,7 @@ fn paint_block(pen: Pen, block: Outline) {
     (0.6, "#ecc48c"),
     (0.22, colors.wood),
   ] {
-    trace_shape(pen, block.points.map(point => middle(block).part_way_to(point, share)))
+    trace_shape(pen, post.points.map(point => middle(post).part_way_to(point, share)))
     fill(pen, color)
   }
 }

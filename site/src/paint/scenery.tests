@@ -51,7 +51,7 @@ fn around(center: Vector, reach: F64) -> List<Vector> {
 // A grid over the table, and places close to each side of every edge.
 fn probes(hole: Hole) -> List<Vector> {
   var places = List.filled_by(200, i => at(0.25 + 0.5 * F64(i % 20), 0.25 + 0.5 * F64(i / 20)))
-  for outline in [hole.fairway] + hole.patches.map(it => it.outline) + hole.blocks {
+  for outline in [hole.fairway] + hole.patches.map(it => it.outline) + hole.posts {
     for i in 1..outline.points.size by outline.points.size / 12 {
       (from, to) = (outline.points[i - 1], outline.points[i])
       along = (to - from).direction() else continue
@@ -116,7 +116,7 @@ fn expect_to_be_drawn(hole: Hole, picture: Picture) {
 
   // Nothing on the hole has slipped between the probes.
   expect seen.count(it => it == :cup) >= 9
-    and seen.count(it => it == :wood) >= 10 * (1 + hole.blocks.size)
+    and seen.count(it => it == :wood) >= 10 * (1 + hole.posts.size)
   for patch in hole.patches { expect seen.count(it => it == :ground(patch.material)) >= 5 }
 }
 

@@ -5,7 +5,7 @@ import ../rules/vector { Vector }
 
 pub type Pen = CanvasRenderingContext2D
 
-pub data Surface { pen: Pen, width: F64, height: F64, pixel_ratio: F64 }
+pub data Surface { pen: Pen, width: F64, height: F64 }
 
 // This gives the canvas as many pixels as the screen has for it, and wipes it.
 pub fn blank(canvas: HTMLCanvasElement) -> Surface? {
@@ -21,7 +21,7 @@ pub fn blank(canvas: HTMLCanvasElement) -> Surface? {
   pen.clear_rect(0, 0, width, height)
   pen.line_cap = :round
   pen.line_join = :round
-  Surface { pen, width, height, pixel_ratio }
+  Surface { pen, width, height }
 }
 
 pub fn size_of(canvas: HTMLCanvasElement) -> (F64, F64, F64) {

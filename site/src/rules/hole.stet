@@ -21,7 +21,7 @@ pub data Hole {
   fairway: Outline,
   patches: List<Patch> = [],
   slopes: List<Slope> = [],
-  blocks: List<Outline> = [],
+  posts: List<Outline> = [],
 }
 
 // What's under the ball. `slope` is none where it's level.
@@ -56,14 +56,14 @@ pub fn Hole.ground_at(self, point: Vector) -> Ground {
 }
 
 pub fn Hole.is_in_bounds(self, point: Vector) -> Bool {
-  @fairway.contains(point) and not @blocks.any(block => block.contains(point))
+  @fairway.contains(point) and not @posts.any(post => post.contains(point))
 }
 
-// If a rail or a block is within reach, this leads straight away from the nearest.
+// If a rail or a post is within reach, this leads straight away from the nearest.
 pub fn Hole.away_from_rail(self, point: Vector, reach: F64) -> Vector? {
   var edge = @fairway.edge_near(point, reach)
-  for block in @blocks {
-    edge = block.edge_near(point, edge?.distance_to(point) else reach) else edge
+  for post in @posts {
+    edge = post.edge_near(point, edge?.distance_to(point) else reach) else edge
   }
 
   (point - try edge).direction()

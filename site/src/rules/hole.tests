@@ -14,8 +14,8 @@ test "the ground is level outside a slope" {
   expect hole.ground_at(at(2.5, 2.0)).slope is none
 }
 
-test "rails and blocks both push the ball away" {
-  hole = Hole { ..lane(), blocks: [blob(at(5.0, 2.0), 0.5, 0.5, wave_height: 0.0)] }
+test "rails and posts both push the ball away" {
+  hole = Hole { ..lane(), posts: [blob(at(5.0, 2.0), 0.5, 0.5, wave_height: 0.0)] }
   expect hole.away_from_rail(at(3.0, 0.05), 0.1) == at(0.0, 1.0)
   expect hole.away_from_rail(at(5.55, 2.0), 0.1) == at(1.0, 0.0)
   expect hole.away_from_rail(at(3.0, 2.0), 0.1) is none

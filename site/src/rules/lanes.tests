@@ -29,6 +29,6 @@ pub fn fingerprint(hole: Hole) -> u32 {
     + hole.fairway.points
     + hole.patches.flat_map(it => it.outline.points + [at(F64(Int(it.material)), 0.0)])
     + hole.slopes.flat_map(it => it.outline.points + [it.pull])
-    + hole.blocks.flat_map(it => it.points)
+    + hole.posts.flat_map(it => it.points)
   crc.crc32(0, places.map(it => "{it.x},{it.y}").join(" "))
 }

@@ -21,7 +21,7 @@ pub fn Layout.hole(self) -> Hole {
       :patch(material, _) => hole.patches.push(Patch { material, outline })
       :slope(_, direction, steepness) =>
         hole.slopes.push(Slope { outline, pull: heading_of(direction) * (F64(steepness) / 10.0) })
-      :post => hole.blocks.push(outline)
+      :post => hole.posts.push(outline)
     }
   }
 

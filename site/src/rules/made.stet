@@ -2,9 +2,9 @@
 // green, from storage or from a link, they're played again before they count.
 import bytes { Bytes }
 import unicode
+import ./flaw { is_playable, flaw_in }
 import ./hole { Hole }
 import ./layout { Layout }
-import ./obstacle { is_playable, obstacle_to }
 import ./play { Play }
 import ./shot { Aim, Ending, Shot }
 import ./vector { Vector }
@@ -64,7 +64,7 @@ pub spec fn holes_out(layout: Layout, putts: [Aim], strokes: Int) -> Bool {
 pub fn strokes_to_hole(layout: Layout, putts: [Aim]) -> Int? {
   claim every strokes: Int { holes_out(layout, putts, strokes) == (result == strokes) }
 
-  if obstacle_to(layout) is not none { return none }
+  if flaw_in(layout) is not none { return none }
   spec hole = layout.hole()
   var play = Play(layout.hole())
   for done, aim in putts {

@@ -28,7 +28,7 @@ pub spec fn can_be_a_lie(hole: Hole, place: Vector) -> Bool {
     and place.distance_to(hole.cup) >= 0.16
     and has_room(hole, place)
     and hole.fairway.edge_near(place, radius / 2.0) is none
-    and every post in hole.blocks { post.edge_near(place, radius / 2.0) is none }
+    and every post in hole.posts { post.edge_near(place, radius / 2.0) is none }
 }
 
 pub fn refusal_at(hole: Hole, place: Vector) -> Refusal? {
@@ -44,5 +44,5 @@ pub fn refusal_at(hole: Hole, place: Vector) -> Refusal? {
 // `has_room` lets a place through that's right on a rail's edge, where no ball could roll to.
 fn is_in_a_rail(hole: Hole, place: Vector) -> Bool {
   hole.fairway.edge_near(place, radius / 2.0) is not none
-    or hole.blocks.any(post => post.edge_near(place, radius / 2.0) is not none)
+    or hole.posts.any(post => post.edge_near(place, radius / 2.0) is not none)
 }

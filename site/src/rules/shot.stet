@@ -29,14 +29,15 @@ fn heading_at(degrees: Int) -> Direction { toward(F64(degrees).to_radians()) }
 
 pub fn heading_of(line: Line) -> Direction { headings[line + 180] }
 
+// 270° is the same as -90°.
+pub fn line_at(degrees: Int) -> Line { (degrees + 179).floor_mod(360) - 179 }
+
 pub data Aim { line: Line, strength: Strength }
 
 pub fn Aim.speed(self) -> Speed { @strength * 100 }
 pub fn Aim.heading(self) -> Direction { heading_of(@line) }
 
-pub fn Aim.turned(self, degrees: Int) -> Aim {
-  Aim { ..self, line: (@line + degrees + 179).floor_mod(360) - 179 }
-}
+pub fn Aim.turned(self, degrees: Int) -> Aim { Aim { ..self, line: line_at(@line + degrees) } }
 
 pub fn Aim.strengthened(self, steps: Int) -> Aim {
   Aim { ..self, strength: (@strength + steps).clamp(weakest, strongest) }

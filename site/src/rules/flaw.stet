@@ -5,12 +5,12 @@ import ./materials { Material }
 import ./piece { steps_a_meter }
 import ./vector { Vector }
 
-pub type Obstacle = off_fairway(Marker) | crowded(Marker) | soft_tee(Material) | too_close
+pub type Flaw = off_fairway(Marker) | crowded(Marker) | soft_tee(Material) | too_close
 
 // This is 0.2 m, less a hair so that rounding can't refuse a place that's exactly that far.
 const clearance = 0.2 - 1e-9
 
-pub fn Obstacle.reason(self) -> Text {
+pub fn Flaw.reason(self) -> Text {
   match self {
     :off_fairway(marker) => "The {marker.name} isn't on the fairway."
     :crowded(marker) => "The {marker.name} has to be 0.2 m clear of rails and posts."
@@ -19,7 +19,7 @@ pub fn Obstacle.reason(self) -> Text {
   }
 }
 
-// This is README.md's rule, written apart from `obstacle_to`.
+// This is README.md's rule, written apart from `flaw_in`.
 pub spec fn is_playable(layout: Layout) -> Bool {
   hole = layout.hole()
   (across, down) = (5 * (layout.cup.x - layout.tee.x), 5 * (layout.cup.y - layout.tee.y))
@@ -32,17 +32,17 @@ pub spec fn is_playable(layout: Layout) -> Bool {
 spec fn is_in_the_open(hole: Hole, place: Vector) -> Bool {
   hole.fairway.contains(place)
     and hole.fairway.edge_near(place, 0.2 - 1e-9) is none
-    and every post in hole.blocks {
+    and every post in hole.posts {
       not post.contains(place) and post.edge_near(place, 0.2 - 1e-9) is none
     }
 }
 
-pub fn obstacle_to(layout: Layout) -> Obstacle? {
+pub fn flaw_in(layout: Layout) -> Flaw? {
   claim (result is none) == is_playable(layout)
 
   hole = layout.hole()
-  if misplacing(hole, hole.tee, :tee) is some(obstacle) { return obstacle }
-  if misplacing(hole, hole.cup, :cup) is some(obstacle) { return obstacle }
+  if misplacing(hole, hole.tee, :tee) is some(flaw) { return flaw }
+  if misplacing(hole, hole.cup, :cup) is some(flaw) { return flaw }
   under_tee = hole.ground_at(hole.tee).material
   if not under_tee.holds_a_still_ball() { return :soft_tee(under_tee) }
   (across, down) = (layout.cup.x - layout.tee.x, layout.cup.y - layout.tee.y)
@@ -50,9 +50,9 @@ pub fn obstacle_to(layout: Layout) -> Obstacle? {
 }
 
 // `away_from_rail` won't do here, since it has no answer for a place that's right on a rail.
-fn misplacing(hole: Hole, place: Vector, marker: Marker) -> Obstacle? {
+fn misplacing(hole: Hole, place: Vector, marker: Marker) -> Flaw? {
   if not hole.fairway.contains(place) { return :off_fairway(marker) }
   is_crowded = hole.fairway.edge_near(place, clearance) is not none
-    or hole.blocks.any(post => post.contains(place) or post.edge_near(place, clearance) is not none)
+    or hole.posts.any(post => post.contains(place) or post.edge_near(place, clearance) is not none)
   if is_crowded { :crowded(marker) } else { none }
 }

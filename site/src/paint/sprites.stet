@@ -1,5 +1,5 @@
-// The ball, its trail and the flag. They're painted in pixels, so that they stay upright and lit
-// from above whichever way the table is turned.
+// The ball, its trail, the flag, and the marks on a shot. They're painted in pixels, so that they
+// stay upright and lit from above whichever way the table is turned.
 import browser
 import ../rules/ball { Ball }
 import ../rules/materials { Footing }
