@@ -1,5 +1,6 @@
 // The ball, and how it moves in one tick. Its speed is kept apart from its heading, so that each
 // thing that can change the speed is plain to see: a slope, a rail and the drag of the ground.
+import ./clearance { has_room }
 import ./hole { Ground, Hole, SlopePull }
 import ./materials { Footing, Material, Speed, top_speed }
 import ./vector { Direction, Vector }
@@ -72,12 +73,6 @@ pub spec fn Ball.is_climbing(self, pull: SlopePull) -> Bool {
   F64(@speed) * (pull.x * @heading.x + pull.y * @heading.y)
       + 5.0 * (pull.x * pull.x + pull.y * pull.y)
     <= 0.0
-}
-
-// A rail may give a little, but the ball's center stays on the fairway, and at least half its
-// radius from every rail and post. That's more than a stride, so it can't step over one either.
-pub fn has_room(hole: Hole, place: Vector) -> Bool {
-  hole.is_in_bounds(place) and hole.away_from_rail(place, radius / 2.0) is none
 }
 
 // The ball one tick later.

@@ -1,4 +1,5 @@
 // What can keep a layout from being played.
+import ./clearance { is_crowded }
 import ./hole { Hole }
 import ./layout { Layout, Marker }
 import ./materials { Material }
@@ -6,9 +7,6 @@ import ./piece { steps_a_meter }
 import ./vector { Vector }
 
 pub type Flaw = off_fairway(Marker) | crowded(Marker) | soft_tee(Material) | too_close
-
-// This is 0.2 m, less a hair so that rounding can't refuse a place that's exactly that far.
-const clearance = 0.2 - 1e-9
 
 pub fn Flaw.reason(self) -> Text {
   match self {
@@ -49,10 +47,7 @@ pub fn flaw_in(layout: Layout) -> Flaw? {
   if across * across + down * down < steps_a_meter * steps_a_meter { :too_close } else { none }
 }
 
-// `away_from_rail` won't do here, since it has no answer for a place that's right on a rail.
 fn misplacing(hole: Hole, place: Vector, marker: Marker) -> Flaw? {
   if not hole.fairway.contains(place) { return :off_fairway(marker) }
-  is_crowded = hole.fairway.edge_near(place, clearance) is not none
-    or hole.posts.any(post => post.contains(place) or post.edge_near(place, clearance) is not none)
-  if is_crowded { :crowded(marker) } else { none }
+  if is_crowded(hole, place, clearance.for_tee_and_cup) { :crowded(marker) } else { none }
 }

@@ -1,5 +1,6 @@
 // Where a player may put the ball down, which is wherever a lie can be.
-import ./ball { has_room, radius }
+import ./ball { radius }
+import ./clearance { has_room, is_crowded }
 import ./hole { Hole }
 import ./materials { Material }
 import ./piece { Spot, X, Y, steps }
@@ -35,14 +36,8 @@ pub fn refusal_at(hole: Hole, place: Vector) -> Refusal? {
   claim (result is none) == can_be_a_lie(hole, place)
 
   if not hole.fairway.contains(place) { return :off_fairway }
-  if not has_room(hole, place) or is_in_a_rail(hole, place) { return :crowded }
+  if is_crowded(hole, place, clearance.for_the_ball) { return :crowded }
   material = hole.ground_at(place).material
   if not material.holds_a_still_ball() { return :soft(material) }
   if place.distance_to(hole.cup) >= cup_radius { none } else { :over_cup }
-}
-
-// `has_room` lets a place through that's right on a rail's edge, where no ball could roll to.
-fn is_in_a_rail(hole: Hole, place: Vector) -> Bool {
-  hole.fairway.edge_near(place, radius / 2.0) is not none
-    or hole.posts.any(post => post.edge_near(place, radius / 2.0) is not none)
 }

@@ -1,6 +1,6 @@
 // One attempt at a hole: where the ball lies, and the strokes that have been counted.
 import json { Json }
-import ./ball { has_room }
+import ./clearance { has_room }
 import ./hole { Hole }
 import ./shot { Aim, Shot }
 import ./vector { Vector, at }

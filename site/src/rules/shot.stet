@@ -1,5 +1,6 @@
 // A whole shot. It's worked out as soon as the ball is struck, and the page then plays it back.
-import ./ball { Ball, has_room, ticks_a_second }
+import ./ball { Ball, ticks_a_second }
+import ./clearance { has_room }
 import ./hole { Hole }
 import ./materials { Speed, top_speed }
 import ./vector { Direction, Vector, toward }
