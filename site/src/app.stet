@@ -31,7 +31,8 @@ import ./strip { Strip }
 
 // Whatever the player does, and whenever, a ball is only putted by way of the hole's Attempt, and
 // only starting a hole replaces that. Checking a par plays a ball of its own, which nobody sees.
-claim never uses Play.putt except [Attempt.strike, made.strokes_to_hole]
+claim never uses Play.putt except [Attempt.set_rolling, made.strokes_to_hole]
+claim never uses Attempt.set_rolling except [Attempt.strike, Attempt.strike_off_the_card]
 claim never uses Attempt.new except [current.attempt_at]
 claim never uses Attempt.at_made except [current.attempt_at, current.start_replay]
 claim never uses Attempt.moved except [current.start]
@@ -39,7 +40,7 @@ claim never uses current.start except [game.go_to]
 
 // The saved card only gains a stroke from a putt that the hole's Attempt is about to show.
 claim never uses Card.count_putt except [Attempt.strike]
-claim never uses Attempt.strike except [scores.strike, Attempt.strike_off_the_card]
+claim never uses Attempt.strike except [scores.strike]
 claim never uses scores.strike except [current.strike]
 
 // A shot only lands by being played back, and that's the only way for practice to set a best.
@@ -72,7 +73,7 @@ claim before Card.start_round(_) {
 claim before Shelf.remove(_, _) { dialog.confirm returned true }
 
 live is_new_player =
-  game.card.bests.is_empty() and game.number == 1 and game.strokes == 0 and game.pull is none
+  game.card.bests.is_empty() and current.number == 1 and game.strokes == 0 and game.pull is none
 
 view Page() {
   <div class="page dark" on.keydown={commands.press(event)}>
@@ -158,7 +159,7 @@ view Holed() {
         <p>"The par is now {par.strokes}."</p>
       }
       <button class="primary" autofocus on.click={game.restart_hole()}>"Play again"</button>
-    } else if game.number is some(number) and game.card.next_after(number) is some(next) {
+    } else if current.number is some(number) and game.card.next_after(number) is some(next) {
       <button class="primary" autofocus on.click={game.start_hole(next)}>"Next hole"</button>
     } else {
       <button class="primary" autofocus on.click={commands.run(:show(:scorecard))}>
@@ -174,8 +175,8 @@ view Holes() {
       <button
         class="plain {standing(number)}"
         aria-label="Hole {number}"
-        aria-current={if number == game.number { "step" } else { "false" }}
-        on.click={if number != game.number { game.start_hole(number) }}
+        aria-current={if number == current.number { "step" } else { "false" }}
+        on.click={if number != current.number { game.start_hole(number) }}
       >
         "{number}"
       </button>
@@ -185,7 +186,7 @@ view Holes() {
 
 data Billing { title: Text, tip: Text, par: Int? }
 
-live billing: Billing = if game.number is some(number) {
+live billing: Billing = if current.number is some(number) {
   plan = course.plan(number)
   Billing { title: "{number}. {plan.name}", tip: plan.tip, par: plan.par }
 } else {
@@ -214,7 +215,7 @@ view HoleHeading() {
     <hgroup>
       <h2>
         {@billing.title}
-        if game.is_practice and game.number is not none { " " <small>"Practice"</small> }
+        if game.kind is :practice(_) { " " <small>"Practice"</small> }
         if game.moved_to is not none { " " <small class="moved">"Ball moved"</small> }
       </h2>
       <p class="tip" class.danger={editor.flaw is not none}>{@billing.tip}</p>

@@ -50,7 +50,7 @@ const while_editing =
   all.filter(it => it.id is :call_off | :switch_mode | :undo | :toggle_sound | :show(_))
 
 // A player who comes back to a complete round is shown it, and can start the next from there.
-pub var open_dialog: Dialog? = if game.card.is_complete() and game.number is not none {
+pub var open_dialog: Dialog? = if game.card.is_complete() and current.number is not none {
   :scorecard
 } else {
   none

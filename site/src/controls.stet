@@ -41,6 +41,6 @@ pub view Controls() {
     <button class="primary" disabled={not game.can_putt or game.has_just_putted} on.click={putt()}>
       "Putt"
     </button>
-    if game.is_practice { <MoveButtons/> }
+    if game.kind is not :round(_) { <MoveButtons/> }
   </section>
 }

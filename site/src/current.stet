@@ -31,6 +31,9 @@ pub live is_replaying = @replay is not none
 
 pub live is_editing = @open_hole is :editing(_)
 
+// Which of the nine is open, if any is.
+pub live number: HoleNumber? = if @open_hole is :course(open) { open } else { none }
+
 // Which of My holes is open, if any is.
 pub live made_id: HoleId? = if @open_hole is :editing(id) | :playing(id) { id } else { none }
 
@@ -52,7 +55,7 @@ pub live is_overtaken = match @open_hole {
 var card_before_putt = Card()
 
 // The card to show. The saved one would give away how a rolling putt ends.
-pub live shown_card = if @own.phase == :rolling and not @own.is_practice {
+pub live shown_card = if @own.phase == :rolling and @own.kind is :round(_) {
   @card_before_putt
 } else {
   scores.card
@@ -113,7 +116,7 @@ pub fn take_aim() {
 
 pub fn strike(aim: Aim) -> Shot? {
   if edit @replay is some(shown) { return shown.strike_off_the_card(aim) }
-  if @open_hole is not :course(_) { return @own.strike_off_the_card(aim) }
+  if @own.kind == :made_hole { return @own.strike_off_the_card(aim) }
   @card_before_putt = @shown_card
   (struck, shot) = scores.strike(@own, aim)
   @own = struck

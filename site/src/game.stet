@@ -38,9 +38,8 @@ pub var refusal: Refusal? = none
 // How much of the latest shot has been played back.
 pub var seconds_since_strike = 0.0
 
-pub live number = current.attempt.number
 pub live layout = current.attempt.layout
-pub live is_practice = current.attempt.is_practice
+pub live kind = current.attempt.kind
 pub live play = current.attempt.play
 pub live phase = current.attempt.phase
 pub live latest = current.attempt.latest
@@ -109,7 +108,10 @@ pub action restart_hole() {
 
   // Letting go would otherwise cost a stroke that can't be taken back.
   cancel_pull()
-  if @is_practice or @play.is_holed { return go_to(current.open_hole, ball_at: @moved_to) }
+  if @kind is not :round(_) or @play.is_holed {
+    return go_to(current.open_hole, ball_at: @moved_to)
+  }
+
   if @phase == :rolling or @play.lie == @play.hole.tee { return }
 
   is_sure = await dialog.confirm(
@@ -119,13 +121,15 @@ pub action restart_hole() {
   )
   if not is_sure { return }
 
-  hole_number = @number else return
+  hole_number = current.number else return
   scores.return_to_tee(hole_number)
   start_hole(hole_number)
 }
 
-pub live can_move_ball =
-  @is_practice and not current.is_editing and not current.is_replaying and @phase != :rolling
+pub live can_move_ball = @kind is not :round(_)
+  and not current.is_editing
+  and not current.is_replaying
+  and @phase != :rolling
 
 pub fn start_placing() {
   if not @can_move_ball { return }

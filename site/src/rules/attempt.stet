@@ -10,6 +10,9 @@ import ./play { Play, Progress }
 import ./shot { Aim, Shot }
 import ./verdict { Verdict, judge }
 
+// What a try is for. Practice is at one of the nine that already has its score in this round.
+pub type Kind = round(HoleNumber) | practice(HoleNumber) | made_hole
+
 // A shot stays under review until the player starts to aim the next.
 pub type Phase = aiming | rolling | reviewing
 
@@ -19,12 +22,11 @@ type Pending { aim: Aim, after: Play }
 // Only a practice ball that's played from the tee and lands in the cup makes one of these.
 pub type Score { pub readonly number: HoleNumber, pub readonly strokes: Strokes }
 
-// A made hole has no number, and may have no par. `aims` has the putts of this attempt, and
-// `moved_to` is where it began if the player put the ball there.
+// A made hole may have no par. `aims` has the putts of this attempt, and `moved_to` is where it
+// began if the player put the ball there.
 pub type Attempt {
-  pub readonly number: HoleNumber?,
+  pub readonly kind: Kind,
   pub readonly layout: Layout,
-  pub readonly is_practice: Bool,
   pub readonly par: Int?,
   pub readonly play: Play,
   pub readonly moved_to: Spot? = none,
@@ -35,13 +37,11 @@ pub type Attempt {
   pending: Pending? = none,
 }
   claim identical(@play.hole, @layout.hole())
-  claim if @number is some(number) {
+  claim if @kind is :round(number) | :practice(number) {
     identical(@layout, course.layout(number)) and @par == course.plan(number).par
-  } else {
-    @is_practice
   }
   // A moved ball is never part of the round.
-  claim if @moved_to is not none { @is_practice }
+  claim if @moved_to is not none { @kind is not :round(_) }
   claim (@phase == :rolling) == (@pending is not none)
   // The shot that's being played back was struck from the lie, and is the one that will be scored.
   claim if @pending is some(pending) {
@@ -54,15 +54,12 @@ pub type Attempt {
   claim if @verdict is some(verdict) and @latest is some(shot) { verdict.ending == shot.ending }
   // Nothing but a landing changes the lie or the score, and nothing else disturbs a rolling ball.
   claim every method {
-    @number == old @number
-      and @is_practice == old @is_practice
-      and @layout == old @layout
-      and @moved_to == old @moved_to
+    @kind == old @kind and @layout == old @layout and @moved_to == old @moved_to
   }
   claim every method except [land] {
     identical(@play, old @play) and if old @phase == :rolling { identical(self, old self) }
   }
-  claim every method except [strike, strike_off_the_card] {
+  claim every method except [strike, strike_off_the_card, set_rolling] {
     identical(@latest, old @latest) and identical(@outcome(), (old self).outcome())
   }
 
@@ -77,8 +74,8 @@ spec fn follows_the_rules(before: Play, shot: Shot, after: Play) -> Bool {
 }
 
 pub fn Attempt.new(number: HoleNumber, card: Card) -> Attempt {
-  claim result.is_practice == card.round.has(number)
-  claim result.number == number and result.phase == :aiming and result.latest is none
+  claim result.kind == if card.round.has(number) { :practice(number) } else { :round(number) }
+  claim result.phase == :aiming and result.latest is none
   claim result.can_putt() and result.agrees_with(card) and result.moved_to is none
   claim if not card.round.has(number) and card.half_played.get(number) is some(progress) {
     identical(result.play.progress(), progress)
@@ -86,36 +83,37 @@ pub fn Attempt.new(number: HoleNumber, card: Card) -> Attempt {
     identical(result.play.lie, result.play.hole.tee) and result.strokes() == 0
   }
 
-  is_practice = card.round.has(number)
-  play = if not is_practice and card.half_played.get(number) is some(progress) {
+  kind: Kind = if card.round.has(number) { :practice(number) } else { :round(number) }
+  play = if kind is :round(_) and card.half_played.get(number) is some(progress) {
     Play.resume(course.hole(number), progress)
   } else {
     Play(course.hole(number))
   }
 
-  Attempt { number, layout: course.layout(number), is_practice, par: course.plan(number).par, play }
+  Attempt { kind, layout: course.layout(number), par: course.plan(number).par, play }
 }
 
 pub fn Attempt.at_made(hole: MadeHole) -> Attempt {
-  claim result.number is none and result.layout == hole.layout and result.par == hole.par?.strokes
+  claim result.kind == :made_hole
+    and result.layout == hole.layout
+    and result.par == hole.par?.strokes
   claim identical(result.play.lie, result.play.hole.tee) and result.strokes() == 0
   claim result.moved_to is none
 
   Attempt {
-    number: none,
+    kind: :made_hole,
     layout: hole.layout,
-    is_practice: true,
     par: hole.par?.strokes,
     play: Play(hole.layout.hole()),
   }
 }
 
-// A fresh try at this hole from a place of the player's choosing, if it's practice and can be a
-// lie.
+// A fresh try at this hole from a place of the player's choosing, if that can be a lie. There's
+// none for a hole that's being played for the round.
 pub fn Attempt.moved(self, to: Spot) -> Attempt? {
-  claim (result is not none) == (@is_practice and can_be_a_lie(@play.hole, to.place()))
+  claim (result is not none) == (@kind is not :round(_) and can_be_a_lie(@play.hole, to.place()))
   claim if result is some(moved) {
-    moved.number == @number
+    moved.kind == @kind
       and identical(moved.play.hole, @play.hole)
       and identical(moved.play.lie, to.place())
       and moved.moved_to == to
@@ -125,9 +123,9 @@ pub fn Attempt.moved(self, to: Spot) -> Attempt? {
   }
 
   place = to.place()
-  if not @is_practice or refusal_at(@play.hole, place) is not none { return none }
+  if @kind is :round(_) or refusal_at(@play.hole, place) is not none { return none }
   play = Play.resume(@play.hole, Progress { x: place.x, y: place.y, putts: 0, penalties: 0 })
-  Attempt { number: @number, layout: @layout, is_practice: true, par: @par, play, moved_to: to }
+  Attempt { kind: @kind, layout: @layout, par: @par, play, moved_to: to }
 }
 
 // Bests and pars are for the whole hole, so a moved ball has no part in them.
@@ -140,8 +138,11 @@ fn Attempt.outcome(self) -> read Play {
 
 // This is false once another tab has played the hole, or begun a new round.
 pub fn Attempt.agrees_with(self, card: Card) -> Bool {
-  number = @number else return true
-  if @is_practice { card.round.has(number) } else { card.has_counted(number, @outcome()) }
+  match @kind {
+    :round(number) => card.has_counted(number, @outcome())
+    :practice(number) => card.round.has(number)
+    :made_hole => true
+  }
 }
 
 pub fn Attempt.can_putt(self) -> Bool {
@@ -178,7 +179,7 @@ pub fn Attempt.strike(edit self, aim: Aim, edit card: Card) -> Shot? {
   }
 
   // The putt counts at once, as it will end, and neither practice nor a made hole ever counts.
-  claim if result is some(shot) and not @is_practice and @number is some(number) {
+  claim if result is some(shot) and @kind is :round(number) {
     card.strokes_on(number)
         == (old card).strokes_on(number) + (if shot.ending == :sunk { 2 } else { 1 })
       and card.round.has(number) == (shot.ending == :holed)
@@ -191,9 +192,28 @@ pub fn Attempt.strike(edit self, aim: Aim, edit card: Card) -> Shot? {
   claim if @moved_to is not none { identical(card, old card) }
 
   if not @can_putt() or not @agrees_with(card) { return none }
+  shot = @set_rolling(aim)
+  if @kind is :round(number) { card.count_putt(number, @outcome()) }
+  shot
+}
+
+// A made hole has no need of the saved card, and a hole of the course can't be struck this way.
+pub fn Attempt.strike_off_the_card(edit self, aim: Aim) -> Shot? {
+  claim (result is not none) == (@kind == :made_hole and (old self).can_putt())
+  claim if result is some(shot) {
+    identical(shot, Shot(@play.hole, @play.lie, aim)) and identical(@latest, result)
+  } else {
+    identical(self, old self)
+  }
+
+  if @kind == :made_hole and @can_putt() { @set_rolling(aim) } else { none }
+}
+
+fn Attempt.set_rolling(edit self, aim: Aim) -> Shot {
+  proved require @can_putt()
+
   var after = copy @play
   shot = after.putt(aim)
-  if not @is_practice and @number is some(number) { card.count_putt(number, after) }
   @aims.push(aim)
   @pending = Pending { aim, after }
   @latest = shot
@@ -202,22 +222,8 @@ pub fn Attempt.strike(edit self, aim: Aim, edit card: Card) -> Shot? {
   shot
 }
 
-// A made hole has no need of the saved card, and a hole of the course can't be struck this way.
-pub fn Attempt.strike_off_the_card(edit self, aim: Aim) -> Shot? {
-  claim (result is not none) == (@number is none and (old self).can_putt())
-  claim if result is some(shot) {
-    identical(shot, Shot(@play.hole, @play.lie, aim)) and identical(@latest, result)
-  } else {
-    identical(self, old self)
-  }
-
-  if @number is not none { return none }
-  var no_card = Card()
-  @strike(aim, edit no_card)
-}
-
-// Shows how the rolling shot ended. Returns its score if it dropped in practice on the course,
-// from the tee, which isn't on the card yet.
+// Shows how the rolling shot ended. Returns its score if it dropped in practice from the tee, since
+// that isn't on the card yet.
 pub fn Attempt.land(edit self) -> Score? {
   claim if old @pending is some(pending) and @latest is some(shot) {
     follows_the_rules(old @play, shot, @play)
@@ -227,12 +233,14 @@ pub fn Attempt.land(edit self) -> Score? {
         some(judge(@play, pending.aim, shot, @par, is_moved: @moved_to is not none)),
       )
       and (result is not none)
-        == (@is_practice and @number is not none and @moved_to is none and shot.ending == :holed)
+        == (@kind is :practice(_) and @moved_to is none and shot.ending == :holed)
   } else {
     identical(self, old self) and result is none
   }
 
-  claim if result is some(score) { score.number == @number and score.strokes == @strokes() }
+  claim if result is some(score) {
+    @kind == :practice(score.number) and score.strokes == @strokes()
+  }
 
   // Nobody gets a best score by putting the ball beside the cup.
   claim if @moved_to is not none { result is none }
@@ -250,7 +258,7 @@ pub fn Attempt.land(edit self) -> Score? {
   @verdict = judge(after, aim, shot, @par, is_moved: @moved_to is not none)
   @play = after
   @phase = :reviewing
-  if @is_practice and @is_holed_from_tee() and @number is some(number) {
+  if @kind is :practice(number) and @is_holed_from_tee() {
     Score { number, strokes: @play.strokes() }
   } else {
     none
