@@ -4,24 +4,24 @@ import widgets/toasts
 import widgets/tooltips
 import ./bookmark
 import ./caddie { Caddie }
-import ./commands
+import ./commands { Tool }
 import ./controls { Controls }
 import ./current
-import ./editor
 import ./game
 import ./green { Green }
+import ./heading { HoleHeading }
 import ./help { Help }
 import ./hole_list { HoleList }
+import ./holed { Holed }
 import ./inspector { Inspector, Palette }
 import ./legend { Legend }
-import ./made_actions { MadeActions }
 import ./mover { Mover }
 import ./my_holes
 import ./plot { Plot }
 import ./rules/attempt { Attempt }
 import ./rules/card { Card }
 import ./rules/course { HoleNumber, hole_count }
-import ./rules/made { highest_par, par_text }
+import ./rules/made
 import ./rules/play { Play }
 import ./rules/shelf { Shelf }
 import ./scorecard { Scorecard }
@@ -105,7 +105,9 @@ view Page() {
         } else {
           <Green>
             if @is_new_player { <p class="first-hint">"Drag back anywhere, and let go"</p> }
-            if game.play.is_holed and not current.is_replaying and not game.is_placing { <Holed/> }
+            if game.play.is_holed and not current.is_replaying and not game.is_placing {
+              <Holed attempt={current.attempt}/>
+            }
           </Green>
           <Strip/>
           if game.is_placing { <Mover/> }
@@ -135,40 +137,6 @@ fn standing(number: HoleNumber) -> Literal {
   if strokes <= course.plan(number).par { "within-par" } else { "over-par" }
 }
 
-view Holed() {
-  // Its button takes the focus, so a second Space for a tap-in would press that.
-  <div
-    class="holed"
-    on.keydown={if event.key == " " and game.has_just_putted { event.prevent_default() }}
-  >
-    if game.verdict is some(verdict) { <strong>{verdict.title}</strong> }
-    if game.moved_to is not none {
-      <p>
-        if current.made is none {
-          "A moved ball sets no best score."
-        } else {
-          "A moved ball earns no par."
-        }
-      </p>
-      <button class="primary" autofocus on.click={game.restart_hole()}>"Play again"</button>
-    } else if current.made is some(hole) {
-      if hole.par is none {
-        <p>"It takes {highest_par} strokes or fewer to earn a par."</p>
-      }
-      if hole.par is some(par) and par.strokes != current.attempt.par {
-        <p>"The par is now {par.strokes}."</p>
-      }
-      <button class="primary" autofocus on.click={game.restart_hole()}>"Play again"</button>
-    } else if current.number is some(number) and game.card.next_after(number) is some(next) {
-      <button class="primary" autofocus on.click={game.start_hole(next)}>"Next hole"</button>
-    } else {
-      <button class="primary" autofocus on.click={commands.run(:show(:scorecard))}>
-        "See your round"
-      </button>
-    }
-  </div>
-}
-
 view Holes() {
   <nav class="holes" aria-label="Holes">
     for number in 1..=hole_count {
@@ -182,73 +150,4 @@ view Holes() {
       </button>
     }
   </nav>
-}
-
-data Billing { title: Text, tip: Text, par: Int? }
-
-live billing: Billing = if current.number is some(number) {
-  plan = course.plan(number)
-  Billing { title: "{number}. {plan.name}", tip: plan.tip, par: plan.par }
-} else {
-  par = current.made?.par?.strokes
-  tip = if editor.flaw is some(flaw) {
-    flaw.reason()
-  } else if current.is_editing {
-    "Drag things about, or type where they go. Any change clears the par."
-  } else if current.is_replaying {
-    "These are the putts that made the par. They don't count for you."
-  } else if game.moved_to is not none {
-    "Restart returns to this place. A par only counts from the tee."
-  } else if current.open_hole is :visiting(_) {
-    "Its maker holed this in par. Can you? Drag back on the green, and let go."
-  } else if par is none {
-    "Hole out in {highest_par} strokes or fewer to earn a par, and a link to share."
-  } else {
-    "Copy the link, and challenge a friend to match your par."
-  }
-
-  Billing { title: current.made?.name else "", tip, par }
-}
-
-view HoleHeading() {
-  <div class="hole-heading">
-    <hgroup>
-      <h2>
-        {@billing.title}
-        if game.kind is :practice(_) { " " <small>"Practice"</small> }
-        if game.moved_to is not none { " " <small class="moved">"Ball moved"</small> }
-      </h2>
-      <p class="tip" class.danger={editor.flaw is not none}>{@billing.tip}</p>
-      if game.verdict is some(verdict) and not verdict.advice.is_empty() {
-        <p class="advice">{verdict.advice}</p>
-      }
-    </hgroup>
-    <dl class="tally">
-      <div><dt>"Par"</dt><dd>{par_text(@billing.par)}</dd></div>
-      if not current.is_editing {
-        <div><dt>"Strokes"</dt><dd>"{game.strokes}"</dd></div>
-        <div><dt>"Sunk"</dt><dd>"{game.penalties}"</dd></div>
-      }
-    </dl>
-    if current.is_editing {
-      <Tool label="Undo" command={:undo} disabled={not editor.can_undo}>
-        <Icon name={icons.undo_2}/>
-      </Tool>
-    } else {
-      <Tool label="Restart hole" command={:restart}><Icon name={icons.rotate_ccw}/></Tool>
-    }
-    if current.made is some(hole) { <MadeActions hole={hole}/> }
-  </div>
-}
-
-view Tool(label: Str, command: commands.Action, children: view(), ...button) {
-  <button
-    class="ghost icon"
-    aria-label={label}
-    data-tip={label}
-    on.click={commands.run(command)}
-    ...
-  >
-    children()
-  </button>
 }

@@ -105,3 +105,9 @@ fn belongs_to_focused_control(event: KeyEvent) -> Bool {
     event.key.starts_with("Arrow") and focused.matches("input:enabled")
   }
 }
+
+pub view Tool(label: Str, command: Action, children: view(), ...button) {
+  <button class="ghost icon" aria-label={label} data-tip={label} on.click={run(command)} ...>
+    children()
+  </button>
+}
