@@ -110,15 +110,15 @@ pub fn start(wanted: OpenHole, ball_at: Spot?) {
   if @open_hole is not :visiting(_) { address.drop_link(can_go_back: true) }
 }
 
-pub fn take_aim() {
-  if edit @replay is some(shown) { shown.take_aim() } else { @own.take_aim() }
+pub fn take_aim(aim: Aim) {
+  if edit @replay is some(shown) { shown.take_aim(aim) } else { @own.take_aim(aim) }
 }
 
-pub fn strike(aim: Aim) -> Shot? {
-  if edit @replay is some(shown) { return shown.strike_off_the_card(aim) }
-  if @own.kind == :made_hole { return @own.strike_off_the_card(aim) }
+pub fn strike() -> Shot? {
+  if edit @replay is some(shown) { return shown.strike_off_the_card() }
+  if @own.kind == :made_hole { return @own.strike_off_the_card() }
   @card_before_putt = @shown_card
-  (struck, shot) = scores.strike(@own, aim)
+  (struck, shot) = scores.strike(@own)
   @own = struck
   shot
 }

@@ -10,17 +10,12 @@ import ./rules/cues { cue_at }
 import ./rules/made { MadeHole }
 import ./rules/piece { Spot }
 import ./rules/placing { Refusal, refusal_at, spot_nearest }
-import ./rules/play { Play }
+import ./rules/play
 import ./rules/profile { of_aim, of_shot }
-import ./rules/shot { Aim, Shot, Strength, line_along }
+import ./rules/shot { Aim, Shot }
 import ./rules/vector { Vector }
 import ./scores
 import ./sound
-
-const strength_at_tee: Strength = 30
-
-// This is gentle enough for any ground that can hold a ball.
-const strength_after_a_putt: Strength = 15
 
 // A replay shows each putt's line and forecast for this long before it's struck.
 const pause_to_aim = 700ms
@@ -28,7 +23,6 @@ const pause_to_aim = 700ms
 // A shot can be over at once, so a press this soon after a putt is taken for a double click.
 const time_to_follow_through = 1s
 
-pub var aim = opening_aim(current.attempt.play)
 pub var pull: Pull? = none
 
 // The player is choosing where to put the ball, and this is why their last choice wouldn't do.
@@ -41,6 +35,7 @@ pub var seconds_since_strike = 0.0
 pub live layout = current.attempt.layout
 pub live kind = current.attempt.kind
 pub live play = current.attempt.play
+pub live aim = current.attempt.aim
 pub live phase = current.attempt.phase
 pub live latest = current.attempt.latest
 pub live verdict = current.attempt.verdict
@@ -74,14 +69,6 @@ tested claim if current.is_replaying { replay.running and not play_back.running 
 // A place is only being chosen for a ball that can be moved, and no pull is left over to strike it.
 tested claim if @is_placing { @can_move_ball and @pull is none }
 
-fn aim_at_cup(play: Play, strength: Strength) -> Aim {
-  Aim { line: line_along(play.hole.cup - play.lie), strength }
-}
-
-fn opening_aim(play: Play) -> Aim {
-  aim_at_cup(play, if play.lie == play.hole.tee { strength_at_tee } else { strength_after_a_putt })
-}
-
 pub fn start_hole(number: HoleNumber) { go_to(:course(number)) }
 
 pub fn go_to(wanted: OpenHole, ball_at: Spot? = none) {
@@ -89,7 +76,6 @@ pub fn go_to(wanted: OpenHole, ball_at: Spot? = none) {
   replay.stop()
   follow_through.stop()
   current.start(wanted, ball_at)
-  @aim = opening_aim(@play)
   @pull = none
   @is_placing = false
 
@@ -164,9 +150,7 @@ pub fn cancel_placing() {
 }
 
 pub fn set_aim(aim: Aim) {
-  if not @can_putt { return }
-  @aim = aim
-  current.take_aim()
+  if @can_putt { current.take_aim(aim) }
 }
 
 pub fn start_pull(pointer: Int, pixel: Vector, camera: Camera) {
@@ -178,7 +162,7 @@ pub fn move_pull(pointer: Int, pixel: Vector) {
   if @pull is some(held) and held.pointer == pointer {
     moved = Pull { ..held, to: pixel }
     @pull = moved
-    if moved.aim() is some(pulled) { set_aim(pulled) } else { @aim = moved.aim_before }
+    if moved.aim() is some(pulled) { set_aim(pulled) } else { put_aim_back(moved) }
   }
 }
 
@@ -189,7 +173,12 @@ pub fn release_pull(pointer: Int) {
 }
 
 pub fn cancel_pull() {
-  if @pull.take() is some(held) { @aim = held.aim_before }
+  if @pull.take() is some(held) { put_aim_back(held) }
+}
+
+// A click changes no aim, and so leaves the last shot under review.
+fn put_aim_back(pull: Pull) {
+  if @aim != pull.aim_before { current.take_aim(pull.aim_before) }
 }
 
 // This is for Putt and Space. A pull can't be made twice by mistake, so it needn't wait.
@@ -199,7 +188,7 @@ pub fn press_putt() {
 
 fn putt() {
   if current.is_replaying or @is_placing { return }
-  shot = current.strike(@aim) else return
+  shot = current.strike() else return
   @pull = none
   follow_through()
   play_back(shot)
@@ -223,15 +212,10 @@ fn roll_out(shot: Shot) {
   await run_clock_to(shot.seconds(), shot)
 
   current.land()
-
-  // After a sinking the aim is left alone, so that the player can adjust it and try again.
-  if shot.ending == :at_rest { @aim = aim_at_cup(@play, strength_after_a_putt) }
   await run_clock_to(shot.seconds() + seconds_to_settle, shot)
 }
 
 pub live can_show_par = current.made?.par is not none and current.own.phase != :rolling
-
-var aim_before_replay: Aim? = none
 
 pub fn show_par() {
   if not @can_show_par or current.is_replaying { return }
@@ -240,7 +224,6 @@ pub fn show_par() {
   cancel_pull()
   cancel_placing()
   play_back.stop()
-  @aim_before_replay = @aim
   replay(hole)
 }
 
@@ -249,10 +232,9 @@ action replay(hole: MadeHole) {
 
   current.start_replay(hole)
   for par_putt in hole.par?.putts else [] {
-    @aim = par_putt
-    current.take_aim()
+    current.take_aim(par_putt)
     await sleep(pause_to_aim)
-    await roll_out(current.strike(par_putt) else panic("only a par's last putt drops"))
+    await roll_out(current.strike() else panic("only a par's last putt drops"))
   }
 
   return_from_replay()
@@ -265,7 +247,6 @@ pub fn stop_replay() {
 
 fn return_from_replay() {
   current.end_replay()
-  if @aim_before_replay.take() is some(before) { @aim = before }
 
   // The player's last shot is long over, wherever the replay's had got to.
   if @latest is some(shot) { @seconds_since_strike = shot.seconds() + seconds_to_settle }

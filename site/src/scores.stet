@@ -3,17 +3,17 @@ import storage
 import ./rules/attempt { Attempt, Score }
 import ./rules/card { Card }
 import ./rules/course { HoleNumber }
-import ./rules/shot { Aim, Shot }
+import ./rules/shot { Shot }
 
 live saved = storage.slot("card", Card(), from_text: Card.from_saved)
 
 pub live card = @saved.value
 
 // Saves a putt, and returns the attempt as that leaves it.
-pub fn strike(attempt: Attempt, aim: Aim) -> (Attempt, Shot?) {
+pub fn strike(attempt: Attempt) -> (Attempt, Shot?) {
   @saved.change(it => {
     var struck = copy attempt
-    shot = struck.strike(aim, edit it)
+    shot = struck.strike(edit it)
     (struck, shot)
   })
 }

@@ -7,8 +7,13 @@ import ./made { MadeHole }
 import ./piece { Spot }
 import ./placing { can_be_a_lie, refusal_at }
 import ./play { Play, Progress }
-import ./shot { Aim, Shot }
+import ./shot { Aim, Shot, Strength, line_along }
 import ./verdict { Verdict, judge }
+
+const strength_at_tee: Strength = 30
+
+// This is gentle enough for any ground that can hold a ball.
+const strength_after_a_putt: Strength = 15
 
 // What a try is for. Practice is at one of the nine that already has its score in this round.
 pub type Kind = round(HoleNumber) | practice(HoleNumber) | made_hole
@@ -16,25 +21,24 @@ pub type Kind = round(HoleNumber) | practice(HoleNumber) | made_hole
 // A shot stays under review until the player starts to aim the next.
 pub type Phase = aiming | rolling | reviewing
 
-// A putt that's still rolling, and how it will leave the hole.
-type Pending { aim: Aim, after: Play }
-
 // Only a practice ball that's played from the tee and lands in the cup makes one of these.
 pub type Score { pub readonly number: HoleNumber, pub readonly strokes: Strokes }
 
-// A made hole may have no par. `aims` has the putts of this attempt, and `moved_to` is where it
-// began if the player put the ball there.
+// A made hole may have no par. `aim` is the putt that's lined up or rolling, and `aims` has those
+// that have been struck. `moved_to` is where the attempt began, if the player put the ball there.
+// `pending` is how a putt that's still rolling will leave the hole.
 pub type Attempt {
   pub readonly kind: Kind,
   pub readonly layout: Layout,
   pub readonly par: Int?,
   pub readonly play: Play,
+  pub readonly aim: Aim,
   pub readonly moved_to: Spot? = none,
   pub readonly phase: Phase = :aiming,
   pub readonly latest: Shot? = none,
   pub readonly verdict: Verdict? = none,
   pub readonly aims: List<Aim> = [],
-  pending: Pending? = none,
+  pending: Play? = none,
 }
   claim identical(@play.hole, @layout.hole())
   claim if @kind is :round(number) | :practice(number) {
@@ -46,8 +50,8 @@ pub type Attempt {
   // The shot that's being played back was struck from the lie, and is the one that will be scored.
   claim if @pending is some(pending) {
     @latest is some(shot)
-      and identical(shot, Shot(@play.hole, @play.lie, pending.aim))
-      and follows_the_rules(@play, shot, pending.after)
+      and identical(shot, Shot(@play.hole, @play.lie, @aim))
+      and follows_the_rules(@play, shot, pending)
   }
   // The verdict is always about the latest shot, and isn't given away while that rolls.
   claim (@verdict is not none) == (@latest is not none and @phase != :rolling)
@@ -73,6 +77,14 @@ spec fn follows_the_rules(before: Play, shot: Shot, after: Play) -> Bool {
     and after.is_holed == (shot.ending == :holed)
 }
 
+fn aim_at_cup(play: Play, strength: Strength) -> Aim {
+  Aim { line: line_along(play.hole.cup - play.lie), strength }
+}
+
+fn opening_aim(play: Play) -> Aim {
+  aim_at_cup(play, if play.lie == play.hole.tee { strength_at_tee } else { strength_after_a_putt })
+}
+
 pub fn Attempt.new(number: HoleNumber, card: Card) -> Attempt {
   claim result.kind == if card.round.has(number) { :practice(number) } else { :round(number) }
   claim result.phase == :aiming and result.latest is none
@@ -90,7 +102,13 @@ pub fn Attempt.new(number: HoleNumber, card: Card) -> Attempt {
     Play(course.hole(number))
   }
 
-  Attempt { kind, layout: course.layout(number), par: course.plan(number).par, play }
+  Attempt {
+    kind,
+    layout: course.layout(number),
+    par: course.plan(number).par,
+    play,
+    aim: opening_aim(play),
+  }
 }
 
 pub fn Attempt.at_made(hole: MadeHole) -> Attempt {
@@ -100,11 +118,13 @@ pub fn Attempt.at_made(hole: MadeHole) -> Attempt {
   claim identical(result.play.lie, result.play.hole.tee) and result.strokes() == 0
   claim result.moved_to is none
 
+  play = Play(hole.layout.hole())
   Attempt {
     kind: :made_hole,
     layout: hole.layout,
     par: hole.par?.strokes,
-    play: Play(hole.layout.hole()),
+    play,
+    aim: opening_aim(play),
   }
 }
 
@@ -125,7 +145,7 @@ pub fn Attempt.moved(self, to: Spot) -> Attempt? {
   place = to.place()
   if @kind is :round(_) or refusal_at(@play.hole, place) is not none { return none }
   play = Play.resume(@play.hole, Progress { x: place.x, y: place.y, putts: 0, penalties: 0 })
-  Attempt { kind: @kind, layout: @layout, par: @par, play, moved_to: to }
+  Attempt { kind: @kind, layout: @layout, par: @par, play, aim: opening_aim(play), moved_to: to }
 }
 
 // Bests and pars are for the whole hole, so a moved ball has no part in them.
@@ -133,7 +153,7 @@ pub fn Attempt.is_holed_from_tee(self) -> Bool { @play.is_holed and @moved_to is
 
 // The hole as it will be once any rolling putt has ended.
 fn Attempt.outcome(self) -> read Play {
-  if @pending is some(pending) { pending.after } else { @play }
+  if @pending is some(pending) { pending } else { @play }
 }
 
 // This is false once another tab has played the hole, or begun a new round.
@@ -158,22 +178,25 @@ pub fn Attempt.strokes(self) -> Int {
   @play.strokes() + if @phase == :rolling { 1 } else { 0 }
 }
 
-pub fn Attempt.take_aim(edit self) {
+pub fn Attempt.take_aim(edit self, aim: Aim) {
+  claim @aim == if (old self).can_putt() { aim } else { old @aim }
   claim @phase == if (old self).can_putt() { :aiming } else { old @phase }
   claim identical(@verdict, old @verdict)
 
-  if @can_putt() { @phase = :aiming }
+  if not @can_putt() { return }
+  @aim = aim
+  @phase = :aiming
 }
 
 // Returns the shot to play back, or none if there's no ball to strike or the card has it elsewhere.
-pub fn Attempt.strike(edit self, aim: Aim, edit card: Card) -> Shot? {
+pub fn Attempt.strike(edit self, edit card: Card) -> Shot? {
   claim (result is not none) == ((old self).can_putt() and (old self).agrees_with(old card))
   claim if result is some(shot) {
-    identical(shot, Shot(@play.hole, @play.lie, aim))
+    identical(shot, Shot(@play.hole, @play.lie, old @aim))
       and identical(@latest, result)
       and @phase == :rolling
       and @strokes() == (old self).strokes() + 1
-      and @aims == old @aims + [aim]
+      and @aims == old @aims + [old @aim]
   } else {
     identical(self, old self)
   }
@@ -192,30 +215,30 @@ pub fn Attempt.strike(edit self, aim: Aim, edit card: Card) -> Shot? {
   claim if @moved_to is not none { identical(card, old card) }
 
   if not @can_putt() or not @agrees_with(card) { return none }
-  shot = @set_rolling(aim)
+  shot = @set_rolling()
   if @kind is :round(number) { card.count_putt(number, @outcome()) }
   shot
 }
 
 // A made hole has no need of the saved card, and a hole of the course can't be struck this way.
-pub fn Attempt.strike_off_the_card(edit self, aim: Aim) -> Shot? {
+pub fn Attempt.strike_off_the_card(edit self) -> Shot? {
   claim (result is not none) == (@kind == :made_hole and (old self).can_putt())
   claim if result is some(shot) {
-    identical(shot, Shot(@play.hole, @play.lie, aim)) and identical(@latest, result)
+    identical(shot, Shot(@play.hole, @play.lie, old @aim)) and identical(@latest, result)
   } else {
     identical(self, old self)
   }
 
-  if @kind == :made_hole and @can_putt() { @set_rolling(aim) } else { none }
+  if @kind == :made_hole and @can_putt() { @set_rolling() } else { none }
 }
 
-fn Attempt.set_rolling(edit self, aim: Aim) -> Shot {
+fn Attempt.set_rolling(edit self) -> Shot {
   proved require @can_putt()
 
   var after = copy @play
-  shot = after.putt(aim)
-  @aims.push(aim)
-  @pending = Pending { aim, after }
+  shot = after.putt(@aim)
+  @aims.push(@aim)
+  @pending = after
   @latest = shot
   @verdict = none
   @phase = :rolling
@@ -225,12 +248,12 @@ fn Attempt.set_rolling(edit self, aim: Aim) -> Shot {
 // Shows how the rolling shot ended. Returns its score if it dropped in practice from the tee, since
 // that isn't on the card yet.
 pub fn Attempt.land(edit self) -> Score? {
-  claim if old @pending is some(pending) and @latest is some(shot) {
+  claim if old @pending is not none and @latest is some(shot) {
     follows_the_rules(old @play, shot, @play)
       and @phase == :reviewing
       and identical(
         @verdict,
-        some(judge(@play, pending.aim, shot, @par, is_moved: @moved_to is not none)),
+        some(judge(@play, old @aim, shot, @par, is_moved: @moved_to is not none)),
       )
       and (result is not none)
         == (@kind is :practice(_) and @moved_to is none and shot.ending == :holed)
@@ -253,11 +276,14 @@ pub fn Attempt.land(edit self) -> Score? {
     @strokes() == (old self).strokes()
   }
 
-  Pending { aim, after } = try @pending.take()
+  after = try @pending.take()
   shot = @latest else panic("a putt is pending with no shot")
-  @verdict = judge(after, aim, shot, @par, is_moved: @moved_to is not none)
+  @verdict = judge(after, @aim, shot, @par, is_moved: @moved_to is not none)
   @play = after
   @phase = :reviewing
+
+  // After a sinking the aim is left alone, so that the player can adjust it and try again.
+  if shot.ending == :at_rest { @aim = aim_at_cup(@play, strength_after_a_putt) }
   if @kind is :practice(number) and @is_holed_from_tee() {
     Score { number, strokes: @play.strokes() }
   } else {

@@ -1,4 +1,4 @@
-import ./attempt { Attempt, scored }
+import ./attempt { Attempt, aim_and_strike, scored }
 import ./shot { Aim }
 
 // A sound card as the browser keeps it. It's spelled out here, and not by the card's own encoder,
@@ -65,7 +65,7 @@ test "a card reads back as it was saved, whatever has been played" (putts: Putts
   var card = Card()
   for (number, aim) in putts {
     var attempt = Attempt(number, card)
-    _ = attempt.strike(aim, edit card)
+    _ = aim_and_strike(edit attempt, aim, edit card)
     expect Card.from_saved(json.encode(card)) == card
   }
 }
