@@ -2,11 +2,10 @@
 import widgets/dialog
 import ./current { OpenHole }
 import ./paint/camera { Camera }
-import ./paint/endings { seconds_to_settle }
+import ./playback
 import ./pull { Pull }
-import ./rules/ball { Ball, ticks_a_second }
+import ./rules/ball { Ball }
 import ./rules/course { HoleNumber }
-import ./rules/cues { cue_at }
 import ./rules/made { MadeHole }
 import ./rules/piece { Spot }
 import ./rules/placing { Refusal, refusal_at, spot_nearest }
@@ -15,7 +14,6 @@ import ./rules/profile { of_aim, of_shot }
 import ./rules/shot { Aim, Shot }
 import ./rules/vector { Vector }
 import ./scores
-import ./sound
 
 // A replay shows each putt's line and forecast for this long before it's struck.
 const pause_to_aim = 700ms
@@ -28,9 +26,6 @@ pub var pull: Pull? = none
 // The player is choosing where to put the ball, and this is why their last choice wouldn't do.
 pub var is_placing = false
 pub var refusal: Refusal? = none
-
-// How much of the latest shot has been played back.
-pub var seconds_since_strike = 0.0
 
 pub live layout = current.attempt.layout
 pub live kind = current.attempt.kind
@@ -49,7 +44,7 @@ pub live penalties = current.own.play.penalties
 pub live moved_to = current.own.moved_to
 
 pub live rolling_ball: Ball? = if @phase == :rolling and @latest is some(shot) {
-  shot.path_by(@seconds_since_strike).last()
+  shot.path_by(playback.seconds_since_strike).last()
 } else {
   none
 }
@@ -207,12 +202,9 @@ action play_back(shot: Shot) {
 }
 
 fn roll_out(shot: Shot) {
-  @seconds_since_strike = 0.0
-  play_sounds(shot, 0, 1)
-  await run_clock_to(shot.seconds(), shot)
-
+  await playback.roll(shot)
   current.land()
-  await run_clock_to(shot.seconds() + seconds_to_settle, shot)
+  await playback.play_ending(shot)
 }
 
 pub live can_show_par = current.made?.par is not none and current.own.phase != :rolling
@@ -249,29 +241,5 @@ fn return_from_replay() {
   current.end_replay()
 
   // The player's last shot is long over, wherever the replay's had got to.
-  if @latest is some(shot) { @seconds_since_strike = shot.seconds() + seconds_to_settle }
-}
-
-fn run_clock_to(seconds: F64, shot: Shot) {
-  skip_from = F64(shot.ticks_to_watch()) / F64(ticks_a_second)
-  skip_to = F64(shot.path.size - 2) / F64(ticks_a_second)
-  var last_frame = await Window.next_frame()
-  while @seconds_since_strike < seconds {
-    now = await Window.next_frame()
-
-    // The last tick is always played, so that its sound is heard.
-    if skip_from <= @seconds_since_strike < skip_to { @seconds_since_strike = skip_to }
-    ticks_heard = shot.path_by(@seconds_since_strike).size
-
-    // A hidden tab gets no frames, so a long gap counts as a short one.
-    @seconds_since_strike += min(now - last_frame, 250.0) / 1000.0
-    last_frame = now
-    play_sounds(shot, ticks_heard, shot.path_by(@seconds_since_strike).size)
-  }
-}
-
-fn play_sounds(shot: Shot, from_tick: Int, to_tick: Int) {
-  for tick in from_tick..to_tick {
-    if cue_at(shot, tick) is some(cue) { sound.play(cue) }
-  }
+  if @latest is some(shot) { playback.jump_past(shot) }
 }

@@ -12,6 +12,7 @@ import ./paint/liquids
 import ./paint/scenery
 import ./paint/sprites
 import ./paint/surface { Pen, Surface }
+import ./playback
 import ./rules/layout { Layout }
 import ./rules/shot { Shot }
 import ./rules/vector { at }
@@ -53,7 +54,7 @@ fn paint(blank: Surface, seconds_open: F64) {
   camera = Camera(blank.width, blank.height)
   is_calm = Window.matches_media("(prefers-reduced-motion: reduce)")
   clock = if is_calm { 0.0 } else { seconds_open }
-  liquids.paint(pen, camera, game.play.hole, game.latest, game.seconds_since_strike, clock)
+  liquids.paint(pen, camera, game.play.hole, game.latest, playback.seconds_since_strike, clock)
   if game.latest is some(shot) { paint_trail(blank, camera, shot) }
   if game.phase == :aiming { paint_aim(pen, camera) }
   if strip.inspected is some(ball) {
@@ -67,9 +68,9 @@ fn paint(blank: Surface, seconds_open: F64) {
 // The last shot stays on the green, faintly, while the next is aimed.
 fn paint_trail(blank: Surface, camera: Camera, shot: Shot) {
   blank.pen.global_alpha = if game.phase == :aiming { 0.35 } else { 1.0 }
-  path = shot.path_by(game.seconds_since_strike)
+  path = shot.path_by(playback.seconds_since_strike)
   sprites.paint_path(blank.pen, path, 2.0, ball => camera.to_screen(ball.place))
-  has_gone_under = game.seconds_since_strike > shot.seconds() + endings.seconds_to_sink
+  has_gone_under = playback.seconds_since_strike > shot.seconds() + endings.seconds_to_sink
   if has_gone_under and game.verdict is some(verdict) and verdict.ending == :sunk {
     sprites.paint_fault(blank, camera.to_screen(shot.last().place), verdict.title)
   }
@@ -88,7 +89,7 @@ fn paint_ball(pen: Pen, camera: Camera, is_calm: Bool) {
     since = if is_calm {
       endings.seconds_to_settle
     } else {
-      game.seconds_since_strike - shot.seconds()
+      playback.seconds_since_strike - shot.seconds()
     }
 
     if shot.ending == :sunk {

@@ -4,6 +4,7 @@ import ./current
 import ./game
 import ./paint/chart { Axes }
 import ./paint/surface { Surface }
+import ./playback
 import ./rules/ball { Ball }
 import ./rules/materials { speed_text }
 import ./rules/profile { Stretch }
@@ -74,7 +75,7 @@ fn paint(blank: Surface) {
   }
 
   if game.phase == :rolling and game.latest is some(shot) {
-    chart.paint_curve(pen, axes, shot.path_by(game.seconds_since_strike))
+    chart.paint_curve(pen, axes, shot.path_by(playback.seconds_since_strike))
   } else {
     chart.paint_curve(pen, axes, game.profile.path)
   }
