@@ -2,6 +2,7 @@ import icons { Icon }
 import widgets/dialog
 import widgets/toasts
 import widgets/tooltips
+import ./activity
 import ./bookmark
 import ./caddie { Caddie }
 import ./commands { Tool }
@@ -18,6 +19,7 @@ import ./legend { Legend }
 import ./mover { Mover }
 import ./my_holes
 import ./plot { Plot }
+import ./replay
 import ./rules/attempt { Attempt }
 import ./rules/card { Card }
 import ./rules/course { HoleNumber, hole_count }
@@ -34,7 +36,7 @@ import ./strip { Strip }
 claim never uses Play.putt except [Attempt.set_rolling, made.strokes_to_hole]
 claim never uses Attempt.set_rolling except [Attempt.strike, Attempt.strike_off_the_card]
 claim never uses Attempt.new except [current.attempt_at]
-claim never uses Attempt.at_made except [current.attempt_at, current.start_replay]
+claim never uses Attempt.at_made except [current.attempt_at, replay.play_putts]
 claim never uses Attempt.moved except [current.start]
 claim never uses current.start except [game.go_to]
 
@@ -44,7 +46,8 @@ claim never uses Attempt.strike except [scores.strike]
 claim never uses scores.strike except [current.strike]
 
 // A shot only lands by being played back, and that's the only way for practice to set a best.
-claim never uses Attempt.land except [game.roll_out]
+claim never uses Attempt.land except [current.land, replay.play_putts]
+claim never uses current.land except [game.play_back]
 claim never uses Card.record_practice except [current.land]
 
 // Nothing else can write to the browser's storage, and so get at the saved card.
@@ -72,8 +75,10 @@ claim before Card.start_round(_) {
 // A made hole is only deleted once the player has agreed.
 claim before Shelf.remove(_, _) { dialog.confirm returned true }
 
-live is_new_player =
-  game.card.bests.is_empty() and current.number == 1 and game.strokes == 0 and game.pull is none
+live is_new_player = game.card.bests.is_empty()
+  and current.number == 1
+  and game.strokes == 0
+  and activity.now is not :pulling(_)
 
 view Page() {
   <div class="page dark" on.keydown={commands.press(event)}>
@@ -105,12 +110,12 @@ view Page() {
         } else {
           <Green>
             if @is_new_player { <p class="first-hint">"Drag back anywhere, and let go"</p> }
-            if game.play.is_holed and not current.is_replaying and not game.is_placing {
-              <Holed attempt={current.attempt}/>
+            if current.own.play.is_holed and activity.now is :idle {
+              <Holed attempt={current.own}/>
             }
           </Green>
           <Strip/>
-          if game.is_placing { <Mover/> }
+          if activity.is_placing { <Mover/> }
         }
       </div>
       <aside>

@@ -1,5 +1,5 @@
 // The caddie says how to begin, and then how each shot went.
-import ./current
+import ./activity
 import ./game
 import ./rules/materials { Footing, Material }
 
@@ -19,7 +19,7 @@ pub view Caddie() {
       if not verdict.advice.is_empty() { <p class="advice">{verdict.advice}</p> }
     } else if game.rolling_ball is some(ball) {
       <h2>{commentary(ball.ground.material, ball.footing())}</h2>
-    } else if current.is_replaying {
+    } else if activity.is_watching {
       <h2>"How the par was made"</h2>
     } else {
       <h2>"Your putt"</h2>

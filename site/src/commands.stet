@@ -1,6 +1,7 @@
 // What the keys and the toolbar do, and which dialog they have opened.
 import browser
 import widgets/shortcuts { Command }
+import ./activity
 import ./current
 import ./editor
 import ./game
@@ -67,10 +68,7 @@ pub fn run(action: Action) {
     :putt => game.press_putt()
     :step(tenths) => strip.step(tenths)
     :call_off => {
-      game.cancel_pull()
-      game.cancel_placing()
-      editor.cancel_drag()
-      game.stop_replay()
+      activity.call_off()
       strip.stop_stepping()
     }
     :restart => game.restart_hole()
@@ -78,8 +76,7 @@ pub fn run(action: Action) {
     :undo => editor.undo()
     :toggle_sound => sound.toggle()
     :show(dialog) => {
-      game.cancel_pull()
-      editor.cancel_drag()
+      activity.drop_pointer()
       @open_dialog = dialog
     }
   }

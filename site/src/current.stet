@@ -22,12 +22,8 @@ pub live linked: MadeHole? = if address.code is some(code) { link.hole_in(code) 
 
 pub var open_hole = first_hole()
 
-// The player's attempt, and the one that's on show in its place while a par's putts are played.
+// The player's own attempt. Show me has another.
 pub var own = attempt_at(@open_hole)
-var replay: Attempt? = none
-
-pub live attempt = @replay else @own
-pub live is_replaying = @replay is not none
 
 pub live is_editing = @open_hole is :editing(_)
 
@@ -106,16 +102,17 @@ pub fn start(wanted: OpenHole, ball_at: Spot?) {
   @open_hole = nearest_to(wanted)
   @own = attempt_at(@open_hole)
   if ball_at is some(spot) and @own.moved(spot) is some(moved) { @own = moved }
-  end_replay()
   if @open_hole is not :visiting(_) { address.drop_link(can_go_back: true) }
 }
 
-pub fn take_aim(aim: Aim) {
-  if edit @replay is some(shown) { shown.take_aim(aim) } else { @own.take_aim(aim) }
+pub fn take_aim(aim: Aim) { @own.take_aim(aim) }
+
+// If the aim never changed, as after a click, the last shot stays under review.
+pub fn put_aim_back(aim: Aim) {
+  if @own.aim != aim { take_aim(aim) }
 }
 
 pub fn strike() -> Shot? {
-  if edit @replay is some(shown) { return shown.strike_off_the_card() }
   if @own.kind == :made_hole { return @own.strike_off_the_card() }
   @card_before_putt = @shown_card
   (struck, shot) = scores.strike(@own)
@@ -124,16 +121,8 @@ pub fn strike() -> Shot? {
 }
 
 pub fn land() {
-  if edit @replay is some(shown) {
-    _ = shown.land()
-    return
-  }
-
   if @own.land() is some(score) { scores.record_practice(score) }
   if @open_hole is :playing(id) and @own.is_holed_from_tee() {
     my_holes.apply(id, :hole_out(@own.layout, @own.aims))
   }
 }
-
-pub fn start_replay(hole: MadeHole) { @replay = Attempt.at_made(hole) }
-pub fn end_replay() { @replay = none }

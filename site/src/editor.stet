@@ -1,6 +1,7 @@
 // What the player can do to a hole of their own. Each edit is saved as it's made.
 import extra/undo { History }
 import widgets/toasts
+import ./activity
 import ./current
 import ./drag { Drag, grab }
 import ./game
@@ -15,7 +16,8 @@ import ./rules/vector { Vector }
 
 var history = History<MadeHole>.new(max_steps: Int(u32.max_value()))
 var chosen: Part = :marker(:tee)
-var dragging: Drag? = none
+
+live dragging: Drag? = if activity.now is :dragging(held) { held } else { none }
 
 // The open hole, apart from its par, and the same as it was after the last edit in this tab.
 live version: (HoleId?, Name?, Layout?) =
@@ -48,7 +50,7 @@ task forget_edits {
 
 pub fn switch_mode() {
   id = current.made_id else return
-  cancel_drag()
+  activity.call_off()
   if not current.is_editing { return game.go_to(:editing(id)) }
   if @flaw is some(flaw) {
     return toasts.show("This hole can't be played yet. {flaw.reason()}", kind: :error)
@@ -102,16 +104,24 @@ pub fn bring_to_front(index: Size) {
 
 pub fn start_drag(pointer: Int, pixel: Vector, camera: Camera) {
   if @dragging is not none { return }
-  @dragging = grab(@layout, @selected, pointer, camera, pixel)
+  if grab(@layout, @selected, pointer, camera, pixel) is some(held) {
+    activity.begin(:dragging(held))
+  }
+
   select(@dragging?.held.part else :marker(:tee))
 }
 
 pub fn move_drag(pointer: Int, pixel: Vector) {
-  if edit @dragging is some(held) and held.pointer == pointer { held.move_to(pixel) }
+  var held = copy @dragging else return
+  if held.pointer != pointer { return }
+  held.move_to(pixel)
+  activity.advance(:dragging(held))
 }
 
 pub fn release_drag(pointer: Int) {
   if @dragging?.pointer == pointer { take_step(:lay_out(copy @layout)) }
 }
 
-pub fn cancel_drag() { @dragging = none }
+fn cancel_drag() {
+  if @dragging is not none { activity.call_off() }
+}

@@ -1,41 +1,34 @@
 // The state of the game, and everything that the player can do to it.
 import widgets/dialog
+import ./activity
 import ./current { OpenHole }
 import ./paint/camera { Camera }
 import ./playback
 import ./pull { Pull }
 import ./rules/ball { Ball }
 import ./rules/course { HoleNumber }
-import ./rules/made { MadeHole }
 import ./rules/piece { Spot }
-import ./rules/placing { Refusal, refusal_at, spot_nearest }
+import ./rules/placing { refusal_at, spot_nearest }
 import ./rules/play
 import ./rules/profile { of_aim, of_shot }
 import ./rules/shot { Aim, Shot }
 import ./rules/vector { Vector }
 import ./scores
 
-// A replay shows each putt's line and forecast for this long before it's struck.
-const pause_to_aim = 700ms
-
 // A shot can be over at once, so a press this soon after a putt is taken for a double click.
 const time_to_follow_through = 1s
 
-pub var pull: Pull? = none
+live attempt = if activity.now is :watching(replay) { replay } else { current.own }
 
-// The player is choosing where to put the ball, and this is why their last choice wouldn't do.
-pub var is_placing = false
-pub var refusal: Refusal? = none
-
-pub live layout = current.attempt.layout
-pub live kind = current.attempt.kind
-pub live play = current.attempt.play
-pub live aim = current.attempt.aim
-pub live phase = current.attempt.phase
-pub live latest = current.attempt.latest
-pub live verdict = current.attempt.verdict
+pub live layout = @attempt.layout
+pub live kind = @attempt.kind
+pub live play = @attempt.play
+pub live aim = @attempt.aim
+pub live phase = @attempt.phase
+pub live latest = @attempt.latest
+pub live verdict = @attempt.verdict
 pub live card = current.shown_card
-pub live can_putt = current.attempt.can_putt() and not current.is_replaying and not @is_placing
+pub live can_putt = activity.allows_a_putt and current.own.can_putt()
 pub live has_just_putted = follow_through.running
 
 // A replay counts nothing, so these are always the player's own.
@@ -56,23 +49,18 @@ pub live profile = if @phase != :aiming and @latest is some(shot) {
 }
 
 // A ball that's rolling is on its way to a landing, and no pull is left over to strike it again.
-tested claim if current.own.phase == :rolling { play_back.running and @pull is none }
+tested claim if current.own.phase == :rolling { play_back.running and activity.now is :idle }
 
-// A replay is always on its way to an end, and the player's own ball is still meanwhile.
-tested claim if current.is_replaying { replay.running and not play_back.running and @pull is none }
-
-// A place is only being chosen for a ball that can be moved, and no pull is left over to strike it.
-tested claim if @is_placing { @can_move_ball and @pull is none }
+// A place is only being chosen for a ball that can be moved.
+tested claim if activity.is_placing { @can_move_ball }
 
 pub fn start_hole(number: HoleNumber) { go_to(:course(number)) }
 
 pub fn go_to(wanted: OpenHole, ball_at: Spot? = none) {
+  activity.call_off()
   play_back.stop()
-  replay.stop()
   follow_through.stop()
   current.start(wanted, ball_at)
-  @pull = none
-  @is_placing = false
 
   // Space would otherwise press the button that led here again, instead of putting.
   Window.focus("green")
@@ -88,7 +76,7 @@ pub action restart_hole() {
   skip if running
 
   // Letting go would otherwise cost a stroke that can't be taken back.
-  cancel_pull()
+  activity.call_off()
   if @kind is not :round(_) or @play.is_holed {
     return go_to(current.open_hole, ball_at: @moved_to)
   }
@@ -109,17 +97,15 @@ pub action restart_hole() {
 
 pub live can_move_ball = @kind is not :round(_)
   and not current.is_editing
-  and not current.is_replaying
+  and not activity.is_watching
   and @phase != :rolling
 
 pub fn start_placing() {
   if not @can_move_ball { return }
-  cancel_pull()
-  @is_placing = true
-  @refusal = none
 
   // On a phone the button is below the green, which has been scrolled away to reach it.
   Window.scroll_into_view("course")
+  activity.begin(:placing(none))
   Window.focus("green")
 }
 
@@ -127,21 +113,13 @@ pub fn start_placing() {
 pub fn move_ball(to: Vector) {
   claim never uses Storage.set
 
-  if not @is_placing { return }
-  spot = spot_nearest(to)
-  @refusal = if spot is some(on_table) {
-    refusal_at(@play.hole, on_table.place())
+  if not activity.is_placing { return }
+  spot = spot_nearest(to) else return activity.advance(:placing(:off_fairway))
+  if refusal_at(@play.hole, spot.place()) is some(refusal) {
+    activity.advance(:placing(refusal))
   } else {
-    :off_fairway
+    go_to(current.open_hole, ball_at: spot)
   }
-
-  if @refusal is none { go_to(current.open_hole, ball_at: spot) }
-}
-
-pub fn cancel_placing() {
-  if not @is_placing { return }
-  @is_placing = false
-  Window.focus("green")
 }
 
 pub fn set_aim(aim: Aim) {
@@ -149,31 +127,22 @@ pub fn set_aim(aim: Aim) {
 }
 
 pub fn start_pull(pointer: Int, pixel: Vector, camera: Camera) {
-  if not @can_putt or @pull is not none { return }
-  @pull = Pull { pointer, from: pixel, to: pixel, camera, aim_before: @aim }
+  if not @can_putt or activity.now is :pulling(_) { return }
+  activity.begin(:pulling(Pull { pointer, from: pixel, to: pixel, camera, aim_before: @aim }))
 }
 
 pub fn move_pull(pointer: Int, pixel: Vector) {
-  if @pull is some(held) and held.pointer == pointer {
+  if activity.now is :pulling(held) and held.pointer == pointer {
     moved = Pull { ..held, to: pixel }
-    @pull = moved
-    if moved.aim() is some(pulled) { set_aim(pulled) } else { put_aim_back(moved) }
+    activity.advance(:pulling(moved))
+    if moved.aim() is some(aim) { set_aim(aim) } else { current.put_aim_back(moved.aim_before) }
   }
 }
 
 pub fn release_pull(pointer: Int) {
-  if @pull is some(held) and held.pointer == pointer {
-    if held.aim() is none { cancel_pull() } else { putt() }
+  if activity.now is :pulling(held) and held.pointer == pointer {
+    if held.aim() is none { activity.call_off() } else { putt() }
   }
-}
-
-pub fn cancel_pull() {
-  if @pull.take() is some(held) { put_aim_back(held) }
-}
-
-// A click changes no aim, and so leaves the last shot under review.
-fn put_aim_back(pull: Pull) {
-  if @aim != pull.aim_before { current.take_aim(pull.aim_before) }
 }
 
 // This is for Putt and Space. A pull can't be made twice by mistake, so it needn't wait.
@@ -181,10 +150,12 @@ pub fn press_putt() {
   if not @has_just_putted { putt() }
 }
 
+// Whether there's a ball to strike is left to the attempt. It asks the newest saved card, so even a
+// putt that's refused makes this tab catch up with the others.
 fn putt() {
-  if current.is_replaying or @is_placing { return }
+  if not activity.allows_a_putt { return }
   shot = current.strike() else return
-  @pull = none
+  activity.advance(:idle)
   follow_through()
   play_back(shot)
 }
@@ -195,51 +166,10 @@ action follow_through() {
   await sleep(time_to_follow_through)
 }
 
-action play_back(shot: Shot) {
+pub action play_back(shot: Shot) {
   restart if running
 
-  await roll_out(shot)
-}
-
-fn roll_out(shot: Shot) {
   await playback.roll(shot)
   current.land()
   await playback.play_ending(shot)
-}
-
-pub live can_show_par = current.made?.par is not none and current.own.phase != :rolling
-
-pub fn show_par() {
-  if not @can_show_par or current.is_replaying { return }
-  if current.open_hole is :editing(id) { go_to(:playing(id)) }
-  hole = current.made else return
-  cancel_pull()
-  cancel_placing()
-  play_back.stop()
-  replay(hole)
-}
-
-action replay(hole: MadeHole) {
-  restart if running
-
-  current.start_replay(hole)
-  for par_putt in hole.par?.putts else [] {
-    current.take_aim(par_putt)
-    await sleep(pause_to_aim)
-    await roll_out(current.strike() else panic("only a par's last putt drops"))
-  }
-
-  return_from_replay()
-}
-
-pub fn stop_replay() {
-  replay.stop()
-  if current.is_replaying { return_from_replay() }
-}
-
-fn return_from_replay() {
-  current.end_replay()
-
-  // The player's last shot is long over, wherever the replay's had got to.
-  if @latest is some(shot) { playback.jump_past(shot) }
 }

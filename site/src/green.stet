@@ -1,6 +1,7 @@
 // The green, as the player sees it from above. One canvas has the scenery, and another above it has
 // everything that moves.
 import browser
+import ./activity
 import ./current
 import ./editor
 import ./game
@@ -81,7 +82,7 @@ fn paint_trail(blank: Surface, camera: Camera, shot: Shot) {
 fn paint_aim(pen: Pen, camera: Camera) {
   guide.paint_forecast(pen, camera, game.profile.path)
   guide.paint_putter(pen, camera, game.play.lie, game.aim)
-  if game.pull is some(pull) { guide.paint_pull(pen, pull.from, pull.to) }
+  if activity.now is :pulling(pull) { guide.paint_pull(pen, pull.from, pull.to) }
 }
 
 fn paint_ball(pen: Pen, camera: Camera, is_calm: Bool) {
@@ -106,7 +107,7 @@ fn paint_ball(pen: Pen, camera: Camera, is_calm: Bool) {
 fn press(event: PointerEvent) {
   if event.button != 0 { return }
   (pixel, camera) = (at(event.x, event.y), Camera(event.width, event.height))
-  if game.is_placing {
+  if activity.is_placing {
     game.move_ball(camera.to_table(pixel))
   } else {
     game.start_pull(event.id, pixel, camera)
@@ -117,7 +118,7 @@ fn press(event: PointerEvent) {
 task drop_pull {
   loop {
     await Window.wait_for(["blur"])
-    game.cancel_pull()
+    activity.drop_pointer()
   }
 }
 
@@ -134,14 +135,14 @@ pub view Green(children: view()) {
       tabindex="0"
       aria-label={@description}
       class.ready={game.can_putt}
-      class.placing={game.is_placing}
-      class.pulling={game.pull is not none}
+      class.placing={activity.is_placing}
+      class.pulling={activity.now is :pulling(_)}
       on.mount={await animate(element)}
       on.pointerdown={press(event)}
       on.pointermove={game.move_pull(event.id, at(event.x, event.y))}
       on.pointerup={game.release_pull(event.id)}
-      on.pointercancel={game.cancel_pull()}
-      on.contextmenu={if not long_press.absorb(event) { game.cancel_pull() }}
+      on.pointercancel={activity.drop_pointer()}
+      on.contextmenu={if not long_press.absorb(event) { activity.drop_pointer() }}
     ></canvas>
     children()
   </div>

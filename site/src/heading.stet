@@ -1,5 +1,6 @@
 // The heading over the green: the hole's name and tip, the tally, and the hole's own buttons.
 import icons { Icon }
+import ./activity
 import ./commands { Tool }
 import ./current { OpenHole }
 import ./editor
@@ -26,7 +27,7 @@ live billing: Billing = if current.number is some(number) {
   par = current.made?.par?.strokes
   tip = editor.flaw?.reason() else made_hole_tip(
     current.open_hole,
-    is_replay: current.is_replaying,
+    is_replay: activity.is_watching,
     is_moved: game.moved_to is not none,
     has_par: par is not none,
   )

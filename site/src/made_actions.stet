@@ -1,12 +1,14 @@
 // The buttons in a made hole's heading, and the links that they give out.
 import widgets/dialog
 import widgets/toasts
+import ./activity
 import ./address
 import ./commands
 import ./current
 import ./editor
 import ./game
 import ./my_holes
+import ./replay
 import ./rules/link
 import ./rules/made { MadeHole }
 
@@ -57,10 +59,10 @@ pub view MadeActions(hole: MadeHole) {
     if hole.par is not none {
       <button
         class="small"
-        disabled={not game.can_show_par}
-        on.click={if current.is_replaying { game.stop_replay() } else { game.show_par() }}
+        disabled={not replay.is_offered}
+        on.click={if activity.is_watching { activity.call_off() } else { replay.start() }}
       >
-        if current.is_replaying { "Stop" } else { "Show me" }
+        if activity.is_watching { "Stop" } else { "Show me" }
       </button>
       <button class="small" on.click={copy_link()}>"Copy link"</button>
     }

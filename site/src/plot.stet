@@ -1,5 +1,6 @@
 // The green as it's being edited. The scenery is the same as in play, with handles painted over it.
 import browser
+import ./activity
 import ./drag { handles_of }
 import ./editor
 import ./green { Scenery }
@@ -62,7 +63,7 @@ pub view Plot() {
   task drop_drag {
     loop {
       await Window.wait_for(["blur"])
-      editor.cancel_drag()
+      activity.drop_pointer()
     }
   }
 
@@ -79,8 +80,8 @@ pub view Plot() {
       on.pointerdown={press(event)}
       on.pointermove={editor.move_drag(event.id, at(event.x, event.y))}
       on.pointerup={editor.release_drag(event.id)}
-      on.pointercancel={editor.cancel_drag()}
-      on.contextmenu={if not long_press.absorb(event) { editor.cancel_drag() }}
+      on.pointercancel={activity.drop_pointer()}
+      on.contextmenu={if not long_press.absorb(event) { activity.drop_pointer() }}
     ></canvas>
   </div>
 }
