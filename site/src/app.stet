@@ -18,7 +18,9 @@ import ./inspector { Inspector, Palette }
 import ./legend { Legend }
 import ./mover { Mover }
 import ./my_holes
+import ./on_show
 import ./plot { Plot }
+import ./putting
 import ./replay
 import ./rules/attempt { Attempt }
 import ./rules/card { Card }
@@ -47,7 +49,7 @@ claim never uses scores.strike except [current.strike]
 
 // A shot only lands by being played back, and that's the only way for practice to set a best.
 claim never uses Attempt.land except [current.land, replay.play_putts]
-claim never uses current.land except [game.play_back]
+claim never uses current.land except [putting.play_back]
 claim never uses Card.record_practice except [current.land]
 
 // Nothing else can write to the browser's storage, and so get at the saved card.
@@ -75,9 +77,9 @@ claim before Card.start_round(_) {
 // A made hole is only deleted once the player has agreed.
 claim before Shelf.remove(_, _) { dialog.confirm returned true }
 
-live is_new_player = game.card.bests.is_empty()
+live is_new_player = current.shown_card.bests.is_empty()
   and current.number == 1
-  and game.strokes == 0
+  and on_show.strokes == 0
   and activity.now is not :pulling(_)
 
 view Page() {
@@ -138,7 +140,7 @@ view Page() {
 }
 
 fn standing(number: HoleNumber) -> Literal {
-  strokes = game.card.round.get(number) else return "unplayed"
+  strokes = current.shown_card.round.get(number) else return "unplayed"
   if strokes <= course.plan(number).par { "within-par" } else { "over-par" }
 }
 

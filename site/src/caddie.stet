@@ -1,6 +1,6 @@
 // The caddie says how to begin, and then how each shot went.
 import ./activity
-import ./game
+import ./on_show
 import ./rules/materials { Footing, Material }
 
 table commentary(material: Material, footing: Footing) -> Str {
@@ -12,12 +12,12 @@ table commentary(material: Material, footing: Footing) -> Str {
 }
 
 pub view Caddie() {
-  <section class="panel caddie ending-{game.verdict?.ending.name else "none"}" role="status">
-    if game.verdict is some(verdict) {
+  <section class="panel caddie ending-{on_show.verdict?.ending.name else "none"}" role="status">
+    if on_show.verdict is some(verdict) {
       <h2>{verdict.title}</h2>
       <p>{verdict.detail}</p>
       if not verdict.advice.is_empty() { <p class="advice">{verdict.advice}</p> }
-    } else if game.rolling_ball is some(ball) {
+    } else if on_show.rolling_ball is some(ball) {
       <h2>{commentary(ball.ground.material, ball.footing())}</h2>
     } else if activity.is_watching {
       <h2>"How the par was made"</h2>

@@ -2,9 +2,12 @@
 import browser
 import widgets/shortcuts { Command }
 import ./activity
+import ./aiming
 import ./current
 import ./editor
 import ./game
+import ./on_show
+import ./putting
 import ./sound
 import ./strip
 
@@ -51,7 +54,7 @@ const while_editing =
   all.filter(it => it.id is :call_off | :switch_mode | :undo | :toggle_sound | :show(_))
 
 // A player who comes back to a complete round is shown it, and can start the next from there.
-pub var open_dialog: Dialog? = if game.card.is_complete() and current.number is not none {
+pub var open_dialog: Dialog? = if current.shown_card.is_complete() and current.number is not none {
   :scorecard
 } else {
   none
@@ -63,9 +66,9 @@ pub fn close_dialog() { @open_dialog = none }
 
 pub fn run(action: Action) {
   match action {
-    :turn(degrees) => game.set_aim(game.aim.turned(degrees))
-    :strengthen(steps) => game.set_aim(game.aim.strengthened(steps))
-    :putt => game.press_putt()
+    :turn(degrees) => aiming.set_aim(on_show.aim.turned(degrees))
+    :strengthen(steps) => aiming.set_aim(on_show.aim.strengthened(steps))
+    :putt => putting.press_putt()
     :step(tenths) => strip.step(tenths)
     :call_off => {
       activity.call_off()

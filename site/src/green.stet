@@ -2,10 +2,12 @@
 // everything that moves.
 import browser
 import ./activity
+import ./aiming
 import ./current
 import ./editor
-import ./game
 import ./long_press
+import ./mover
+import ./on_show
 import ./paint/camera { Camera }
 import ./paint/endings
 import ./paint/guide
@@ -14,20 +16,21 @@ import ./paint/scenery
 import ./paint/sprites
 import ./paint/surface { Pen, Surface }
 import ./playback
+import ./putting
 import ./rules/layout { Layout }
 import ./rules/shot { Shot }
 import ./rules/vector { at }
 import ./strip
 
-live description = if game.play.is_holed {
+live description = if on_show.play.is_holed {
   "The ball is in the cup."
 } else {
-  material = game.play.hole.ground_at(game.play.lie).material
-  distance = game.play.distance_to_cup()
+  material = on_show.play.hole.ground_at(on_show.play.lie).material
+  distance = on_show.play.distance_to_cup()
   "The ball is on {material.label.lower_ascii()}, {distance.to_fixed(1)} m from the cup."
 }
 
-live layout_on_show = if current.is_editing { editor.layout } else { game.layout }
+live layout_on_show = if current.is_editing { editor.layout } else { on_show.layout }
 
 // The scenery is costly, so it's only painted again for another layout or another size.
 fn keep_scenery(canvas: HTMLCanvasElement) {
@@ -55,24 +58,26 @@ fn paint(blank: Surface, seconds_open: F64) {
   camera = Camera(blank.width, blank.height)
   is_calm = Window.matches_media("(prefers-reduced-motion: reduce)")
   clock = if is_calm { 0.0 } else { seconds_open }
-  liquids.paint(pen, camera, game.play.hole, game.latest, playback.seconds_since_strike, clock)
-  if game.latest is some(shot) { paint_trail(blank, camera, shot) }
-  if game.phase == :aiming { paint_aim(pen, camera) }
+  liquids.paint(
+    pen, camera, on_show.play.hole, on_show.latest, playback.seconds_since_strike, clock,
+  )
+  if on_show.latest is some(shot) { paint_trail(blank, camera, shot) }
+  if on_show.phase == :aiming { paint_aim(pen, camera) }
   if strip.inspected is some(ball) {
     sprites.paint_marker(pen, camera.to_screen(ball.place), sprites.ball_radius(camera))
   }
 
-  sprites.paint_flag(pen, camera, game.play.hole.cup, clock)
+  sprites.paint_flag(pen, camera, on_show.play.hole.cup, clock)
   paint_ball(pen, camera, is_calm)
 }
 
 // The last shot stays on the green, faintly, while the next is aimed.
 fn paint_trail(blank: Surface, camera: Camera, shot: Shot) {
-  blank.pen.global_alpha = if game.phase == :aiming { 0.35 } else { 1.0 }
+  blank.pen.global_alpha = if on_show.phase == :aiming { 0.35 } else { 1.0 }
   path = shot.path_by(playback.seconds_since_strike)
   sprites.paint_path(blank.pen, path, 2.0, ball => camera.to_screen(ball.place))
   has_gone_under = playback.seconds_since_strike > shot.seconds() + endings.seconds_to_sink
-  if has_gone_under and game.verdict is some(verdict) and verdict.ending == :sunk {
+  if has_gone_under and on_show.verdict is some(verdict) and verdict.ending == :sunk {
     sprites.paint_fault(blank, camera.to_screen(shot.last().place), verdict.title)
   }
 
@@ -80,13 +85,13 @@ fn paint_trail(blank: Surface, camera: Camera, shot: Shot) {
 }
 
 fn paint_aim(pen: Pen, camera: Camera) {
-  guide.paint_forecast(pen, camera, game.profile.path)
-  guide.paint_putter(pen, camera, game.play.lie, game.aim)
+  guide.paint_forecast(pen, camera, on_show.profile.path)
+  guide.paint_putter(pen, camera, on_show.play.lie, on_show.aim)
   if activity.now is :pulling(pull) { guide.paint_pull(pen, pull.from, pull.to) }
 }
 
 fn paint_ball(pen: Pen, camera: Camera, is_calm: Bool) {
-  if game.phase == :reviewing and game.latest is some(shot) and shot.ending != :at_rest {
+  if on_show.phase == :reviewing and on_show.latest is some(shot) and shot.ending != :at_rest {
     since = if is_calm {
       endings.seconds_to_settle
     } else {
@@ -94,12 +99,12 @@ fn paint_ball(pen: Pen, camera: Camera, is_calm: Bool) {
     }
 
     if shot.ending == :sunk {
-      endings.paint_sinking(pen, camera, shot.last(), game.play.lie, since)
+      endings.paint_sinking(pen, camera, shot.last(), on_show.play.lie, since)
     } else {
-      endings.paint_holing(pen, camera, shot.last(), game.play.hole.cup, since)
+      endings.paint_holing(pen, camera, shot.last(), on_show.play.hole.cup, since)
     }
   } else {
-    place = game.rolling_ball?.place else game.play.lie
+    place = on_show.rolling_ball?.place else on_show.play.lie
     sprites.paint_ball(pen, camera.to_screen(place), sprites.ball_radius(camera))
   }
 }
@@ -108,9 +113,9 @@ fn press(event: PointerEvent) {
   if event.button != 0 { return }
   (pixel, camera) = (at(event.x, event.y), Camera(event.width, event.height))
   if activity.is_placing {
-    game.move_ball(camera.to_table(pixel))
+    mover.choose_place(camera.to_table(pixel))
   } else {
-    game.start_pull(event.id, pixel, camera)
+    aiming.start_pull(event.id, pixel, camera)
   }
 }
 
@@ -134,13 +139,13 @@ pub view Green(children: view()) {
       role="img"
       tabindex="0"
       aria-label={@description}
-      class.ready={game.can_putt}
+      class.ready={putting.can_putt}
       class.placing={activity.is_placing}
       class.pulling={activity.now is :pulling(_)}
       on.mount={await animate(element)}
       on.pointerdown={press(event)}
-      on.pointermove={game.move_pull(event.id, at(event.x, event.y))}
-      on.pointerup={game.release_pull(event.id)}
+      on.pointermove={aiming.move_pull(event.id, at(event.x, event.y))}
+      on.pointerup={aiming.release_pull(event.id)}
       on.pointercancel={activity.drop_pointer()}
       on.contextmenu={if not long_press.absorb(event) { activity.drop_pointer() }}
     ></canvas>

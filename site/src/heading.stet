@@ -4,8 +4,8 @@ import ./activity
 import ./commands { Tool }
 import ./current { OpenHole }
 import ./editor
-import ./game
 import ./made_actions { MadeActions }
+import ./on_show
 import ./rules/course
 import ./rules/made { highest_par, par_text }
 
@@ -28,7 +28,7 @@ live billing: Billing = if current.number is some(number) {
   tip = editor.flaw?.reason() else made_hole_tip(
     current.open_hole,
     is_replay: activity.is_watching,
-    is_moved: game.moved_to is not none,
+    is_moved: on_show.moved_to is not none,
     has_par: par is not none,
   )
 
@@ -40,19 +40,19 @@ pub view HoleHeading() {
     <hgroup>
       <h2>
         {@billing.title}
-        if game.kind is :practice(_) { " " <small>"Practice"</small> }
-        if game.moved_to is not none { " " <small class="moved">"Ball moved"</small> }
+        if on_show.kind is :practice(_) { " " <small>"Practice"</small> }
+        if on_show.moved_to is not none { " " <small class="moved">"Ball moved"</small> }
       </h2>
       <p class="tip" class.danger={editor.flaw is not none}>{@billing.tip}</p>
-      if game.verdict is some(verdict) and not verdict.advice.is_empty() {
+      if on_show.verdict is some(verdict) and not verdict.advice.is_empty() {
         <p class="advice">{verdict.advice}</p>
       }
     </hgroup>
     <dl class="tally">
       <div><dt>"Par"</dt><dd>{par_text(@billing.par)}</dd></div>
       if not current.is_editing {
-        <div><dt>"Strokes"</dt><dd>"{game.strokes}"</dd></div>
-        <div><dt>"Sunk"</dt><dd>"{game.penalties}"</dd></div>
+        <div><dt>"Strokes"</dt><dd>"{on_show.strokes}"</dd></div>
+        <div><dt>"Sunk"</dt><dd>"{on_show.penalties}"</dd></div>
       }
     </dl>
     if current.is_editing {

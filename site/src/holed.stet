@@ -2,6 +2,7 @@
 import ./commands
 import ./current
 import ./game
+import ./putting
 import ./rules/attempt { Attempt }
 import ./rules/course { HoleNumber }
 import ./rules/made { highest_par }
@@ -10,7 +11,7 @@ pub view Holed(attempt: Attempt) {
   // Its button takes the focus, so a second Space for a tap-in would press that.
   <div
     class="holed"
-    on.keydown={if event.key == " " and game.has_just_putted { event.prevent_default() }}
+    on.keydown={if event.key == " " and putting.has_just_putted { event.prevent_default() }}
   >
     if attempt.verdict is some(verdict) { <strong>{verdict.title}</strong> }
     match (attempt.kind, attempt.is_holed_from_tee()) {
@@ -34,7 +35,7 @@ view PlayAgain(note: Text?) {
 }
 
 view GoOn(after: HoleNumber) {
-  if game.card.next_after(after) is some(next) {
+  if current.shown_card.next_after(after) is some(next) {
     <button class="primary" autofocus on.click={game.start_hole(next)}>"Next hole"</button>
   } else {
     <button class="primary" autofocus on.click={commands.run(:show(:scorecard))}>

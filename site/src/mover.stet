@@ -1,25 +1,56 @@
-// The buttons that move the ball, and the fields for typing where it goes.
+// Moving the ball: its buttons, and the fields for typing where it goes.
 import ./activity
 import ./current
 import ./game
+import ./on_show
 import ./rules/piece { meters }
-import ./rules/placing { spot_nearest }
-import ./rules/vector { at }
+import ./rules/placing { refusal_at, spot_nearest }
+import ./rules/vector { Vector, at }
+
+live can_move_ball = current.own.kind is not :round(_)
+  and not current.is_editing
+  and not activity.is_watching
+  and current.own.phase != :rolling
+
+// A place is only being chosen for a ball that can be moved.
+tested claim if activity.is_placing { @can_move_ball }
+
+fn start_placing() {
+  if not @can_move_ball { return }
+
+  // On a phone the button is below the green, which has been scrolled away to reach it.
+  Window.scroll_into_view("course")
+  activity.begin(:placing(none))
+  Window.focus("green")
+}
+
+// A place that's refused leaves the player choosing.
+pub fn choose_place(to: Vector) {
+  claim never uses Storage.set
+
+  if not activity.is_placing { return }
+  spot = spot_nearest(to) else return activity.advance(:placing(:off_fairway))
+  if refusal_at(current.own.play.hole, spot.place()) is some(refusal) {
+    activity.advance(:placing(refusal))
+  } else {
+    game.go_to(current.open_hole, ball_at: spot)
+  }
+}
 
 pub view MoveButtons() {
   <div class="move-buttons">
-    <button class="small" disabled={not game.can_move_ball} on.click={game.start_placing()}>
+    <button class="small" disabled={not @can_move_ball} on.click={start_placing()}>
       "Move ball"
     </button>
-    if game.moved_to is not none {
+    if on_show.moved_to is not none {
       <button class="small" on.click={game.go_to(current.open_hole)}>"Back to the tee"</button>
     }
   </div>
 }
 
 pub view Mover() {
-  var x: F64? = spot_nearest(game.play.lie)?.place().x
-  var y: F64? = spot_nearest(game.play.lie)?.place().y
+  var x: F64? = spot_nearest(on_show.play.lie)?.place().x
+  var y: F64? = spot_nearest(on_show.play.lie)?.place().y
   live refusal = if activity.now is :placing(latest) { latest } else { none }
   live typed = if (@x, @y) is (some(across), some(down)) { some(at(across, down)) } else { none }
 
@@ -28,7 +59,7 @@ pub view Mover() {
     class="panel mover"
     aria-label="Where to put the ball"
     novalidate
-    on.submit={if @typed is some(place) { game.move_ball(place) }}
+    on.submit={if @typed is some(place) { choose_place(place) }}
   >
     <p role="status" class.danger={@refusal is not none}>
       {@refusal?.reason() else "Click or tap the green, or type the place."}

@@ -4,6 +4,7 @@ import ./activity
 import ./current
 import ./game
 import ./playback
+import ./putting
 import ./rules/attempt { Attempt }
 import ./rules/made { MadeHole }
 
@@ -13,13 +14,13 @@ const pause_to_aim = 700ms
 pub live is_offered = current.made?.par is not none and current.own.phase != :rolling
 
 // A replay is always on its way to an end, and the player's own ball is still meanwhile.
-tested claim if activity.is_watching { play_putts.running and not game.play_back.running }
+tested claim if activity.is_watching { play_putts.running and not putting.play_back.running }
 
 pub fn start() {
   if not @is_offered or activity.is_watching { return }
   if current.open_hole is :editing(id) { game.go_to(:playing(id)) }
   hole = current.made else return
-  game.play_back.stop()
+  putting.play_back.stop()
   play_putts(hole)
 }
 

@@ -3,6 +3,7 @@ import fields
 import extra/data_table
 import widgets/dialog
 import widgets/toasts
+import ./current
 import ./game
 import ./rules/course { hole_count }
 import ./scores
@@ -15,15 +16,15 @@ live rows = List.filled_by(hole_count, i => {
   Row {
     hole: "{i + 1}. {hole.name}",
     par: hole.par,
-    strokes: game.card.round.get(i + 1).map(it => Int(it)),
-    best: game.card.bests.get(i + 1).map(it => Int(it)),
+    strokes: current.shown_card.round.get(i + 1).map(it => Int(it)),
+    best: current.shown_card.bests.get(i + 1).map(it => Int(it)),
   }
 })
 
 action copy_result() {
   skip if running
 
-  if await Clipboard.write("Golf on Cornstarch: {game.card.summary()}") {
+  if await Clipboard.write("Golf on Cornstarch: {current.shown_card.summary()}") {
     toasts.show("Copied.", kind: :success)
   } else {
     toasts.show("This browser wouldn't copy it.", kind: :error)
@@ -42,7 +43,7 @@ pub view Scorecard(on.close) {
   action start_round() {
     skip if running
 
-    if not game.card.is_complete() {
+    if not current.shown_card.is_complete() {
       is_sure = await dialog.confirm(
         "Give up this round?",
         detail: "Your best score on each hole is kept.",
@@ -58,13 +59,15 @@ pub view Scorecard(on.close) {
 
   <dialog.Dialog class="scorecard" aria-label="Scorecard" on.close={on.close()}>
     <h2>
-      if game.card.is_complete() { "Round complete" } else { "Scorecard" }
+      if current.shown_card.is_complete() { "Round complete" } else { "Scorecard" }
     </h2>
-    <p class="summary">{game.card.summary()}</p>
+    <p class="summary">{current.shown_card.summary()}</p>
     <data_table.Table table={@table} label="Scores" cards={false}/>
     <p class="muted">"A hole's first score in a round is final. Playing it again is practice."</p>
     <footer class="row">
-      <button disabled={game.card.round.is_empty()} on.click={copy_result()}>"Copy result"</button>
+      <button disabled={current.shown_card.round.is_empty()} on.click={copy_result()}>
+        "Copy result"
+      </button>
       <button disabled={not scores.card.has_a_stroke()} on.click={start_round()}>
         "New round"
       </button>

@@ -1,7 +1,7 @@
 // The strip beneath the green, which plots the ball's speed against the ground that it crosses.
 import browser
 import ./current
-import ./game
+import ./on_show
 import ./paint/chart { Axes }
 import ./paint/surface { Surface }
 import ./playback
@@ -17,26 +17,26 @@ var pointed_at: F64? = none
 var stepped_to: F64? = none
 
 // The moment of the shot that the player is looking at, which the green marks too.
-pub live inspected: Ball? = if game.phase == :rolling {
+pub live inspected: Ball? = if on_show.phase == :rolling {
   none
 } else {
-  (@stepped_to else @pointed_at).map(distance => game.profile.ball_at(distance))
+  (@stepped_to else @pointed_at).map(distance => on_show.profile.ball_at(distance))
 }
 
 // The moment that the strip's cursor, its readout and the legend all show.
-pub live cursor: Ball = game.rolling_ball else @inspected else match game.phase {
-  :aiming => game.profile.ball_at(0.0)
-  else => game.profile.end()
+pub live cursor: Ball = on_show.rolling_ball else @inspected else match on_show.phase {
+  :aiming => on_show.profile.ball_at(0.0)
+  else => on_show.profile.end()
 }
 
 fn point(event: PointerEvent) {
-  @pointed_at = Axes(event.width, event.height, game.profile.length).distance_at(event.x)
+  @pointed_at = Axes(event.width, event.height, on_show.profile.length).distance_at(event.x)
   stop_stepping()
 }
 
 // A step is a tenth of a meter, which is as fine as the readout.
 pub fn step(tenths: Int) {
-  if game.phase == :rolling { return }
+  if on_show.phase == :rolling { return }
   @stepped_to = ((@cursor.distance * 10.0).round() + F64(tenths)) / 10.0
 }
 
@@ -44,7 +44,7 @@ pub fn stop_stepping() { @stepped_to = none }
 
 // A shot's review has to begin where it ended, wherever the keys had got to before.
 task forget_steps {
-  restart on game.phase, current.open_hole, game.moved_to
+  restart on on_show.phase, current.open_hole, on_show.moved_to
 
   stop_stepping()
 }
@@ -58,31 +58,31 @@ fn animate(canvas: HTMLCanvasElement) {
 
 // A failed curve stays on the strip to compare with, for as long as the line is the same.
 fn is_being_retried(shot: Shot) -> Bool {
-  shot.ending == :sunk and shot.path[0].heading == game.aim.heading()
+  shot.ending == :sunk and shot.path[0].heading == on_show.aim.heading()
 }
 
 fn paint(blank: Surface) {
   pen = blank.pen
-  axes = Axes(blank.width, blank.height, game.profile.length)
-  has_sunk = game.phase == :reviewing and game.verdict?.ending == :sunk
-  fault: Stretch? = if has_sunk { game.profile.last_stretch() } else { none }
-  chart.paint_ground(pen, axes, game.profile, fault)
+  axes = Axes(blank.width, blank.height, on_show.profile.length)
+  has_sunk = on_show.phase == :reviewing and on_show.verdict?.ending == :sunk
+  fault: Stretch? = if has_sunk { on_show.profile.last_stretch() } else { none }
+  chart.paint_ground(pen, axes, on_show.profile, fault)
 
-  if game.phase == :aiming and game.latest is some(shot) and is_being_retried(shot) {
+  if on_show.phase == :aiming and on_show.latest is some(shot) and is_being_retried(shot) {
     pen.global_alpha = 0.3
-    chart.paint_curve(pen, axes, game.profile.shared_part(shot.path))
+    chart.paint_curve(pen, axes, on_show.profile.shared_part(shot.path))
     pen.global_alpha = 1
   }
 
-  if game.phase == :rolling and game.latest is some(shot) {
+  if on_show.phase == :rolling and on_show.latest is some(shot) {
     chart.paint_curve(pen, axes, shot.path_by(playback.seconds_since_strike))
   } else {
-    chart.paint_curve(pen, axes, game.profile.path)
+    chart.paint_curve(pen, axes, on_show.profile.path)
   }
 
   chart.paint_cursor(pen, axes, @cursor)
-  if fault is some(stretch) and game.verdict is some(verdict) {
-    chart.paint_fault(blank, axes, stretch, game.profile.end(), verdict.title)
+  if fault is some(stretch) and on_show.verdict is some(verdict) {
+    chart.paint_fault(blank, axes, stretch, on_show.profile.end(), verdict.title)
   }
 }
 
@@ -95,7 +95,7 @@ pub view Strip() {
   <figure class="panel strip">
     <figcaption>
       <strong>
-        if game.phase == :aiming { "Along your line" } else { "Your shot" }
+        if on_show.phase == :aiming { "Along your line" } else { "Your shot" }
       </strong>
       <span class="readout">{readout(@cursor)}</span>
     </figcaption>
