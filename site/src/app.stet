@@ -8,6 +8,7 @@ import ./caddie { Caddie }
 import ./commands { Tool }
 import ./controls { Controls }
 import ./current
+import ./dialogs
 import ./game
 import ./green { Green }
 import ./heading { HoleHeading }
@@ -130,9 +131,9 @@ view Page() {
         }
       </aside>
     </main>
-    if commands.open_dialog == :scorecard { <Scorecard on.close={commands.close_dialog()}/> }
-    if commands.open_dialog == :my_holes { <HoleList on.close={commands.close_dialog()}/> }
-    if commands.open_dialog == :help { <Help on.close={commands.close_dialog()}/> }
+    if dialogs.open == :scorecard { <Scorecard on.close={dialogs.close()}/> }
+    if dialogs.open == :my_holes { <HoleList on.close={dialogs.close()}/> }
+    if dialogs.open == :help { <Help on.close={dialogs.close()}/> }
     <dialog.ConfirmDialog/>
     <toasts.ToastList/>
     <tooltips.Tooltips/>

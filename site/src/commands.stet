@@ -1,17 +1,16 @@
-// What the keys and the toolbar do, and which dialog they have opened.
+// What the keys and the toolbar do.
 import browser
 import widgets/shortcuts { Command }
 import ./activity
 import ./aiming
 import ./current
+import ./dialogs { Dialog }
 import ./editor
 import ./game
 import ./on_show
 import ./putting
 import ./sound
 import ./strip
-
-pub type Dialog = scorecard | my_holes | help
 
 pub type Action =
   | turn(degrees: Int)
@@ -53,16 +52,7 @@ pub const all: List<Command<Action>> = [
 const while_editing =
   all.filter(it => it.id is :call_off | :switch_mode | :undo | :toggle_sound | :show(_))
 
-// A player who comes back to a complete round is shown it, and can start the next from there.
-pub var open_dialog: Dialog? = if current.shown_card.is_complete() and current.number is not none {
-  :scorecard
-} else {
-  none
-}
-
 var listener = shortcuts.Listener()
-
-pub fn close_dialog() { @open_dialog = none }
 
 pub fn run(action: Action) {
   match action {
@@ -78,10 +68,7 @@ pub fn run(action: Action) {
     :switch_mode => editor.switch_mode()
     :undo => editor.undo()
     :toggle_sound => sound.toggle()
-    :show(dialog) => {
-      activity.drop_pointer()
-      @open_dialog = dialog
-    }
+    :show(dialog) => dialogs.show(dialog)
   }
 }
 

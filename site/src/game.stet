@@ -1,7 +1,10 @@
-// Going from one hole or try to another.
+// Going from one hole or try to another, as the player, another tab or the page's address asks.
 import widgets/dialog
+import widgets/toasts
 import ./activity
+import ./address
 import ./current { OpenHole }
+import ./dialogs
 import ./putting
 import ./rules/course { HoleNumber }
 import ./rules/piece { Spot }
@@ -22,6 +25,22 @@ task follow_other_tabs {
   restart on scores.card, current.made
 
   if current.is_overtaken { go_to(current.open_hole) }
+}
+
+// A link can also be pasted into a page that's already open, or be left by going Back.
+task follow_link {
+  restart on address.code
+
+  if address.code is none {
+    if current.open_hole is :visiting(_) { go_to(current.bookmarked_hole()) }
+  } else if current.linked is some(hole) {
+    dialogs.close()
+    if current.open_hole != :visiting(hole) { go_to(:visiting(hole)) }
+  } else {
+    toasts.show("That link isn't a playable hole", kind: :error, duration: 0s)
+    address.drop_link(can_go_back: false)
+    go_to(current.hole_on_the_course())
+  }
 }
 
 pub action restart_hole() {

@@ -3,7 +3,6 @@ import widgets/dialog
 import widgets/toasts
 import ./activity
 import ./address
-import ./commands
 import ./current
 import ./editor
 import ./game
@@ -11,22 +10,6 @@ import ./my_holes
 import ./replay
 import ./rules/link
 import ./rules/made { MadeHole }
-
-// A link can also be pasted into a page that's already open, or be left by going Back.
-task follow_link {
-  restart on address.code
-
-  if address.code is none {
-    if current.open_hole is :visiting(_) { game.go_to(current.bookmarked_hole()) }
-  } else if current.linked is some(hole) {
-    commands.close_dialog()
-    if current.open_hole != :visiting(hole) { game.go_to(:visiting(hole)) }
-  } else {
-    toasts.show("That link isn't a playable hole", kind: :error, duration: 0s)
-    address.drop_link(can_go_back: false)
-    game.go_to(current.hole_on_the_course())
-  }
-}
 
 fn keep_a_copy(hole: MadeHole) {
   id = my_holes.add(hole) else return
