@@ -1,25 +1,19 @@
-// The green, as the player sees it from above. One canvas has the scenery, and another above it has
-// everything that moves.
+// The green, as the player sees it from above.
 import browser
 import ./activity
 import ./aiming
-import ./current
-import ./editor
-import ./long_press
+import ./board { Board, Pointer }
 import ./mover
 import ./on_show
 import ./paint/camera { Camera }
 import ./paint/endings
 import ./paint/guide
 import ./paint/liquids
-import ./paint/scenery
 import ./paint/sprites
 import ./paint/surface { Pen, Surface }
 import ./playback
 import ./putting
-import ./rules/layout { Layout }
 import ./rules/shot { Shot }
-import ./rules/vector { at }
 import ./strip
 
 live description = if on_show.play.is_holed {
@@ -28,29 +22,6 @@ live description = if on_show.play.is_holed {
   material = on_show.play.hole.ground_at(on_show.play.lie).material
   distance = on_show.play.distance_to_cup()
   "The ball is on {material.label.lower_ascii()}, {distance.to_fixed(1)} m from the cup."
-}
-
-live layout_on_show = if current.is_editing { editor.layout } else { on_show.layout }
-
-// The scenery is costly, so it's only painted again for another layout or another size.
-fn keep_scenery(canvas: HTMLCanvasElement) {
-  var painted: (Layout, (F64, F64, F64))? = none
-  loop {
-    wanted = (@layout_on_show, surface.size_of(canvas))
-    if painted != wanted and surface.blank(canvas) is some(blank) {
-      scenery.paint(blank, @layout_on_show.hole())
-      painted = wanted
-    }
-
-    _ = await Window.next_frame()
-  }
-}
-
-fn animate(canvas: HTMLCanvasElement) {
-  loop {
-    now = await Window.next_frame()
-    if surface.blank(canvas) is some(blank) { paint(blank, now / 1000.0) }
-  }
 }
 
 fn paint(blank: Surface, seconds_open: F64) {
@@ -109,46 +80,26 @@ fn paint_ball(pen: Pen, camera: Camera, is_calm: Bool) {
   }
 }
 
-fn press(event: PointerEvent) {
-  if event.button != 0 { return }
-  (pixel, camera) = (at(event.x, event.y), Camera(event.width, event.height))
+fn press(pointer: Pointer) {
   if activity.is_placing {
-    mover.choose_place(camera.to_table(pixel))
+    mover.choose_place(pointer.camera.to_table(pointer.pixel))
   } else {
-    aiming.start_pull(event.id, pixel, camera)
+    aiming.start_pull(pointer.id, pointer.pixel, pointer.camera)
   }
-}
-
-// A button that's let go in another window is never reported.
-task drop_pull {
-  loop {
-    await Window.wait_for(["blur"])
-    activity.drop_pointer()
-  }
-}
-
-pub view Scenery() {
-  <canvas id="scenery" aria-hidden="true" on.mount={await keep_scenery(element)}></canvas>
 }
 
 pub view Green(children: view()) {
-  <div class="green">
-    <Scenery/>
-    <canvas
-      id="green"
-      role="img"
-      tabindex="0"
-      aria-label={@description}
-      class.ready={putting.can_putt}
-      class.placing={activity.is_placing}
-      class.pulling={activity.now is :pulling(_)}
-      on.mount={await animate(element)}
-      on.pointerdown={press(event)}
-      on.pointermove={aiming.move_pull(event.id, at(event.x, event.y))}
-      on.pointerup={aiming.release_pull(event.id)}
-      on.pointercancel={activity.drop_pointer()}
-      on.contextmenu={if not long_press.absorb(event) { activity.drop_pointer() }}
-    ></canvas>
+  <Board
+    layout={on_show.layout}
+    paint={paint}
+    aria-label={@description}
+    class.ready={putting.can_putt}
+    class.placing={activity.is_placing}
+    class.pulling={activity.now is :pulling(_)}
+    on.press={press(value)}
+    on.move={aiming.move_pull(value.id, value.pixel)}
+    on.release={aiming.release_pull(value.id)}
+  >
     children()
-  </div>
+  </Board>
 }

@@ -1,24 +1,14 @@
 // The green as it's being edited. The scenery is the same as in play, with handles painted over it.
 import browser
-import ./activity
+import ./board { Board }
 import ./drag { handles_of }
 import ./editor
-import ./green { Scenery }
-import ./long_press
 import ./paint/camera { Camera }
 import ./paint/colors
 import ./paint/sprites
 import ./paint/surface { Surface, disc, stroke, trace_shape }
-import ./rules/vector { at }
 
 live outlines = editor.layout.pieces.map(piece => piece.outline())
-
-fn animate(canvas: HTMLCanvasElement) {
-  loop {
-    _ = await Window.next_frame()
-    if surface.blank(canvas) is some(blank) { paint(blank) }
-  }
-}
 
 fn paint(blank: Surface) {
   pen = blank.pen
@@ -53,35 +43,15 @@ fn finish_typing(event: PointerEvent) {
   if event.touch { Window.focus("green") }
 }
 
-fn press(event: PointerEvent) {
-  if event.button != 0 { return }
-  editor.start_drag(event.id, at(event.x, event.y), Camera(event.width, event.height))
-}
-
 pub view Plot() {
-  // A button that's let go in another window is never reported.
-  task drop_drag {
-    loop {
-      await Window.wait_for(["blur"])
-      activity.drop_pointer()
-    }
-  }
-
-  <div class="green">
-    <Scenery/>
-    <canvas
-      id="green"
-      class="ready"
-      role="img"
-      tabindex="0"
-      aria-label="Your hole, with {editor.layout.pieces.size.with_noun("piece")}"
-      on.mount={await animate(element)}
-      on.pointerenter={finish_typing(event)}
-      on.pointerdown={press(event)}
-      on.pointermove={editor.move_drag(event.id, at(event.x, event.y))}
-      on.pointerup={editor.release_drag(event.id)}
-      on.pointercancel={activity.drop_pointer()}
-      on.contextmenu={if not long_press.absorb(event) { activity.drop_pointer() }}
-    ></canvas>
-  </div>
+  <Board
+    layout={editor.layout}
+    paint={(blank, _) => paint(blank)}
+    class="ready"
+    aria-label="Your hole, with {editor.layout.pieces.size.with_noun("piece")}"
+    on.pointerenter={finish_typing(event)}
+    on.press={editor.start_drag(value.id, value.pixel, value.camera)}
+    on.move={editor.move_drag(value.id, value.pixel)}
+    on.release={editor.release_drag(value.id)}
+  />
 }

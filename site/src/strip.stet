@@ -49,13 +49,6 @@ task forget_steps {
   stop_stepping()
 }
 
-fn animate(canvas: HTMLCanvasElement) {
-  loop {
-    _ = await Window.next_frame()
-    if surface.blank(canvas) is some(blank) { paint(blank) }
-  }
-}
-
 // A failed curve stays on the strip to compare with, for as long as the line is the same.
 fn is_being_retried(shot: Shot) -> Bool {
   shot.ending == :sunk and shot.path[0].heading == on_show.aim.heading()
@@ -103,7 +96,7 @@ pub view Strip() {
       id="strip"
       role="img"
       aria-label="The ball's speed, against the ground that it crosses"
-      on.mount={await animate(element)}
+      on.mount={await surface.animate(element, (blank, _) => paint(blank))}
       on.pointerdown={point(event)}
       on.pointermove={point(event)}
       on.pointerleave={@pointed_at = none}

@@ -24,6 +24,14 @@ pub fn blank(canvas: HTMLCanvasElement) -> Surface? {
   Surface { pen, width, height }
 }
 
+// Paints the canvas afresh in every frame. `paint` is also given the seconds since the page opened.
+pub fn animate(canvas: HTMLCanvasElement, paint: fn(Surface, F64)) {
+  loop {
+    now = await Window.next_frame()
+    if blank(canvas) is some(wiped) { paint(wiped, now / 1000.0) }
+  }
+}
+
 pub fn size_of(canvas: HTMLCanvasElement) -> (F64, F64, F64) {
   (F64(canvas.client_width), F64(canvas.client_height), window.device_pixel_ratio)
 }
