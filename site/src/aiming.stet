@@ -11,15 +11,18 @@ pub fn set_aim(aim: Aim) {
   if putting.can_putt { current.take_aim(aim) }
 }
 
+pub fn turn(degrees: Int) {
+  if current.own?.aim is some(aim) { set_aim(aim.turned(degrees)) }
+}
+
+pub fn strengthen(steps: Int) {
+  if current.own?.aim is some(aim) { set_aim(aim.strengthened(steps)) }
+}
+
 pub fn start_pull(pointer: Int, pixel: Vector, camera: Camera) {
+  aim_before = current.own?.aim else return
   if not putting.can_putt or activity.now is :pulling(_) { return }
-  activity.begin(:pulling(Pull {
-    pointer,
-    from: pixel,
-    to: pixel,
-    camera,
-    aim_before: current.own.aim,
-  }))
+  activity.begin(:pulling(Pull { pointer, from: pixel, to: pixel, camera, aim_before }))
 }
 
 pub fn move_pull(pointer: Int, pixel: Vector) {

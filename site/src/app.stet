@@ -80,7 +80,7 @@ claim before Shelf.remove(_, _) { dialog.confirm returned true }
 
 live is_new_player = current.shown_card.bests.is_empty()
   and current.number == 1
-  and on_show.strokes == 0
+  and current.own?.strokes() == 0
   and activity.now is not :pulling(_)
 
 view Page() {
@@ -107,27 +107,25 @@ view Page() {
     <main>
       <div id="course" class="course">
         <HoleHeading/>
-        if current.is_editing {
-          <Plot/>
-          <Palette/>
-        } else {
-          <Green>
+        if on_show.attempt is some(attempt) {
+          <Green layout={attempt.layout} play={attempt.play}>
             if @is_new_player { <p class="first-hint">"Drag back anywhere, and let go"</p> }
-            if current.own.play.is_holed and activity.now is :idle {
-              <Holed attempt={current.own}/>
-            }
+            if attempt.play.is_holed and activity.now is :idle { <Holed attempt={attempt}/> }
           </Green>
           <Strip/>
-          if activity.is_placing { <Mover/> }
+          if activity.is_placing { <Mover lie={attempt.play.lie}/> }
+        } else {
+          <Plot/>
+          <Palette/>
         }
       </div>
       <aside>
-        if current.is_editing {
-          <Inspector/>
-        } else {
+        if on_show.attempt is some(attempt) {
           <Caddie/>
-          <Controls/>
+          <Controls aim={attempt.aim} kind={attempt.kind}/>
           <Legend/>
+        } else {
+          <Inspector/>
         }
       </aside>
     </main>

@@ -7,7 +7,6 @@ import ./current
 import ./dialogs { Dialog }
 import ./editor
 import ./game
-import ./on_show
 import ./putting
 import ./sound
 import ./strip
@@ -56,8 +55,8 @@ var listener = shortcuts.Listener()
 
 pub fn run(action: Action) {
   match action {
-    :turn(degrees) => aiming.set_aim(on_show.aim.turned(degrees))
-    :strengthen(steps) => aiming.set_aim(on_show.aim.strengthened(steps))
+    :turn(degrees) => aiming.turn(degrees)
+    :strengthen(steps) => aiming.strengthen(steps)
     :putt => putting.press_putt()
     :step(tenths) => strip.step(tenths)
     :call_off => {

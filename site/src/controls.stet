@@ -1,8 +1,8 @@
 // The sliders and the button, for a player who wants an exact putt or has no pointer.
 import ./aiming
 import ./mover { MoveButtons }
-import ./on_show
 import ./putting
+import ./rules/attempt { Kind }
 import ./rules/materials { speed_text }
 import ./rules/shot { Aim, strongest, weakest }
 
@@ -12,8 +12,8 @@ fn putt() {
   Window.focus("green")
 }
 
-pub view Controls() {
-  live strength = "{speed_text(on_show.aim.speed())} m/s"
+pub view Controls(aim: Aim, kind: Kind) {
+  live strength = "{speed_text(aim.speed())} m/s"
 
   <section class="panel controls" aria-label="Your putt">
     <label for="line">"Line"</label>
@@ -22,12 +22,12 @@ pub view Controls() {
       type="range"
       min="-180"
       max="180"
-      aria-valuetext="{on_show.aim.line} degrees"
+      aria-valuetext="{aim.line} degrees"
       disabled={not putting.can_putt}
-      value={on_show.aim.line}
-      on.input={aiming.set_aim(Aim { ..on_show.aim, line: value })}
+      value={aim.line}
+      on.input={aiming.set_aim(Aim { ..aim, line: value })}
     />
-    <span class="reading">"{on_show.aim.line}°"</span>
+    <span class="reading">"{aim.line}°"</span>
     <label for="strength">"Strength"</label>
     <input
       id="strength"
@@ -36,8 +36,8 @@ pub view Controls() {
       max={strongest}
       aria-valuetext={@strength}
       disabled={not putting.can_putt}
-      value={on_show.aim.strength}
-      on.input={aiming.set_aim(Aim { ..on_show.aim, strength: value })}
+      value={aim.strength}
+      on.input={aiming.set_aim(Aim { ..aim, strength: value })}
     />
     <span class="reading">{@strength}</span>
     <button
@@ -47,6 +47,6 @@ pub view Controls() {
     >
       "Putt"
     </button>
-    if on_show.kind is not :round(_) { <MoveButtons/> }
+    if kind is not :round(_) { <MoveButtons/> }
   </section>
 }

@@ -7,7 +7,6 @@ import ./rules/attempt { Attempt }
 import ./rules/card { Card }
 import ./rules/course { HoleNumber }
 import ./rules/flaw { flaw_in }
-import ./rules/layout { blank }
 import ./rules/link
 import ./rules/made { MadeHole }
 import ./rules/piece { Spot }
@@ -22,8 +21,10 @@ pub live linked: MadeHole? = if address.code is some(code) { link.hole_in(code) 
 
 pub var open_hole = first_hole()
 
-// The player's own attempt. Show me has another.
+// The player's own attempt. Show me has another, and the editor has none.
 pub var own = attempt_at(@open_hole)
+
+pub live moved_to = @own?.moved_to
 
 pub live is_editing = @open_hole is :editing(_)
 
@@ -42,16 +43,18 @@ pub live made: MadeHole? = match @open_hole {
 
 // Another tab has played this hole, begun a new round, or changed or deleted the made hole.
 pub live is_overtaken = match @open_hole {
-  :course(_) => not @own.agrees_with(scores.card)
+  :course(_) => @own?.agrees_with(scores.card) != true
   :editing(_) => @made is none
-  :playing(_) => @made?.layout != @own.layout
+  :playing(_) => @made?.layout != @own?.layout
   :visiting(_) => false
 }
 
 var card_before_putt = Card()
 
 // The card to show. The saved one would give away how a rolling putt ends.
-pub live shown_card = if @own.phase == :rolling and @own.kind is :round(_) {
+pub live shown_card = if @own is some(attempt)
+    and attempt.phase == :rolling
+    and attempt.kind is :round(_) {
   @card_before_putt
 } else {
   scores.card
@@ -76,11 +79,10 @@ fn nearest_to(wanted: OpenHole) -> OpenHole {
   if flaw_in(hole.layout) is none { wanted } else { :editing(id) }
 }
 
-fn attempt_at(open: OpenHole) -> Attempt {
+fn attempt_at(open: OpenHole) -> Attempt? {
   match open {
     :course(number) => Attempt(number, scores.card)
-    // A hole that's being edited may have nowhere to put a ball, so a blank one stands in, unseen.
-    :editing(_) => Attempt.at_made(MadeHole("Blank", blank))
+    :editing(_) => none
     :playing(id) => Attempt.at_made(my_holes.shelf.get(id) else panic("it was just found"))
     :visiting(hole) => Attempt.at_made(hole)
   }
@@ -101,28 +103,33 @@ task keep_bookmark {
 pub fn start(wanted: OpenHole, ball_at: Spot?) {
   @open_hole = nearest_to(wanted)
   @own = attempt_at(@open_hole)
-  if ball_at is some(spot) and @own.moved(spot) is some(moved) { @own = moved }
+  if ball_at is some(spot) and @own?.moved(spot) is some(moved) { @own = moved }
   if @open_hole is not :visiting(_) { address.drop_link(can_go_back: true) }
 }
 
-pub fn take_aim(aim: Aim) { @own.take_aim(aim) }
+pub fn take_aim(aim: Aim) {
+  if edit @own is some(attempt) { attempt.take_aim(aim) }
+}
 
 // If the aim never changed, as after a click, the last shot stays under review.
 pub fn put_aim_back(aim: Aim) {
-  if @own.aim != aim { take_aim(aim) }
+  if @own?.aim != aim { take_aim(aim) }
 }
 
 pub fn strike() -> Shot? {
-  if @own.kind == :made_hole { return @own.strike_off_the_card() }
+  if edit @own is some(attempt) and attempt.kind == :made_hole {
+    return attempt.strike_off_the_card()
+  }
+
   @card_before_putt = @shown_card
-  (struck, shot) = scores.strike(@own)
+  (struck, shot) = scores.strike(try @own)
   @own = struck
   shot
 }
 
 pub fn land() {
-  if @own.land() is some(score) { scores.record_practice(score) }
-  if @open_hole is :playing(id) and @own.is_holed_from_tee() {
-    my_holes.apply(id, :hole_out(@own.layout, @own.aims))
+  if edit @own is some(attempt) and attempt.land() is some(score) { scores.record_practice(score) }
+  if @open_hole is :playing(id) and @own is some(attempt) and attempt.is_holed_from_tee() {
+    my_holes.apply(id, :hole_out(attempt.layout, attempt.aims))
   }
 }

@@ -27,7 +27,7 @@ var version_edited: (HoleId?, Name?, Layout?)? = none
 
 // A drag shows as it goes, and is saved as one edit when it's let go.
 pub live layout: Layout = @dragging?.layout() else current.made?.layout else blank
-pub live flaw: Flaw? = flaw_in(current.made?.layout else blank)
+pub live flaw: Flaw? = if current.made is some(hole) { flaw_in(hole.layout) } else { none }
 pub live can_undo = current.is_editing and @history.can_undo()
 
 // Undo can take away the piece that was chosen.

@@ -48,11 +48,12 @@ pub action restart_hole() {
 
   // Letting go would otherwise cost a stroke that can't be taken back.
   activity.call_off()
-  if current.own.kind is not :round(_) or current.own.play.is_holed {
-    return go_to(current.open_hole, ball_at: current.own.moved_to)
+  attempt = current.own else return
+  if attempt.kind is not :round(_) or attempt.play.is_holed {
+    return go_to(current.open_hole, ball_at: attempt.moved_to)
   }
 
-  if current.own.phase == :rolling or current.own.play.lie == current.own.play.hole.tee { return }
+  if attempt.phase == :rolling or attempt.play.lie == attempt.play.hole.tee { return }
 
   is_sure = await dialog.confirm(
     "Put the ball back on the tee?",

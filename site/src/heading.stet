@@ -28,7 +28,7 @@ live billing: Billing = if current.number is some(number) {
   tip = editor.flaw?.reason() else made_hole_tip(
     current.open_hole,
     is_replay: activity.is_watching,
-    is_moved: on_show.moved_to is not none,
+    is_moved: current.moved_to is not none,
     has_par: par is not none,
   )
 
@@ -40,8 +40,8 @@ pub view HoleHeading() {
     <hgroup>
       <h2>
         {@billing.title}
-        if on_show.kind is :practice(_) { " " <small>"Practice"</small> }
-        if on_show.moved_to is not none { " " <small class="moved">"Ball moved"</small> }
+        if current.own?.kind is :practice(_) { " " <small>"Practice"</small> }
+        if current.moved_to is not none { " " <small class="moved">"Ball moved"</small> }
       </h2>
       <p class="tip" class.danger={editor.flaw is not none}>{@billing.tip}</p>
       if on_show.verdict is some(verdict) and not verdict.advice.is_empty() {
@@ -50,9 +50,10 @@ pub view HoleHeading() {
     </hgroup>
     <dl class="tally">
       <div><dt>"Par"</dt><dd>{par_text(@billing.par)}</dd></div>
-      if not current.is_editing {
-        <div><dt>"Strokes"</dt><dd>"{on_show.strokes}"</dd></div>
-        <div><dt>"Sunk"</dt><dd>"{on_show.penalties}"</dd></div>
+      // A replay counts nothing, so these are always the player's own.
+      if current.own is some(attempt) {
+        <div><dt>"Strokes"</dt><dd>"{attempt.strokes()}"</dd></div>
+        <div><dt>"Sunk"</dt><dd>"{attempt.play.penalties}"</dd></div>
       }
     </dl>
     if current.is_editing {

@@ -34,7 +34,7 @@ pub view Legend() {
 }
 
 view Thresholds(material: Material) {
-  <li class.underfoot={strip.cursor.ground.material == material}>
+  <li class.underfoot={strip.cursor?.ground.material == material}>
     <span class="swatch" style.background-color={colors.body(material)}></span>
     <strong>{material.label}</strong>
     <div class="gauge" aria-hidden="true">
@@ -44,7 +44,7 @@ view Thresholds(material: Material) {
           style.width="{percent(band.below - band.from)}%"
         ></span>
       }
-      <i style.left="{percent(strip.cursor.speed)}%"></i>
+      if strip.cursor is some(ball) { <i style.left="{percent(ball.speed)}%"></i> }
     </div>
     <small>{material.bands().map(in_words).join(" · ")}</small>
   </li>

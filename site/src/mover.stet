@@ -2,15 +2,14 @@
 import ./activity
 import ./current
 import ./game
-import ./on_show
 import ./rules/piece { meters }
 import ./rules/placing { refusal_at, spot_nearest }
 import ./rules/vector { Vector, at }
 
-live can_move_ball = current.own.kind is not :round(_)
-  and not current.is_editing
+live can_move_ball = current.own is some(attempt)
+  and attempt.kind is not :round(_)
+  and attempt.phase != :rolling
   and not activity.is_watching
-  and current.own.phase != :rolling
 
 // A place is only being chosen for a ball that can be moved.
 tested claim if activity.is_placing { @can_move_ball }
@@ -29,8 +28,9 @@ pub fn choose_place(to: Vector) {
   claim never uses Storage.set
 
   if not activity.is_placing { return }
+  hole = current.own?.play.hole else return
   spot = spot_nearest(to) else return activity.advance(:placing(:off_fairway))
-  if refusal_at(current.own.play.hole, spot.place()) is some(refusal) {
+  if refusal_at(hole, spot.place()) is some(refusal) {
     activity.advance(:placing(refusal))
   } else {
     game.go_to(current.open_hole, ball_at: spot)
@@ -42,15 +42,15 @@ pub view MoveButtons() {
     <button class="small" disabled={not @can_move_ball} on.click={start_placing()}>
       "Move ball"
     </button>
-    if on_show.moved_to is not none {
+    if current.moved_to is not none {
       <button class="small" on.click={game.go_to(current.open_hole)}>"Back to the tee"</button>
     }
   </div>
 }
 
-pub view Mover() {
-  var x: F64? = spot_nearest(on_show.play.lie)?.place().x
-  var y: F64? = spot_nearest(on_show.play.lie)?.place().y
+pub view Mover(lie: Vector) {
+  var x: F64? = spot_nearest(lie)?.place().x
+  var y: F64? = spot_nearest(lie)?.place().y
   live refusal = if activity.now is :placing(latest) { latest } else { none }
   live typed = if (@x, @y) is (some(across), some(down)) { some(at(across, down)) } else { none }
 

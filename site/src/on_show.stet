@@ -1,19 +1,21 @@
-// What the page shows of the try. That's the player's own, except during Show me.
+// The try that the page shows, which is the player's own except during Show me. The editor has no
+// try, so there all of these are none.
 import ./activity
 import ./current
 import ./playback
+import ./rules/attempt { Attempt }
 import ./rules/ball { Ball }
-import ./rules/profile { of_aim, of_shot }
+import ./rules/profile { Profile, of_aim, of_shot }
 
-live attempt = if activity.now is :watching(shown) { shown } else { current.own }
+pub live attempt: Attempt? = if activity.now is :watching(shown) { shown } else { current.own }
 
-pub live layout = @attempt.layout
-pub live kind = @attempt.kind
-pub live play = @attempt.play
-pub live aim = @attempt.aim
-pub live phase = @attempt.phase
-pub live latest = @attempt.latest
-pub live verdict = @attempt.verdict
+// These are kept apart so that the profile, which is costly, only follows what it needs.
+live play = @attempt?.play
+live aim = @attempt?.aim
+live latest = @attempt?.latest
+
+pub live phase = @attempt?.phase
+pub live verdict = @attempt?.verdict
 
 pub live rolling_ball: Ball? = if @phase == :rolling and @latest is some(shot) {
   shot.path_by(playback.seconds_since_strike).last()
@@ -21,13 +23,8 @@ pub live rolling_ball: Ball? = if @phase == :rolling and @latest is some(shot) {
   none
 }
 
-pub live profile = if @phase != :aiming and @latest is some(shot) {
-  of_shot(@play.hole, shot)
-} else {
-  of_aim(@play.hole, @play.lie, @aim)
+pub live profile: Profile? = match (@play, @latest, @aim) {
+  (some(play), some(shot), _) if @phase != :aiming => of_shot(play.hole, shot)
+  (some(play), _, some(aim)) => of_aim(play.hole, play.lie, aim)
+  else => none
 }
-
-// A replay counts nothing, so these are always the player's own.
-pub live strokes = current.own.strokes()
-pub live penalties = current.own.play.penalties
-pub live moved_to = current.own.moved_to

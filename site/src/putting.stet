@@ -7,11 +7,11 @@ import ./rules/shot { Shot }
 // A shot can be over at once, so a press this soon after a putt is taken for a double click.
 const time_to_follow_through = 1s
 
-pub live can_putt = activity.allows_a_putt and current.own.can_putt()
+pub live can_putt = activity.allows_a_putt and current.own?.can_putt() == true
 pub live has_just_putted = follow_through.running
 
 // A ball that's rolling is on its way to a landing, and no pull is left over to strike it again.
-tested claim if current.own.phase == :rolling { play_back.running and activity.now is :idle }
+tested claim if current.own?.phase == :rolling { play_back.running and activity.now is :idle }
 
 // This is for Putt and Space. A pull can't be made twice by mistake, so it needn't wait.
 pub fn press_putt() {

@@ -11,7 +11,7 @@ import ./rules/made { MadeHole }
 // Each putt's line and forecast are shown for this long before it's struck.
 const pause_to_aim = 700ms
 
-pub live is_offered = current.made?.par is not none and current.own.phase != :rolling
+pub live is_offered = current.made?.par is not none and current.own?.phase != :rolling
 
 // A replay is always on its way to an end, and the player's own ball is still meanwhile.
 tested claim if activity.is_watching { play_putts.running and not putting.play_back.running }
@@ -53,5 +53,5 @@ pub fn stop() {
   play_putts.stop()
 
   // The player's last shot is long over, wherever the replay's had got to.
-  if current.own.latest is some(shot) { playback.jump_past(shot) }
+  if current.own?.latest is some(shot) { playback.jump_past(shot) }
 }

@@ -8,7 +8,7 @@ import ./playback
 import ./rules/ball { Ball }
 import ./rules/materials { speed_text }
 import ./rules/profile { Stretch }
-import ./rules/shot { Shot }
+import ./rules/shot { Aim, Shot }
 
 // The distance that the pointer is over.
 var pointed_at: F64? = none
@@ -17,65 +17,72 @@ var pointed_at: F64? = none
 var stepped_to: F64? = none
 
 // The moment of the shot that the player is looking at, which the green marks too.
-pub live inspected: Ball? = if on_show.phase == :rolling {
-  none
+pub live inspected: Ball? = if on_show.phase != :rolling
+    and (@stepped_to else @pointed_at) is some(distance) {
+  on_show.profile?.ball_at(distance)
 } else {
-  (@stepped_to else @pointed_at).map(distance => on_show.profile.ball_at(distance))
+  none
 }
 
 // The moment that the strip's cursor, its readout and the legend all show.
-pub live cursor: Ball = on_show.rolling_ball else @inspected else match on_show.phase {
-  :aiming => on_show.profile.ball_at(0.0)
-  else => on_show.profile.end()
+pub live cursor: Ball? = on_show.rolling_ball else @inspected else match on_show.phase {
+  some(:aiming) => on_show.profile?.ball_at(0.0)
+  else => on_show.profile?.end()
 }
 
 fn point(event: PointerEvent) {
-  @pointed_at = Axes(event.width, event.height, on_show.profile.length).distance_at(event.x)
+  length = on_show.profile?.length else return
+  @pointed_at = Axes(event.width, event.height, length).distance_at(event.x)
   stop_stepping()
 }
 
 // A step is a tenth of a meter, which is as fine as the readout.
 pub fn step(tenths: Int) {
-  if on_show.phase == :rolling { return }
-  @stepped_to = ((@cursor.distance * 10.0).round() + F64(tenths)) / 10.0
+  if on_show.phase != :rolling and @cursor is some(ball) {
+    @stepped_to = ((ball.distance * 10.0).round() + F64(tenths)) / 10.0
+  }
 }
 
 pub fn stop_stepping() { @stepped_to = none }
 
 // A shot's review has to begin where it ended, wherever the keys had got to before.
 task forget_steps {
-  restart on on_show.phase, current.open_hole, on_show.moved_to
+  restart on on_show.phase, current.open_hole, current.moved_to
 
   stop_stepping()
 }
 
 // A failed curve stays on the strip to compare with, for as long as the line is the same.
-fn is_being_retried(shot: Shot) -> Bool {
-  shot.ending == :sunk and shot.path[0].heading == on_show.aim.heading()
+fn is_being_retried(shot: Shot, aim: Aim) -> Bool {
+  shot.ending == :sunk and shot.path[0].heading == aim.heading()
 }
 
 fn paint(blank: Surface) {
+  attempt = on_show.attempt else return
+  profile = on_show.profile else return
   pen = blank.pen
-  axes = Axes(blank.width, blank.height, on_show.profile.length)
-  has_sunk = on_show.phase == :reviewing and on_show.verdict?.ending == :sunk
-  fault: Stretch? = if has_sunk { on_show.profile.last_stretch() } else { none }
-  chart.paint_ground(pen, axes, on_show.profile, fault)
+  axes = Axes(blank.width, blank.height, profile.length)
+  has_sunk = attempt.phase == :reviewing and attempt.verdict?.ending == :sunk
+  fault: Stretch? = if has_sunk { profile.last_stretch() } else { none }
+  chart.paint_ground(pen, axes, profile, fault)
 
-  if on_show.phase == :aiming and on_show.latest is some(shot) and is_being_retried(shot) {
+  if attempt.phase == :aiming
+      and attempt.latest is some(shot)
+      and is_being_retried(shot, attempt.aim) {
     pen.global_alpha = 0.3
-    chart.paint_curve(pen, axes, on_show.profile.shared_part(shot.path))
+    chart.paint_curve(pen, axes, profile.shared_part(shot.path))
     pen.global_alpha = 1
   }
 
-  if on_show.phase == :rolling and on_show.latest is some(shot) {
+  if attempt.phase == :rolling and attempt.latest is some(shot) {
     chart.paint_curve(pen, axes, shot.path_by(playback.seconds_since_strike))
   } else {
-    chart.paint_curve(pen, axes, on_show.profile.path)
+    chart.paint_curve(pen, axes, profile.path)
   }
 
-  chart.paint_cursor(pen, axes, @cursor)
-  if fault is some(stretch) and on_show.verdict is some(verdict) {
-    chart.paint_fault(blank, axes, stretch, on_show.profile.end(), verdict.title)
+  if @cursor is some(ball) { chart.paint_cursor(pen, axes, ball) }
+  if fault is some(stretch) and attempt.verdict is some(verdict) {
+    chart.paint_fault(blank, axes, stretch, profile.end(), verdict.title)
   }
 }
 
@@ -90,7 +97,7 @@ pub view Strip() {
       <strong>
         if on_show.phase == :aiming { "Along your line" } else { "Your shot" }
       </strong>
-      <span class="readout">{readout(@cursor)}</span>
+      if @cursor is some(ball) { <span class="readout">{readout(ball)}</span> }
     </figcaption>
     <canvas
       id="strip"
