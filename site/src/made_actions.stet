@@ -42,7 +42,7 @@ pub view MadeActions(hole: MadeHole) {
     if hole.par is not none {
       <button
         class="small"
-        disabled={not replay.is_offered}
+        disabled={not replay.can_start}
         on.click={if activity.is_watching { activity.call_off() } else { replay.start() }}
       >
         if activity.is_watching { "Stop" } else { "Show me" }

@@ -11,13 +11,13 @@ import ./rules/made { MadeHole }
 // Each putt's line and forecast are shown for this long before it's struck.
 const pause_to_aim = 700ms
 
-pub live is_offered = current.made?.par is not none and current.own?.phase != :rolling
+pub live can_start = current.made?.par is not none and current.own?.phase != :rolling
 
 // A replay is always on its way to an end, and the player's own ball is still meanwhile.
 tested claim if activity.is_watching { play_putts.running and not putting.play_back.running }
 
 pub fn start() {
-  if not @is_offered or activity.is_watching { return }
+  if not @can_start or activity.is_watching { return }
   if current.open_hole is :editing(id) { game.go_to(:playing(id)) }
   hole = current.made else return
   putting.play_back.stop()
