@@ -1,5 +1,5 @@
 import test_tabs { css, role, wait }
-import ./player { open_game, putt, shown_aim, shows_ball_at, tally }
+import ./player { heading, open_game, putt, shown_aim, shows_ball_at, tally, wait_out_shot }
 
 with test_tabs
 
@@ -15,6 +15,23 @@ test "a hole can be played with the keys alone, and so can the start of the next
   expect tally(tab) == ["3", "0", "0"]
   tab.press("space")
   expect tally(tab) == ["3", "1", "0"]
+}
+
+test "README.md's first hole goes as it says" {
+  tab = open_game()
+  expect shown_aim(tab) == ["-3°", "3.0 m/s"]
+  tab.press("space")
+  wait_out_shot()
+  expect tab.texts(css(".caddie h2, .caddie .advice"))
+    == ["Too timid", "Safe at -3°: 0.3 to 1.8, 3.3 to 5.2 m/s."]
+  expect tally(tab) == ["2", "2", "1"] and shows_ball_at(tab, 1.4, 2.5)
+  for _ in 0..9 { tab.press("up") }
+  expect shown_aim(tab) == ["-3°", "3.9 m/s"]
+  tab.press("space")
+  wait_out_shot()
+  expect tab.texts(css(".caddie > *")) == ["Bogey", "Holed in 3 strokes, on a par 2."]
+  tab.press("space")
+  expect heading(tab) == ["2. Easy Does It"]
 }
 
 test "the keys do nothing to a rolling ball, and holding Space plays one putt" {
